@@ -1,0 +1,24 @@
+// What's ruled out today.
+import ./poses { Joint, Pose, loads }
+
+pub data Limits { sore: List<Joint> = [], declined: List<Pose> = [] }
+
+// The sore joints that a pose would put weight on.
+pub fn Limits.strained_by(self, pose: Pose) -> List<Joint> {
+  loads(pose).filter(joint => @sore.has(joint))
+}
+
+pub fn Limits.spares(self, pose: Pose) -> Bool {
+  claim result == every joint in @sore { not loads(pose).has(joint) }
+
+  not loads(pose).any(joint => @sore.has(joint))
+}
+
+pub fn Limits.allows(self, pose: Pose) -> Bool { @spares(pose) and not @declined.has(pose) }
+
+test "a pose is ruled out by any one sore joint, or by being declined" {
+  limits = Limits { sore: [:neck, :wrists], declined: [:butterfly] }
+  expect limits.strained_by(:cobra) == [:wrists]
+  expect not limits.allows(:cobra) and not limits.allows(:butterfly)
+  expect limits.allows(:sphinx) and limits.spares(:butterfly)
+}
