@@ -52,7 +52,7 @@ pub table Pose     | title: Str           | aim: Aim    | is_one_sided: Bool {
   face_down        | "Lying face down"    | :base       | false
   sphinx           | "Sphinx"             | :chest      | false
   cobra            | "Cobra"              | :chest      | false
-  sit              | "Sitting, knees up"  | :base       | false
+  sit              | "Sitting, knees up"  | :rest       | false
   long_sit         | "Long sit"           | :base       | false
   easy_seat        | "Easy seat"          | :rest       | false
   neck_release     | "Neck release"       | :shoulders  | true
@@ -62,7 +62,7 @@ pub table Pose     | title: Str           | aim: Aim    | is_one_sided: Bool {
   seated_twist     | "Seated twist"       | :twist      | true
   seated_fold      | "Seated fold"        | :hamstrings | false
   butterfly        | "Butterfly"          | :hips       | false
-  lie              | "Lying, knees up"    | :base       | false
+  lie              | "Lying, knees up"    | :rest       | false
   knee_hug         | "Knee hug"           | :spine      | false
   one_knee_hug     | "One-knee hug"       | :thighs     | true
   bridge           | "Bridge"             | :thighs     | false

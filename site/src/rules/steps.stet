@@ -1,0 +1,39 @@
+// A step is one position of a session, with the breaths that are planned for it.
+import ./poses { Pose, Position, Side }
+
+pub const most_breaths = 30
+
+pub type Breaths = Int where 1 <= it <= most_breaths
+
+pub type Purpose =
+  | chosen          // The sequence asks for it.
+  | stand_in(Pose)  // It takes the place of a pose that's ruled out.
+  | connecting      // It's on the way from one stretch to the next.
+
+pub data Step { position: Position, breaths: Breaths, purpose: Purpose }
+  where purpose != :connecting or position.side == :both
+
+pub fn Step.pose(self) -> Pose { @position.pose }
+
+pub fn Step.is_stretch(self) -> Bool { @purpose != :connecting }
+
+// How many more breaths these steps plan for a pose on the left than on the right.
+pub spec fn imbalance(steps: [Step], pose: Pose) -> Int {
+  steps.sum(step => breaths_on(step, pose, :left) - breaths_on(step, pose, :right))
+}
+
+pub spec fn breaths_on(step: Step, pose: Pose, side: Side) -> Int {
+  if step.position.pose == pose and step.position.side == side { step.breaths } else { 0 }
+}
+
+// The steps that hold a pose, of which there are two if it's one-sided.
+pub fn hold(pose: Pose, breaths: Breaths, purpose: Purpose) -> List<Step> {
+  require purpose != :connecting
+  claim every step in result {
+    step.pose() == pose and step.breaths == breaths and step.purpose == purpose
+  }
+
+  claim every other: Pose { imbalance(result, other) == 0 }
+
+  pose.positions().map(position => Step { position, breaths, purpose })
+}
