@@ -88,7 +88,7 @@ pub table loads(pose: Pose) -> List<Joint> {
   :child or :easy_seat                        => [:hips, :knees, :ankles]
   :kneel                                      => [:knees]
   :all_fours or :cat_cow                      => [:shoulders, :elbows, :wrists, :hips, :knees]
-  :needle                                     => [:neck, :shoulders, :elbows, :wrists, :hips, :knees]
+  :needle                                     => [:neck, :shoulders, :elbows, :wrists, :back, :hips, :knees]
   :pigeon                                     => [:shoulders, :elbows, :wrists, :back, :hips, :knees, :ankles]
   :puppy                                      => [:shoulders, :elbows, :hips, :knees]
   :down_dog                                   => [:shoulders, :elbows, :wrists, :hips, :ankles]

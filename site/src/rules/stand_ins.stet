@@ -1,0 +1,83 @@
+// Replaces the stretches that are ruled out.
+import ./limits { Limits }
+import ./poses { Pose, Position }
+import ./routes { find_route }
+import ./steps { Step, hold, imbalance }
+
+// Returns the stretches of `wanted`, with a stand-in, or else nothing, for each that's ruled out.
+// `behind` has the steps that lead up to them.
+pub fn substitute(behind: [Step], wanted: [Step], limits: Limits) -> List<Step> {
+  claim every step in result { step.is_stretch() and limits.allows(step.pose()) }
+  claim every pose: Pose {
+    if limits.allows(pose) { imbalance(result, pose) == imbalance(wanted, pose) }
+  }
+
+  claim chosen_and_allowed(result, limits) == chosen_and_allowed(wanted, limits)
+
+  var kept = List<Step>()
+  for at, step in wanted {
+    invariant every other in kept { other.is_stretch() and limits.allows(other.pose()) }
+    invariant every pose: Pose {
+      if limits.allows(pose) { imbalance(kept, pose) == imbalance(wanted[..at], pose) }
+    }
+
+    invariant chosen_and_allowed(kept, limits) == chosen_and_allowed(wanted[..at], limits)
+
+    if not step.is_stretch() { continue }
+    if limits.allows(step.pose()) {
+      kept.push(step)
+    } else if not is_second_of_pair(step, wanted[..at]) {
+      kept.extend(replacement(step, behind.list() + copy kept, wanted[at + 1..], limits))
+    }
+  }
+
+  kept
+}
+
+pub spec fn chosen_and_allowed(steps: [Step], limits: Limits) -> [Step] {
+  steps.filter(step => step.purpose == :chosen and limits.allows(step.pose()))
+}
+
+// A pair gets one stand-in, at its left side, or at its right if the left has been done already.
+fn is_second_of_pair(step: Step, earlier: [Step]) -> Bool {
+  step.position.side == :right and earlier.any(other => other.is_stretch())
+}
+
+// A stand-in gets the breaths of the step that it replaces, on both sides if it has two.
+fn replacement(step: Step, before: [Step], after: [Step], limits: Limits) -> List<Step> {
+  claim every other in result {
+    other.purpose is :stand_in(_) and limits.allows(other.pose())
+  }
+
+  claim every other in result { other.pose().aim == step.pose().aim }
+  claim every pose: Pose { imbalance(result, pose) == 0 }
+
+  still_to_come = after.filter(other => other.is_stretch() and limits.allows(other.pose()))
+  candidates = Pose.all.filter(pose => pose.aim == step.pose().aim and limits.allows(pose))
+  best = candidates.min_by(pose => cost(pose, before, still_to_come, limits)) else return []
+  if cost(best, before, still_to_come, limits).is_pointless { return [] }
+  original = if step.purpose is :stand_in(pose) { pose } else { step.pose() }
+  hold(best, step.breaths, :stand_in(original))
+}
+
+// What counts against a stand-in, from the most serious to the least.
+data Cost { is_pointless: Bool, gaps: Int, repeats: Int, connections: Int }
+Cost is Ordered
+
+fn cost(pose: Pose, before: [Step], after: [Step], limits: Limits) -> Cost {
+  // Transitions work both ways and on either side, so one position can speak for the pose.
+  position = pose.positions()[0]
+  beside = before.last_items(1).list() + after.first_items(1).list()
+  routes = beside.filter_map(step => find_route(step.position, position, limits))
+  gaps = beside.size - routes.size
+  Cost {
+    is_pointless: gaps == 2 or beside.any(step => step.is_stretch() and step.pose() == pose),
+    gaps,
+    repeats: times_held(before, position) + times_held(after, position),
+    connections: routes.sum(via => Int(via.size)),
+  }
+}
+
+fn times_held(steps: [Step], position: Position) -> Int {
+  steps.count(step => step.is_stretch() and step.position == position)
+}

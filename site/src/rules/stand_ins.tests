@@ -1,0 +1,45 @@
+import ./sequences { Stretch, steps_of }
+
+fn substituted(poses: [Pose], limits: Limits) -> List<Text> {
+  wanted = steps_of(poses.map(pose => Stretch { pose, breaths: 4 }))
+  substitute([], wanted, limits).map(step => step.position.title())
+}
+
+test "a stand-in takes over the breaths, and remembers what it replaced" {
+  wanted = hold(:cobra, 7, :chosen)
+  first = substitute([], wanted, Limits { sore: [:wrists, :ankles, :hips] })
+  expect first == hold(:sphinx, 7, :stand_in(:cobra))
+  expect substitute([], first, Limits { sore: [:elbows, :ankles] })
+    == hold(:cactus, 7, :stand_in(:cobra))
+}
+
+test "the stand-in that's nearest to its neighbors wins" {
+  wrists = Limits { sore: [:wrists] }
+  expect substituted([:puppy, :cobra], wrists) == ["Puppy", "Sphinx"]
+  expect substituted([:cobra, :butterfly], wrists) == ["Seated cactus", "Butterfly"]
+}
+
+test "a pair gets one stand-in, and a one-sided stand-in is done on both sides" {
+  expect substituted([:long_sit, :pigeon], Limits { sore: [:knees] }) == ["Long sit", "Butterfly"]
+  expect substituted([:lie, :down_dog], Limits { sore: [:wrists] })
+    == ["Lying, knees up", "Lying leg stretch, left", "Lying leg stretch, right"]
+}
+
+test "something new is better than a pose that's already in the sequence" {
+  expect substituted([:sphinx, :puppy, :cobra], Limits { sore: [:wrists, :ankles] })
+    == ["Sphinx", "Puppy", "Seated cactus"]
+}
+
+test "a pose is left out if nothing with its aim is allowed" {
+  expect substituted([:lie, :lying_twist], Limits { sore: [:back] }) == ["Lying, knees up"]
+}
+
+test "a pose is left out if its only stand-in is right beside it" {
+  limits = Limits { sore: [:wrists], declined: [:cactus, :chest_opener] }
+  expect substituted([:sphinx, :cobra], limits) == ["Sphinx"]
+}
+
+test "a pose is left out if its only stand-in can be neither reached nor left" {
+  limits = Limits { sore: [:elbows, :knees], declined: [:cactus] }
+  expect substituted([:sit, :cobra, :lie], limits) == ["Sitting, knees up", "Lying, knees up"]
+}
