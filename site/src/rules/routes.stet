@@ -56,6 +56,7 @@ pub fn find_route(from: Position, to: Position, limits: Limits) -> List<Position
   none
 }
 
+// Plain poses come first, so that of two routes that are equally short, the gentler is found.
 fn neighbors(here: Position, limits: Limits) -> List<Position> {
   claim every position: Position {
     result.has(position) == (can_pass_through(position, limits) and leads_to(here, position))
@@ -64,6 +65,7 @@ fn neighbors(here: Position, limits: Limits) -> List<Position> {
   Pose.all
     .flat_map(pose => pose.positions())
     .filter(position => can_pass_through(position, limits) and leads_to(here, position))
+    .sorted_by(position => position.pose.aim is not :base | :rest)
 }
 
 spec fn is_explored(here: Position, reached: [Position], to: Position, limits: Limits) -> Bool {

@@ -8,8 +8,8 @@ test "neighbors need nothing between them" {
 }
 
 test "the way down to the floor depends on what's sore" {
-  expect route(:mountain, :lie, Limits {}) == some([:squat, :sit])
-  expect route(:mountain, :lie, Limits { declined: [:squat] }) == some([:kneel, :easy_seat, :sit])
+  expect route(:mountain, :lie, Limits { declined: [:kneel] }) == some([:squat, :sit])
+  expect route(:mountain, :lie, Limits {}) == some([:kneel, :sit])
   expect route(:mountain, :lie, Limits { sore: [:knees] })
     == some([:forward_fold, :down_dog, :plank, :face_down, :long_stretch])
   expect route(:mountain, :lie, Limits { sore: [:knees, :wrists] }) is none

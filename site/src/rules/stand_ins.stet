@@ -70,12 +70,28 @@ fn cost(pose: Pose, before: [Step], after: [Step], limits: Limits) -> Cost {
   beside = before.last_items(1).list() + after.first_items(1).list()
   routes = beside.filter_map(step => find_route(step.position, position, limits))
   gaps = beside.size - routes.size
+  is_beside_itself = beside.any(step => step.is_stretch() and step.pose() == pose)
   Cost {
-    is_pointless: gaps == 2 or beside.any(step => step.is_stretch() and step.pose() == pose),
+    is_pointless: is_beside_itself or gaps > gaps_anyway(before, after, limits),
     gaps,
     repeats: times_held(before, position) + times_held(after, position),
     connections: routes.sum(via => Int(via.size)),
   }
+}
+
+// The gaps that there would be with no stand-in, since one is never worth another gap.
+fn gaps_anyway(before: [Step], after: [Step], limits: Limits) -> Int {
+  from = before.last()?.position else return 0
+
+  // Even with nothing more to do, she has to get from her last stretch to somewhere restful.
+  onward: List<Position> = match after.first() {
+    some(step) => [step.position]
+    none => Pose.all
+      .filter(pose => pose.aim == :rest and limits.allows(pose))
+      .flat_map(pose => pose.positions())
+  }
+
+  if onward.any(to => find_route(from, to, limits) is not none) { 0 } else { 1 }
 }
 
 fn times_held(steps: [Step], position: Position) -> Int {

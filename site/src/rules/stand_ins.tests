@@ -39,7 +39,13 @@ test "a pose is left out if its only stand-in is right beside it" {
   expect substituted([:sphinx, :cobra], limits) == ["Sphinx"]
 }
 
-test "a pose is left out if its only stand-in can be neither reached nor left" {
+test "a pose is left out if its only stand-in would add a gap" {
   limits = Limits { sore: [:elbows, :knees], declined: [:cactus] }
   expect substituted([:sit, :cobra, :lie], limits) == ["Sitting, knees up", "Lying, knees up"]
+  expect substituted([:sit, :cobra], limits) == ["Sitting, knees up"]
+}
+
+test "a gap is better than ending a session in a pose that has no way out" {
+  expect substituted([:down_dog, :easy_seat], Limits { sore: [:back, :knees] })
+    == ["Downward dog", "Mountain"]
 }

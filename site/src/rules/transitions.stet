@@ -12,35 +12,36 @@ table listed(pose: Pose) -> List<Pose> {
   :flamingo                     => [:mountain]
   :forward_fold                 => [:squat, :down_dog]
   :squat                        => [:sit]
-  :kneel                        => [:all_fours, :child, :easy_seat]
-  :low_lunge                    => [:kneel, :forward_fold, :down_dog]
-  :all_fours                    => [:cat_cow, :child, :puppy, :down_dog, :plank, :face_down, :easy_seat]
+  :kneel                        => [:all_fours, :child, :puppy, :sit, :easy_seat]
+  :low_lunge                    => [:kneel, :all_fours, :forward_fold, :down_dog]
+  :all_fours                    => [:cat_cow, :child, :puppy, :down_dog, :easy_seat]
   :cat_cow                      => [:child, :down_dog]
   :needle                       => [:all_fours]
   :pigeon                       => [:all_fours, :down_dog]
   :child                        => [:puppy, :down_dog]
   :puppy                        => [:sphinx]
   :down_dog                     => [:plank]
-  :plank                        => [:face_down]
-  :face_down                    => [:long_stretch]
-  :sphinx or :cobra             => [:face_down]
+  :plank                        => [:all_fours, :face_down]
+  :face_down                    => [:all_fours, :long_stretch]
+  :sphinx                       => [:face_down]
+  :cobra                        => [:face_down, :all_fours]
   :sit                          => [:long_sit, :easy_seat, :lie]
-  :long_sit                     => [:easy_seat, :deep_rest]
+  :long_sit                     => [:easy_seat, :lie]
   :easy_seat                    => [:butterfly]
   :neck_release                 => [:neck_release, :sit, :easy_seat]
   :seated_cat_cow               => [:sit, :easy_seat]
-  :cactus                       => [:sit, :long_sit, :seated_cat_cow]
-  :seated_side_bend             => [:seated_side_bend, :long_sit, :butterfly]
-  :seated_twist or :seated_fold => [:long_sit]
+  :cactus                       => [:sit, :long_sit, :easy_seat, :seated_cat_cow]
+  :seated_side_bend             => [:seated_side_bend, :sit, :long_sit, :butterfly]
+  :seated_twist or :seated_fold => [:sit, :long_sit]
   :butterfly                    => [:sit, :long_sit]
   :lie                          => [:knee_hug, :long_stretch]
   :knee_hug                     => [:happy_baby]
   :one_knee_hug                 => [:one_knee_hug, :lie, :knee_hug]
   :bridge or :happy_baby        => [:lie]
   :figure_four or :leg_raise    => [:lie]
-  :lying_twist                  => [:lie, :knee_hug]
+  :lying_twist                  => [:lying_twist, :lie, :knee_hug]
   :long_stretch                 => [:knee_hug]
-  :banana                       => [:banana, :long_stretch]
+  :banana                       => [:banana, :long_stretch, :deep_rest]
   :deep_rest                    => [:lie, :knee_hug, :long_stretch]
 }
 

@@ -1,0 +1,71 @@
+// A session that's under way. Its type carries the page's three rules, so no handler can break
+// them.
+import ./limits { Limits }
+import ./plan { has_gap_before, is_joined_if_possible, plan }
+import ./poses { Joint, Pose, Position, loads }
+import ./sequences { Stretch, steps_of }
+import ./steps { Step, imbalance }
+
+pub type Session {
+  pub readonly limits: Limits,
+  pub readonly steps: List<Step>,
+  // The breaths that were counted in each step that's over. The next step is the current one.
+  pub readonly counted: List<Int> = [],
+  // Which breath of the current step this is. It's 0 during the movement into it.
+  pub readonly breath: Int = 0,
+}
+  claim @counted.size <= @steps.size and 0 <= @breath
+  claim if @breath > 0 {
+    @counted.size < @steps.size and @breath <= @steps[@counted.size].breaths
+  }
+  // Neither the current step nor any later one loads a sore joint, or has been declined.
+  claim every i in @counted.size..@steps.size { @limits.allows(@steps[i].pose()) }
+  // Every movement that's still to be made is a listed transition, unless there's no route.
+  claim every i in 1..@steps.size {
+    i < @counted.size + min(@breath, 1) or is_joined_if_possible(@steps[i - 1], @steps[i], @limits)
+  }
+  // From start to finish, a pose that isn't ruled out has the same breaths on each side.
+  claim every pose: Pose {
+    if @limits.allows(pose) { imbalance(@steps, pose) == 0 }
+  }
+
+pub fn Session.new(stretches: [Stretch], sore: [Joint]) -> Session {
+  claim result.limits.sore == sore
+  claim every step in result.steps {
+    every joint in sore { not loads(step.pose()).has(joint) }
+  }
+
+  limits = Limits { sore: sore.list() }
+  Session { steps: plan([], steps_of(stretches), limits), limits }
+}
+
+// The index of the current step.
+pub fn Session.at(self) -> Int { @counted.size }
+
+pub fn Session.previous(self) -> Step? { @steps.get(@at() - 1) }
+
+pub fn Session.current(self) -> Step? { @steps.get(@at()) }
+
+pub fn Session.is_holding(self) -> Bool { @breath > 0 }
+
+pub fn Session.is_over(self) -> Bool { @at() == @steps.size }
+
+pub fn Session.is_at_gap(self) -> Bool { not @is_holding() and has_gap_before(@steps, @at()) }
+
+// Moves on by one breath. The movement into a pose takes one, which isn't counted toward the pose.
+pub fn Session.breathe(edit self) {
+  claim @steps == old @steps and @limits == old @limits
+
+  step = @current() else return
+  if @breath < step.breaths {
+    @breath += 1
+  } else {
+    @counted.push(@breath)
+    @breath = 0
+  }
+}
+
+// The breaths to the end, with this one and those for the movements.
+pub fn Session.breaths_left(self) -> Int {
+  @steps[@at()..].sum(step => Int(step.breaths) + 1) - @breath
+}
