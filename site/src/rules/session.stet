@@ -4,6 +4,7 @@ import ./limits { Limits }
 import ./plan { has_gap_before, is_joined_if_possible, plan }
 import ./poses { Joint, Pose, Position, loads }
 import ./sequences { Stretch, steps_of }
+import ./stand_ins { chosen_and_allowed }
 import ./steps { Step, imbalance }
 
 pub type Session {
@@ -68,4 +69,64 @@ pub fn Session.breathe(edit self) {
 // The breaths to the end, with this one and those for the movements.
 pub fn Session.breaths_left(self) -> Int {
   @steps[@at()..].sum(step => Int(step.breaths) + 1) - @breath
+}
+
+// How many steps she has got into. Until a movement is over, she's still in the step before it.
+pub fn Session.entered(self) -> Int {
+  if @is_holding() { @at() + 1 } else { @at() }
+}
+
+// Rules a pose out for the rest of the session, on both sides and as a connecting pose too.
+pub fn Session.decline(edit self, pose: Pose) {
+  claim @limits.declined == old @limits.declined + [pose] and @limits.sore == old @limits.sore
+  claim is_rerouted(old self, self, old @entered())
+
+  @reroute(Limits { ..@limits, declined: @limits.declined + [pose] }, @entered())
+}
+
+// Declines the current pose for someone who never got into it, or has gone back to the one before.
+pub fn Session.back_out(edit self) {
+  claim if old @current() is some(step) { @limits.declined == old @limits.declined + [step.pose()] }
+  claim @limits.sore == old @limits.sore
+  claim is_rerouted(old self, self, old @at())
+
+  step = @current() else return
+  @reroute(Limits { ..@limits, declined: @limits.declined + [step.pose()] }, @at())
+}
+
+// Keeps weight off more joints from now on.
+pub fn Session.spare(edit self, joints: [Joint]) {
+  claim @limits.sore == old @limits.sore + joints and @limits.declined == old @limits.declined
+  claim is_rerouted(old self, self, old @entered())
+
+  @reroute(Limits { ..@limits, sore: @limits.sore + joints }, @entered())
+}
+
+// The new route goes on from the last step that she entered, and loses no stretch that it can keep.
+pub spec fn is_rerouted(before: Session, after: Session, entered: Int) -> Bool {
+  after.entered() == entered
+    and after.steps[..entered] == before.steps[..entered]
+    and chosen_and_allowed(after.steps[entered..], after.limits)
+      == chosen_and_allowed(before.steps[entered..], after.limits)
+}
+
+fn Session.reroute(edit self, take limits: Limits, entered: Int) {
+  proved require @at() <= entered <= @entered()
+  proved require every pose: Pose {
+    if limits.allows(pose) { @limits.allows(pose) }
+  }
+
+  claim @limits == limits and is_rerouted(old self, self, entered)
+
+  at = @at()
+  can_stay = entered > at and limits.allows(@steps[at].pose())
+
+  // A pose that she has to leave early is planned again, so that it gets a stand-in.
+  wanted = @steps[if can_stay { entered } else { at }..]
+  behind = @steps[..entered].list()
+  steps = behind + plan(behind, wanted, limits)
+
+  // The breath during which she left doesn't count.
+  counted = if entered > at and not can_stay { @counted + [@breath - 1] } else { @counted }
+  self = Session { limits, steps, counted, breath: if can_stay { @breath } else { 0 } }
 }

@@ -22,3 +22,64 @@ test "a session is at a gap only during the movement that has no transition" {
   session = session_of([:mountain, :lie], sore: [:wrists, :knees])
   expect [3, 4, 5].map(breaths => session.after(breaths).is_at_gap()) == [false, true, false]
 }
+
+fn Session.ahead(self) -> List<Text> {
+  @steps[@at()..].map(step => "{step.position.title()} {step.breaths}")
+}
+
+test "declining the pose that she's in finds the way out of that pose" {
+  var session = session_of([:all_fours, :cobra, :child]).after(6)
+  session.decline(:cobra)
+  expect session.ahead() == ["Lying face down 1", "Sphinx 3", "Puppy 1", "Child’s pose 3"]
+  expect session.counted == [3, 1] and not session.is_holding()
+}
+
+test "declining a pose on the way into it goes on from the pose before" {
+  var session = session_of([:face_down, :cobra]).after(4)
+  session.decline(:cobra)
+  expect session.ahead() == ["Sphinx 3"] and session.counted == [3]
+}
+
+test "backing out goes on from the pose before, though the count had begun" {
+  var session = session_of([:face_down, :cobra]).after(6)
+  session.back_out()
+  expect session.ahead() == ["Sphinx 3"] and session.counted == [3]
+}
+
+test "declining a later pose doesn't disturb the count" {
+  var session = session_of([:face_down, :cobra]).after(2)
+  session.decline(:cobra)
+  expect session.ahead() == ["Lying face down 3", "Sphinx 3"] and session.breath == 2
+}
+
+test "the second side keeps its breaths when the way to it is declined" {
+  var session = session_of([:pigeon]).after(4)
+  session.decline(:all_fours)
+  expect session.ahead() == ["Downward dog 1", "Pigeon, right 3"]
+}
+
+test "declining the second side brings a stand-in for both sides" {
+  var session = session_of([:lying_twist]).after(4)
+  session.decline(:lying_twist)
+  expect session.ahead() == [
+    "Lying, knees up 1",
+    "Sitting, knees up 1",
+    "Seated twist, left 3",
+    "Sitting, knees up 1",
+    "Seated twist, right 3",
+  ]
+}
+
+test "a sore knee leaves pigeon by the hands, and with a sore wrist too there's no listed way" {
+  var session = session_of([:pigeon, :sit]).after(2)
+  session.spare([:knees])
+  expect not session.is_at_gap() and session.ahead()[0] == "Downward dog 1"
+  session.spare([:wrists])
+  expect session.is_at_gap() and session.previous()?.pose() == :pigeon
+}
+
+test "ruling out all that's left ends the session" {
+  var session = session_of([:lying_twist]).after(2)
+  session.spare([:back])
+  expect session.is_over() and session.counted == [1]
+}
