@@ -1,5 +1,6 @@
 // How a pose is described for drawing: where the hips, hands and feet are, and how the spine bends.
 // The elbows and knees are worked out from those. All angles are in degrees.
+import ./camera { Camera }
 import ./vector { Vector }
 
 // `splay` swings the elbow or the knee out to the side.
@@ -15,9 +16,6 @@ pub data Pair { left: Limb, right: Limb }
 pub fn Pair.new(x: F64, y: F64, out: F64, splay: F64 = 0.0) -> Pair {
   Pair { left: Limb(x, y, -out, splay: splay), right: Limb(x, y, out, splay: splay) }
 }
-
-// With both angles at 0, the camera is on the floor at her right. At a turn of 90 it faces her.
-pub data Camera { turn: F64 = 20.0, rise: F64 = 14.0 }
 
 pub data Shape {
   hips: Vector,

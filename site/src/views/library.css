@@ -1,0 +1,24 @@
+section { margin-block: 1.75rem }
+h2 { margin-bottom: .75rem }
+
+.poses {
+  display: grid;
+  grid-template-columns: repeat(auto-fill, minmax(min(21rem, 100%), 1fr));
+  gap: .75rem;
+  margin: 0;
+  padding: 0;
+}
+
+.pose {
+  --thumbnail: 7rem;
+  display: flex;
+  align-items: center;
+  gap: 1rem;
+  margin: 0;
+  padding: .75rem 1rem;
+  border-radius: 1rem;
+  background: var(--card);
+}
+
+.pose p { margin: .25rem 0 0; font-size: .85rem }
+.loads { color: var(--lamp) }
