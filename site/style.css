@@ -27,4 +27,6 @@
   --font-heading: "Iowan Old Style", "Palatino Linotype", Palatino, Georgia, serif;
 }
 
-h1, h2, h3 { font-weight: 500 }
+h1, h2, h3 { font-family: var(--font-heading); font-weight: 500 }
+h2 { font-size: 1.4rem }
+h3 { font-size: 1.15rem }

@@ -1,5 +1,5 @@
-import ./views/library { Library }
+import ./views/home { Home }
 
 view Page() {
-  <main class="dark"><Library/></main>
+  <div class="dark"><Home/></div>
 }

@@ -5,7 +5,7 @@ import ./shape { Limb, Pair, Shape }
 import ./vector { Vector, mix }
 
 const from_the_corner = Camera { turn: 55, rise: 18 }
-const from_the_front = Camera { turn: 72 }
+const from_the_front = Camera { turn: 84 }
 const from_above = Camera { turn: 12, rise: 48 }
 
 const standing = Shape {
@@ -25,13 +25,18 @@ const on_front = Shape {
   feet: Pair(-75, 0, 8),
 }
 
-const sitting = Shape { hips: Vector(-15, 1, 0), hands: Pair(18, 29, 13), feet: Pair(42, 0, 10) }
+const sitting = Shape {
+  hips: Vector(-15, 1, 0),
+  hands: Pair(18, 29, 13, splay: 70),
+  feet: Pair(42, 0, 10),
+}
+
 const legs_long = Shape { ..sitting, hands: Pair(10, 8, 12), feet: Pair(65, 0, 8) }
 
 const on_back = Shape {
   hips: Vector(0, 1, 0),
   lean: -90,
-  hands: Pair(-2, 0, 24),
+  hands: Pair(-2, 0, 24, splay: 70),
   feet: Pair(45, 0, 9),
   camera: Camera { turn: 16, rise: 20 },
 }
@@ -65,6 +70,7 @@ fn on_the_left(pose: Pose, fullness: F64) -> Shape {
       ..standing,
       twist: 70,
       hands: Pair { left: Limb(-56, 122, -22), right: Limb(56, 122, 22) },
+      camera: Camera { turn: 14 },
     }
     :flamingo => Shape {
       ..standing,
@@ -149,7 +155,7 @@ fn on_the_left(pose: Pose, fullness: F64) -> Shape {
     :neck_release => Shape {
       ..sitting,
       head_tilt: 38,
-      hands: Pair { left: Limb(-13, 74, -10, splay: 80), right: Limb(-12, 10, 40) },
+      hands: Pair { left: Limb(-13, 74, -10, splay: 80), right: sitting.hands.right },
       camera: from_the_corner,
     }
     :seated_cat_cow => Shape {

@@ -1,22 +1,5 @@
-import ../rules/poses { Joint, loads }
-import ./skeleton { Skeleton }
-
-// The joints that a drawing is plainly resting on, going by its geometry alone.
-pub fn props(shape: Shape) -> List<Joint> {
-  body = Skeleton(shape)
-  var found = List<Joint>()
-  if body.arms.any(arm => arm.end.y < 2.0 and arm.middle.y > 10.0 and arm.root.y > 15.0) {
-    found.push(:wrists)
-  }
-
-  if body.arms.any(arm => arm.middle.y < 2.0 and arm.root.y > 8.0) { found.push(:elbows) }
-  if body.legs.any(leg => leg.middle.y < 3.0 and leg.root.y > 15.0) { found.push(:knees) }
-  if body.legs.any(leg => leg.end.y < 7.0 and leg.middle.y > 10.0 and leg.root.y > 15.0) {
-    found.push(:ankles)
-  }
-
-  found
-}
+import ../rules/poses { loads }
+import ./helpers { props }
 
 test "the geometry can tell what a drawing rests on" {
   expect props(shape_of(Position { pose: :all_fours })) == [:wrists, :knees]

@@ -1,4 +1,5 @@
 // Works out where every joint of a shape is.
+import ../rules/poses { Joint }
 import ./shape { Limb, Shape }
 import ./vector { Vector }
 
@@ -61,6 +62,19 @@ pub fn Skeleton.new(shape: Shape) -> Skeleton {
 pub fn Skeleton.hips(self) -> Vector { @spine[0] }
 
 pub fn Skeleton.neck(self) -> Vector { @spine[vertebrae] }
+
+pub fn Skeleton.places_of(self, joint: Joint) -> List<Vector> {
+  match joint {
+    :neck => [@neck().mix(@head, 0.25)]
+    :shoulders => @arms.map(arm => arm.root)
+    :elbows => @arms.map(arm => arm.middle)
+    :wrists => @arms.map(arm => arm.end)
+    :back => [@spine[2]]
+    :hips => @legs.map(leg => leg.root)
+    :knees => @legs.map(leg => leg.middle)
+    :ankles => @legs.map(leg => leg.end)
+  }
+}
 
 fn Frame.tipped(self, degrees: F64) -> Frame {
   Frame { ..self, up: @up.turned(@front, degrees), front: @front.turned(@up, -degrees) }

@@ -46,8 +46,10 @@ test "whatever is sore, every sequence leaves a session, and its stand-ins add n
       expect steps.all(step => limits.sore.all(joint => not loads(step.pose()).has(joint)))
       expect steps.count(step => step.is_stretch()) >= 3
 
-      // With a sore back and knees, downward dog has no way out, and no session should end there.
-      is_stranded = without_stand_ins.last()?.pose() == :down_dog
+      // These two can be left with no way out, and no session should end there.
+      last = without_stand_ins.last()?.pose()
+      is_stranded = last == :down_dog
+        or (last == :puppy and limits.sore.has(:wrists) and limits.sore.has(:ankles))
       expect gaps(steps).size == gaps(without_stand_ins).size + if is_stranded { 1 } else { 0 }
     }
   }

@@ -86,7 +86,7 @@ pub table loads(pose: Pose) -> List<Joint> {
   :forward_fold                               => [:back, :hips, :ankles]
   :flamingo or :squat or :low_lunge           => [:hips, :knees, :ankles]
   :child or :easy_seat                        => [:hips, :knees, :ankles]
-  :kneel                                      => [:knees]
+  :kneel                                      => [:knees, :ankles]
   :all_fours or :cat_cow                      => [:shoulders, :elbows, :wrists, :hips, :knees]
   :needle                                     => [:neck, :shoulders, :elbows, :wrists, :back, :hips, :knees]
   :pigeon                                     => [:shoulders, :elbows, :wrists, :back, :hips, :knees, :ankles]

@@ -11,7 +11,7 @@ pub table Sequence | title: Str       | summary: Str {
   unwind           | "Evening unwind" | "From standing to lying down, by way of everything"
   desk             | "After the desk" | "Neck, shoulders, chest and a stiff spine"
   legs             | "Tired legs"     | "Hips and hamstrings, after a run or a long day"
-  sleep            | "Before sleep"   | "Slow and low, with nothing on your feet"
+  sleep            | "Before sleep"   | "Slow and quiet, and all on the floor"
 }
 
 pub Sequence is Json

@@ -1,4 +1,8 @@
 .figure { fill: none; stroke-linecap: round; stroke-linejoin: round; stroke: currentColor }
-.far { stroke: color-mix(in oklab, currentColor 58%, var(--dusk)) }
+.far { stroke: var(--far, color-mix(in oklab, currentColor 58%, var(--dusk))) }
 .trunk { stroke: color-mix(in oklab, currentColor 88%, var(--dusk)) }
 .thumbnail { display: block; width: var(--thumbnail, 100%); aspect-ratio: 1; flex: none }
+
+/* Her top and her hair have colors of their own, so that a limb in front of them stands out. */
+.trunk path:first-child { stroke: var(--top, #e39a5c) }
+.trunk path:last-child { stroke: #b9795a }

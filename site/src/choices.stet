@@ -1,0 +1,36 @@
+// What she has chosen, which the browser keeps from one evening to the next.
+import json { Json }
+import storage
+import ./rules/poses { Joint }
+import ./rules/sequences { Sequence }
+import ./rules/session { Session }
+
+pub type Pace = Int where 4 <= it <= 10
+
+data Choices { sequence: Sequence = :unwind, sore: List<Joint> = [], seconds_a_breath: Pace = 5 }
+
+Choices is Json
+
+live saved = storage.slot("choices", Choices {})
+
+pub live sequence = @saved.value.sequence
+pub live sore = Joint.all.filter(joint => @saved.value.sore.has(joint))
+pub live seconds_a_breath = @saved.value.seconds_a_breath
+pub live stretches = @sequence.stretches()
+
+// The preview shows this very session, so it can't differ from the one that begins.
+pub live planned = Session(@stretches, @sore)
+
+pub fn choose(chosen: Sequence) { @saved.change(it => it.sequence = chosen) }
+
+pub fn set_pace(seconds: Pace) { @saved.change(it => it.seconds_a_breath = seconds) }
+
+pub fn mark(joint: Joint, is_sore: Bool) {
+  @saved.change(it => {
+    it.sore.retain(other => other != joint)
+    if is_sore { it.sore.push(joint) }
+  })
+}
+
+// Rounds up, so that only a session that's over has no minutes left.
+pub fn minutes(breaths: Int) -> Int { (breaths * @seconds_a_breath).ceil_div(60) }

@@ -1,0 +1,38 @@
+// The page as it is between sessions.
+import icons { Icon }
+import widgets/tabs
+import ./library { Library }
+import ./tonight { Tonight }
+
+table Tab | label: Str {
+  tonight | "Tonight"
+  library | "Poses"
+}
+
+pub view Home() {
+  var tab = Tab.tonight
+
+  <main class="home">
+    <header>
+      <hgroup>
+        <h1><Icon name={icons.moon}/>"Flowing Stretch"</h1>
+        <p>"A guided stretch that finds a way around whatever is sore today."</p>
+      </hgroup>
+      <tabs.Tabs
+        id="screens"
+        aria-label="Screens"
+        items={Tab.all}
+        selected={@tab}
+        on.select={@tab = value}
+      >
+        view label(each) { {each.label} }
+      </tabs.Tabs>
+    </header>
+    <tabs.Panel id="screens">
+      match @tab {
+        :tonight => <Tonight/>
+        :library => <Library/>
+      }
+    </tabs.Panel>
+  </main>
+}

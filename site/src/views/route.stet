@@ -1,0 +1,36 @@
+// The steps of a session, as a row of small pictures.
+import icons { Icon }
+import ../rules/plan { has_gap_before }
+import ../rules/session { Session }
+import ../rules/steps { Step }
+import ./figure { Thumbnail }
+
+// Only the steps that aren't over are drawn, since an earlier one may have been ruled out since.
+pub view Route(session: Session) {
+  <ol class="route" aria-label="The route">
+    for at in session.at()..session.steps.size {
+      step = session.steps.get(at) else continue
+      if has_gap_before(session.steps, at) {
+        <li class="gap"><Icon name={icons.unlink}/>"No listed transition"</li>
+      }
+      <Stop step={step}/>
+    }
+  </ol>
+}
+
+view Stop(step: Step) {
+  <li
+    class="stop"
+    class.connecting={not step.is_stretch()}
+    class.stand-in={step.purpose is :stand_in(_)}
+  >
+    <Thumbnail position={step.position}/>
+    <span class="name">{step.position.title()}</span>
+    if step.is_stretch() {
+      <small class="breaths">{step.breaths.with_noun("breath", "breaths")}</small>
+    }
+    if step.purpose is :stand_in(original) {
+      <small class="original">"for {original.title}"</small>
+    }
+  </li>
+}

@@ -1,0 +1,98 @@
+// The first screen: choose a sequence, say what's sore, and see the route that results.
+import ../choices
+import ../rules/plan { changes, has_gap_before }
+import ../rules/sequences { Sequence, steps_of }
+import ../words
+import ./body_map { BodyMap }
+import ./route { Route }
+
+pub view Tonight() {
+  <div class="tonight">
+    <div class="questions">
+      <fieldset>
+        <legend>"What would feel good?"</legend>
+        for sequence in Sequence.all { <SequenceOption sequence={sequence}/> }
+      </fieldset>
+      <fieldset>
+        <legend>"Anything to keep weight off?"</legend>
+        <BodyMap sore={choices.sore} on.toggle={choices.mark(value, not choices.sore.has(value))}/>
+        <small class="muted">
+          "A mark covers both sides. Standing on straight legs counts as ankles."
+        </small>
+      </fieldset>
+      <label>
+        "{choices.seconds_a_breath} seconds a breath"
+        <input
+          type="range"
+          aria-label="Seconds a breath"
+          min="4"
+          max="10"
+          value={choices.seconds_a_breath}
+          on.input={choices.set_pace(value)}
+        />
+      </label>
+    </div>
+    <section class="plan" aria-label="Tonight’s plan">
+      <Overview/>
+      <Changes/>
+      <Route session={choices.planned}/>
+    </section>
+  </div>
+}
+
+view SequenceOption(sequence: Sequence) {
+  <label class="sequence">
+    <input
+      type="radio"
+      name="sequence"
+      aria-label={sequence.title}
+      checked={choices.sequence == sequence}
+      on.change={choices.choose(sequence)}
+    />
+    <span><strong>{sequence.title}</strong><small>{sequence.summary}</small></span>
+  </label>
+}
+
+view Overview() {
+  live stretches = choices.planned.steps.count(step => step.is_stretch())
+  live connections = choices.planned.steps.size - @stretches
+  live minutes = choices.minutes(choices.planned.breaths_left())
+
+  <div class="overview">
+    <div>
+      <h2>{choices.sequence.title}</h2>
+      <p class="totals">
+        <span>"About {@minutes.with_noun("minute", "minutes")}"</span>
+        <span>{@stretches.with_noun("stretch", "stretches")}</span>
+        <span>{@connections.with_noun("connecting pose", "connecting poses")}</span>
+      </p>
+    </div>
+  </div>
+}
+
+view Changes() {
+  live steps = choices.planned.steps
+  live limits = choices.planned.limits
+
+  <ul class="changes" aria-live="polite">
+    for change in changes(steps_of(choices.stretches), @steps, @limits) {
+      <li>
+        if change.stand_ins.is_empty() {
+          "{change.pose.title} is left out"
+        } else {
+          <b>{words.poses(change.stand_ins)}</b>" in place of {change.pose.title}"
+        }
+        <span class="muted">
+          ", to spare your {words.joints(@limits.strained_by(change.pose))}."
+        </span>
+      </li>
+    }
+    for at, step in @steps key at {
+      if not has_gap_before(@steps, at) { continue }
+      <li class="no-way">
+        "There’s no listed transition from {@steps[at - 1].pose().title} to {step.pose().title}. "
+        "The session will wait while you find your own way."
+      </li>
+    }
+  </ul>
+}
