@@ -6,6 +6,7 @@ import ./poses { Joint, Pose, Position, loads }
 import ./sequences { Stretch, steps_of }
 import ./stand_ins { chosen_and_allowed }
 import ./steps { Step, imbalance }
+import ./transitions { leads_to }
 
 pub type Session {
   pub readonly limits: Limits,
@@ -53,6 +54,20 @@ pub fn Session.is_over(self) -> Bool { @at() == @steps.size }
 
 pub fn Session.is_at_gap(self) -> Bool { not @is_holding() and has_gap_before(@steps, @at()) }
 
+// The position that the figure is shown moving out of. With none, it simply appears in the current
+// pose, since a made-up movement across a gap could show weight on anything.
+pub fn Session.shown_leaving(self) -> Position? {
+  claim if result is some(from) {
+    @current() is some(step)
+      and leads_to(from, step.position)
+      and every joint in @limits.sore { not loads(from.pose).has(joint) }
+  }
+
+  from = (try @previous()).position
+  if @is_over() or has_gap_before(@steps, @at()) or not @limits.spares(from.pose) { return none }
+  from
+}
+
 // Moves on by one breath. The movement into a pose takes one, which isn't counted toward the pose.
 pub fn Session.breathe(edit self) {
   claim @steps == old @steps and @limits == old @limits
@@ -69,6 +84,13 @@ pub fn Session.breathe(edit self) {
 // The breaths to the end, with this one and those for the movements.
 pub fn Session.breaths_left(self) -> Int {
   @steps[@at()..].sum(step => Int(step.breaths) + 1) - @breath
+}
+
+// The stretches that she has held so far, each with the breaths that were counted in it.
+pub fn Session.held(self) -> List<(Step, Int)> {
+  List
+    .filled_by(@at(), i => (@steps[i], @counted[i]))
+    .filter(((step, counted)) => step.is_stretch() and counted > 0)
 }
 
 // How many steps she has got into. Until a movement is over, she's still in the step before it.

@@ -35,3 +35,6 @@ small { font-size: .72rem; color: var(--muted-foreground) }
 }
 
 .gap { justify-content: center; gap: .5rem; border: 1px dashed var(--sore); color: var(--sore) }
+
+.strip { grid-template-columns: none; grid-auto-flow: column; grid-auto-columns: 7.5rem; min-height: 8.75rem; overflow-x: auto; scrollbar-width: thin }
+.strip .stop { --thumbnail: 3.5rem }

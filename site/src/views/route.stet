@@ -6,11 +6,11 @@ import ../rules/steps { Step }
 import ./figure { Thumbnail }
 
 // Only the steps that aren't over are drawn, since an earlier one may have been ruled out since.
-pub view Route(session: Session) {
-  <ol class="route" aria-label="The route">
+pub view Route(session: Session, is_strip: Bool = false) {
+  <ol class="route" class.strip={is_strip} aria-label="The route">
     for at in session.at()..session.steps.size {
       step = session.steps.get(at) else continue
-      if has_gap_before(session.steps, at) {
+      if at >= session.entered() and has_gap_before(session.steps, at) {
         <li class="gap"><Icon name={icons.unlink}/>"No listed transition"</li>
       }
       <Stop step={step}/>

@@ -1,5 +1,7 @@
 // The first screen: choose a sequence, say what's sore, and see the route that results.
+import icons { Icon }
 import ../choices
+import ../practice
 import ../rules/plan { changes, has_gap_before }
 import ../rules/sequences { Sequence, steps_of }
 import ../words
@@ -66,6 +68,9 @@ view Overview() {
         <span>{@stretches.with_noun("stretch", "stretches")}</span>
         <span>{@connections.with_noun("connecting pose", "connecting poses")}</span>
       </p>
+      <button class="primary begin" on.click={practice.begin()}>
+        <Icon name={icons.play}/>"Begin"
+      </button>
     </div>
   </div>
 }

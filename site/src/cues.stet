@@ -1,0 +1,100 @@
+// What a teacher would say.
+import ./rules/poses { Pose, Position }
+import ./rules/session { Session }
+
+pub fn how_to_hold(position: Position) -> Text {
+  (side, other) = if position.side == :right { ("right", "left") } else { ("left", "right") }
+  match position.pose {
+    :mountain => "Stand tall, with your feet under your hips and your arms heavy."
+    :upward_reach => "Reach both arms overhead, and grow long through the ribs."
+    :chest_opener => "Link your hands behind you, and lift your breastbone."
+    :side_bend => "Reach your {other} arm overhead, and lean to the {side}."
+    :standing_twist => "Open your arms wide, and turn your chest to the {side}."
+    :flamingo => "Catch your {side} foot behind you, with your knees close together."
+    :forward_fold => "Hang from the hips, with soft knees and loose arms."
+    :squat => "Sink your hips low, with your palms together and your chest up."
+    :kneel => "Kneel tall, with your hips over your knees."
+    :low_lunge => "With your {side} foot forward, sink your hips and reach up."
+    :all_fours => "Have your hands under your shoulders, and your knees under your hips."
+    :cat_cow => "Arch your back as you breathe in, and round it as you breathe out."
+    :needle => "Slide your {side} arm under your {other}, and rest on that shoulder."
+    :pigeon => "Fold your {side} leg in front, and slide your {other} leg long behind."
+    :child => "Sit back on your heels, and let your forehead sink."
+    :puppy => "Keep your hips high, slide your arms forward and let your chest melt."
+    :down_dog => "Press the floor away, and send your hips up and back."
+    :plank => "Make one long line from your head to your heels."
+    :face_down => "Lie on your front, and let the floor take your weight."
+    :sphinx => "Rest on your forearms, and draw your chest forward."
+    :cobra => "Press gently into your hands, and peel your chest up."
+    :sit => "Sit with your feet on the floor and your hands on your knees."
+    :long_sit => "Sit tall, with your legs out in front."
+    :easy_seat => "Sit cross-legged, and let your shoulders drop."
+    :neck_release => "Tip your {side} ear toward your shoulder, with a hand resting on top."
+    :seated_cat_cow => "Lift your chest as you breathe in, and round back as you breathe out."
+    :cactus => "Lift your elbows out to the sides, and draw them back."
+    :seated_side_bend => "With your legs wide, reach your {other} arm over to the {side}."
+    :seated_twist => "Bend your {side} knee, hug it with your {other} arm and turn {side}."
+    :seated_fold => "Tip forward from the hips, and reach toward your feet."
+    :butterfly => "Put the soles of your feet together, and let your knees fall open."
+    :lie => "Lie on your back, with your knees bent."
+    :knee_hug => "Draw both knees in toward your chest."
+    :one_knee_hug => "Draw your {side} knee in, and let your {other} leg lie long."
+    :bridge => "Press into your feet, and lift your hips."
+    :figure_four => "Cross your {side} shin over your {other} thigh, and draw both in."
+    :happy_baby => "Hold your shins, with your knees wide and your soles to the ceiling."
+    :leg_raise => "Raise your {side} leg, and hold it behind the thigh."
+    :lying_twist => "Open your arms wide, and let both knees fall to the {side}."
+    :long_stretch => "Lie on your back, and reach long from your fingers to your toes."
+    :banana => "Walk your feet and your arms over to the {side}, in one long curve."
+    :deep_rest => "Let everything go. There’s nothing left to do."
+  }
+}
+
+// The words that go before the current pose's name.
+pub fn lead_in(session: Session) -> Text {
+  step = session.current() else return ""
+  if session.is_holding() {
+    return if step.is_stretch() { "Stay in" } else { "Passing through" }
+  }
+
+  if session.is_at_gap() { return "No listed transition" }
+  from = session.previous() else return "Begin in"
+  how_to_move(from.position, step.position)
+}
+
+fn how_to_move(from: Position, to: Position) -> Text {
+  if from == to { return "Stay where you are" }
+  if from.pose == to.pose { "Change sides" } else { movement(from.pose, to.pose) }
+}
+
+table movement(from: Pose, to: Pose) -> Str {
+  :forward_fold           | :mountain or :upward_reach or :chest_opener => "Roll up slowly"
+  :squat or :kneel        | :mountain                     => "Rise to standing"
+  :mountain               | :kneel                        => "Come down, one knee at a time"
+  :forward_fold           | :down_dog                     => "Plant your hands and walk your feet back"
+  :forward_fold           | :low_lunge                    => "Step back and lower the knee"
+  :down_dog or :low_lunge | :forward_fold                 => "Step your feet together"
+  :squat                  | :forward_fold                 => "Lift your hips"
+  _                       | :forward_fold or :seated_fold => "Fold forward"
+  _                       | :low_lunge                    => "Step forward"
+  :squat                  | :sit                          => "Sit down softly"
+  :sit                    | :squat                        => "Rock forward onto your feet"
+  :kneel or :all_fours    | :sit or :easy_seat            => "Sit back and bring your legs around"
+  :sit or :easy_seat      | :kneel or :all_fours          => "Tuck your legs under you"
+  :face_down              | :long_stretch                 => "Roll over, whichever way is easier"
+  :long_stretch           | :face_down                    => "Roll over, whichever way is easier"
+  :sit or :long_sit       | :lie                          => "Roll down slowly"
+  :lie                    | :sit or :long_sit             => "Curl up to sitting"
+  :face_down or :cobra    | :plank or :all_fours          => "Press up"
+  _                       | :face_down                    => "Lower all the way down"
+  _                       | :down_dog                     => "Lift your hips"
+  _                       | :child or :squat              => "Sink your hips"
+  _                       | _                             => "Ease into"
+}
+
+test "a cue names the side that it's for" {
+  expect Pose.side_bend.positions().map(how_to_hold) == [
+    "Reach your right arm overhead, and lean to the left.",
+    "Reach your left arm overhead, and lean to the right.",
+  ]
+}

@@ -1,0 +1,115 @@
+// The screen that leads a session.
+import icons { Icon }
+import math { tau }
+import ../choices
+import ../cues
+import ../figure/scene { fullness, shape_at }
+import ../practice
+import ../rules/session { Session }
+import ../rules/steps { Step }
+import ../words
+import ./route { Route }
+import ./stage { Stage }
+
+pub view Guide(session: Session) {
+  step = session.current() else return
+
+  <main class="guide">
+    <TopBar session={session}/>
+    <div class="scene"><Scene session={session} step={step}/></div>
+    <div class="lead">
+      <Instruction session={session} step={step}/>
+      <Count session={session} step={step}/>
+      <Controls session={session}/>
+    </div>
+    <div class="ahead"><Route session={session} is_strip={true}/></div>
+  </main>
+}
+
+view TopBar(session: Session) {
+  <header>
+    <div>
+      <strong>{choices.sequence.title}</strong>
+      <span class="time-left">"{choices.minutes(session.breaths_left())} min left"</span>
+      if not session.limits.sore.is_empty() {
+        <span class="sparing">"No weight on {words.joints(session.limits.sore)}"</span>
+      }
+    </div>
+    <button class="ghost" on.click={practice.leave()}>"End"</button>
+  </header>
+}
+
+view Scene(session: Session, step: Step) {
+  shape = shape_at(session, practice.progress) else return
+
+  <Stage
+    shape={shape}
+    sore={session.limits.sore}
+    fullness={fullness(practice.progress)}
+    label="A figure showing {step.position.title()}"
+  >
+    // There's a bead for each breath, and they arch over the moon.
+    for bead in 1..=step.breaths {
+      angle = (F64(bead) - F64(step.breaths + 1) / 2.0) * tau / 52.0
+      <circle
+        class="bead"
+        class.lit={bead <= session.breath}
+        cx={108.0 * angle.sin()}
+        cy={-108.0 * angle.cos()}
+        r="3"
+      />
+    }
+  </Stage>
+}
+
+view Instruction(session: Session, step: Step) {
+  <div class="instruction" aria-live="polite">
+    <p class="movement" class.no-way={session.is_at_gap()}>{cues.lead_in(session)}</p>
+    <h1>{step.position.title()}</h1>
+    <p class="cue">{cues.how_to_hold(step.position)}</p>
+    if step.purpose is :stand_in(original) { <p class="instead">"In place of {original.title}"</p> }
+  </div>
+}
+
+view Count(session: Session, step: Step) {
+  if session.is_at_gap() and session.previous() is some(from) {
+    <p class="count no-way">
+      "There’s no listed way here from {from.pose().title} today. Move however is comfortable, and take your time."
+    </p>
+    return
+  }
+
+  <p class="count">
+    <strong>
+      if practice.is_paused {
+        "Paused"
+      } else if practice.progress < 0.5 {
+        "Breathe in"
+      } else {
+        "Breathe out"
+      }
+    </strong>
+    <span>
+      if session.is_holding() { "Breath {session.breath} of {step.breaths}" } else { "Moving" }
+    </span>
+  </p>
+}
+
+view Controls(session: Session) {
+  <div class="controls">
+    // It's one button, so that it keeps the focus as its job changes.
+    <button
+      class="primary"
+      autofocus
+      on.click={if session.is_at_gap() { practice.cross_gap() } else { practice.toggle_pause() }}
+    >
+      if session.is_at_gap() {
+        <Icon name={icons.check}/>"I’m there"
+      } else if practice.is_paused {
+        <Icon name={icons.play}/>"Resume"
+      } else {
+        <Icon name={icons.pause}/>"Pause"
+      }
+    </button>
+  </div>
+}

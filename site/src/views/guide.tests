@@ -1,0 +1,104 @@
+import test_tabs { BrowserTab, css, open_tab, wait }
+import ../helpers { begin, breathe, now, route }
+
+with test_tabs
+
+// How high the figure's head is drawn above the middle of the mat.
+fn head_height(tab: BrowserTab) -> F64 {
+  path = tab.attribute(css(".stage .trunk path:nth-child(3)"), "d") else panic("no head")
+  -(path.cut_last(' ').1?.to_float() else panic("not a path"))
+}
+
+test "a session counts the same breaths on each side" {
+  tab = open_tab("/")
+  begin(tab)
+  var seen = List<Text>()
+  for _ in 0..13 {
+    seen.push(now(tab))
+    breathe(1)
+  }
+
+  counts = ["Moving", "Breath 1 of 3", "Breath 2 of 3", "Breath 3 of 3"]
+  poses = ["Upward reach", "Standing side bend, left", "Standing side bend, right"]
+  expect seen
+    == poses.flat_map(pose => counts.map(count => "{pose}: {count}")) + ["Mountain: Moving"]
+}
+
+test "a breath goes in and then out, and lights a bead" {
+  tab = open_tab("/")
+  begin(tab)
+  breathe(2)
+  expect tab.is_visible("Breathe in")
+  expect tab.count(css(".bead")) == 3 and tab.count(css(".bead.lit")) == 2
+  wait(2s)
+  expect tab.is_visible("Breathe out")
+}
+
+test "a slower pace makes a longer breath" {
+  tab = open_tab("/")
+  tab.type("Seconds a breath", "10")
+  begin(tab)
+  wait(20s)
+  expect now(tab) == "Upward reach: Breath 2 of 3"
+}
+
+test "the figure moves through the transition that the words describe" {
+  tab = open_tab("/")
+  begin(tab)
+  breathe(13)
+  expect now(tab) == "Mountain: Breath 1 of 1" and head_height(tab) > 135.0
+  wait(6s)
+  expect tab.is_visible("Fold forward") and 50.0 < head_height(tab) < 125.0
+  wait(4s)
+  expect now(tab) == "Forward fold: Breath 1 of 5" and head_height(tab) < 30.0
+}
+
+test "pausing stops the count, and so does hiding the page" {
+  tab = open_tab("/")
+  begin(tab)
+  breathe(1)
+  tab.click("Pause")
+  wait(1m)
+  expect now(tab) == "Upward reach: Breath 1 of 3" and tab.is_visible("Paused")
+  tab.click("Resume")
+  breathe(1)
+  tab.hide()
+  wait(1m)
+  tab.show()
+  wait(1m)
+  expect now(tab) == "Upward reach: Breath 2 of 3" and tab.is_visible("Resume")
+}
+
+test "where there's no transition, the session says so and waits" {
+  tab = open_tab("/")
+  tab.click("Wrists")
+  tab.click("Knees")
+  begin(tab)
+  wait(10m)
+  expect tab.texts(css(".movement")) == ["No listed transition"]
+  expect tab.has_text(css(".count"), "no listed way here from Forward fold")
+  tab.click("I’m there")
+  expect now(tab) == "One-knee hug, left: Breath 1 of 5" and tab.is_visible("In place of Low lunge")
+  expect not route(tab).has("No listed transition")
+}
+
+test "a whole session follows its plan, takes as long as it said and adds up its breaths" {
+  set_time_limit(120s)
+  tab = open_tab("/")
+  tab.click("Before sleep")
+  planned = route(tab)
+  begin(tab)
+  var followed = List<Text>()
+  for breath in 0..96 {
+    if breath == 60 { expect tab.is_visible("3 min left") }
+    if tab.is_visible("Moving") { followed.extend(tab.texts(css("h1"))) }
+    breathe(1)
+  }
+
+  expect followed == planned
+  expect tab.is_visible("You held 10 stretches for 66 breaths.")
+  expect tab.texts(css("li b")) == ["5", "8", "5", "5", "6", "6", "6", "5", "5", "15"]
+  tab.click("Done")
+  begin(tab)
+  expect now(tab) == "Easy seat: Moving"
+}
