@@ -27,6 +27,9 @@
   --font-heading: "Iowan Old Style", "Palatino Linotype", Palatino, Georgia, serif;
 }
 
-h1, h2, h3 { font-family: var(--font-heading); font-weight: 500 }
+h1, h2, h3 { font-family: var(--font-heading); font-weight: 500; margin: 0 }
 h2 { font-size: 1.4rem }
 h3 { font-size: 1.15rem }
+
+/* The bottom of the screen belongs to the route. */
+.toasts { --toasts-inset: 3.5rem 1rem auto auto }

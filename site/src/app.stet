@@ -1,3 +1,4 @@
+import widgets/toasts
 import ./practice
 import ./views/guide { Guide }
 import ./views/home { Home }
@@ -10,5 +11,6 @@ view Page() {
       some(session) if session.is_over() => <Summary session={session}/>
       some(session) => <Guide session={session}/>
     }
+    <toasts.ToastList/>
   </div>
 }

@@ -1,10 +1,20 @@
 // The session that's under way, and its clock.
 import ./choices
-import ./rules/session { Session }
+import ./rules/limits { Limits }
+import ./rules/plan { Change, changes }
+import ./rules/poses { Pose, Position }
+import ./rules/session { Place, Session }
 
 // A page that has stalled for longer than this picks up where it was, and doesn't skip ahead.
 const longest_frame_ms = 1000.0
 
+// What she has been asked to confirm. The clock waits for her answer.
+pub type Question = decline(Pose) | sore | end
+
+// What came of ruling something out.
+pub data Detour { from: Position?, changes: List<Change> }
+
+pub var question: Question? = none
 pub var session: Session? = none
 pub var is_paused = false
 
@@ -14,7 +24,8 @@ pub var progress = 0.0
 pub live is_under_way = @session is some(session) and not session.is_over()
 
 // At a gap the clock waits, since there's no telling how long her own way will take.
-pub live is_counting = @is_under_way and not @is_paused and @session?.is_at_gap() == false
+pub live is_counting =
+  @is_under_way and not @is_paused and @question is none and @session?.is_at_gap() == false
 
 pub fn begin() {
   @session = choices.planned
@@ -22,7 +33,34 @@ pub fn begin() {
   @is_paused = false
 }
 
-pub fn leave() { @session = none }
+pub fn leave() {
+  @session = none
+  @question = none
+}
+
+pub fn ask(asked: Question) { @question = asked }
+
+pub fn never_mind() { @question = none }
+
+pub fn rule_out(more: Limits, place: Place) -> Detour? {
+  before = copy try @session
+  var after = copy before
+  after.rule_out(more, place)
+  if after.at() != before.at()
+      or after.breath != before.breath
+      or after.current() != before.current() {
+    @progress = 0.0
+  }
+
+  for joint in more.sore { choices.mark(joint, true) }
+  @question = none
+  @session = after
+  entered = before.entered(place)
+  Detour {
+    from: before.steps.get(entered - 1)?.position,
+    changes: changes(before.steps[before.at()..], after.steps[entered..], after.limits),
+  }
+}
 
 pub fn toggle_pause() { @is_paused = not @is_paused }
 

@@ -19,8 +19,8 @@ pub fn Picture.new(shape: Shape) -> Picture {
     trunk: [
       camera.stroke(body.spine, 8.5),
       camera.stroke([body.neck(), body.head], 4.5),
+      camera.stroke([body.bun, body.bun], 9),
       camera.stroke([body.head, body.head], 18),
-      camera.stroke([body.bun, body.bun], 8),
     ],
     near: limbs(body, near, camera),
   }

@@ -3,7 +3,7 @@ import ./limits { Limits }
 import ./poses { Pose, Position }
 import ./routes { find_route, is_cut_off }
 import ./stand_ins { chosen_and_allowed, substitute }
-import ./steps { Step, imbalance }
+import ./steps { Purpose, Step, imbalance }
 import ./transitions { leads_to }
 
 // Plans the steps that come after `behind`, which is empty at the start of a session.
@@ -66,13 +66,15 @@ pub fn has_gap_before(steps: [Step], at: Int) -> Bool {
   0 < at < steps.size and not leads_to(steps[at - 1].position, steps[at].position)
 }
 
-// What became of a pose that's ruled out. It was left out if it has no stand-ins.
+// What became of a stretch that's ruled out. It was left out if it has no stand-ins.
 pub data Change { key pose: Pose, stand_ins: List<Pose> }
 
 pub fn changes(wanted: [Step], planned: [Step], limits: Limits) -> List<Change> {
-  poses_of(wanted).filter(pose => not limits.allows(pose)).map(pose => Change {
-    pose,
-    stand_ins: poses_of(planned.filter(step => step.purpose == :stand_in(pose))),
+  ruled_out = wanted.filter(step => step.is_stretch() and not limits.allows(step.pose()))
+  poses_of(ruled_out).map(pose => {
+    purposes =
+      ruled_out.filter(step => step.pose() == pose).map(step => Purpose.stand_in(step.original()))
+    Change { pose, stand_ins: poses_of(planned.filter(step => purposes.has(step.purpose))) }
   })
 }
 

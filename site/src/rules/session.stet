@@ -8,6 +8,9 @@ import ./stand_ins { chosen_and_allowed }
 import ./steps { Step, imbalance }
 import ./transitions { leads_to }
 
+// Which step she is actually in.
+pub type Place = previous | current
+
 pub type Session {
   pub readonly limits: Limits,
   pub readonly steps: List<Step>,
@@ -93,54 +96,24 @@ pub fn Session.held(self) -> List<(Step, Int)> {
     .filter(((step, counted)) => step.is_stretch() and counted > 0)
 }
 
-// How many steps she has got into. Until a movement is over, she's still in the step before it.
-pub fn Session.entered(self) -> Int {
-  if @is_holding() { @at() + 1 } else { @at() }
+// Where she is if she has kept up. Until a movement is over, she's still in the step before it.
+pub fn Session.place(self) -> Place {
+  if @is_holding() { :current } else { :previous }
 }
 
-// Rules a pose out for the rest of the session, on both sides and as a connecting pose too.
-pub fn Session.decline(edit self, pose: Pose) {
-  claim @limits.declined == old @limits.declined + [pose] and @limits.sore == old @limits.sore
-  claim is_rerouted(old self, self, old @entered())
-
-  @reroute(Limits { ..@limits, declined: @limits.declined + [pose] }, @entered())
+// How many steps she has got into, if that's where she is.
+pub fn Session.entered(self, place: Place) -> Int {
+  if place == :current and not @is_over() { @at() + 1 } else { @at() }
 }
 
-// Declines the current pose for someone who never got into it, or has gone back to the one before.
-pub fn Session.back_out(edit self) {
-  claim if old @current() is some(step) { @limits.declined == old @limits.declined + [step.pose()] }
-  claim @limits.sore == old @limits.sore
-  claim is_rerouted(old self, self, old @at())
+// Rules out more joints or poses for the rest of the session, and goes on from where she is.
+pub fn Session.rule_out(edit self, more: Limits, place: Place) {
+  claim @limits.sore == old @limits.sore + more.sore
+  claim @limits.declined == old @limits.declined + more.declined
+  claim is_rerouted(old self, self, old @entered(place))
 
-  step = @current() else return
-  @reroute(Limits { ..@limits, declined: @limits.declined + [step.pose()] }, @at())
-}
-
-// Keeps weight off more joints from now on.
-pub fn Session.spare(edit self, joints: [Joint]) {
-  claim @limits.sore == old @limits.sore + joints and @limits.declined == old @limits.declined
-  claim is_rerouted(old self, self, old @entered())
-
-  @reroute(Limits { ..@limits, sore: @limits.sore + joints }, @entered())
-}
-
-// The new route goes on from the last step that she entered, and loses no stretch that it can keep.
-pub spec fn is_rerouted(before: Session, after: Session, entered: Int) -> Bool {
-  after.entered() == entered
-    and after.steps[..entered] == before.steps[..entered]
-    and chosen_and_allowed(after.steps[entered..], after.limits)
-      == chosen_and_allowed(before.steps[entered..], after.limits)
-}
-
-fn Session.reroute(edit self, take limits: Limits, entered: Int) {
-  proved require @at() <= entered <= @entered()
-  proved require every pose: Pose {
-    if limits.allows(pose) { @limits.allows(pose) }
-  }
-
-  claim @limits == limits and is_rerouted(old self, self, entered)
-
-  at = @at()
+  limits = Limits { sore: @limits.sore + more.sore, declined: @limits.declined + more.declined }
+  (at, entered) = (@at(), @entered(place))
   can_stay = entered > at and limits.allows(@steps[at].pose())
 
   // A pose that she has to leave early is planned again, so that it gets a stand-in.
@@ -149,6 +122,14 @@ fn Session.reroute(edit self, take limits: Limits, entered: Int) {
   steps = behind + plan(behind, wanted, limits)
 
   // The breath during which she left doesn't count.
-  counted = if entered > at and not can_stay { @counted + [@breath - 1] } else { @counted }
-  self = Session { limits, steps, counted, breath: if can_stay { @breath } else { 0 } }
+  counted = if entered > at and not can_stay { @counted + [max(@breath - 1, 0)] } else { @counted }
+  self = Session { limits, steps, counted, breath: if can_stay { max(@breath, 1) } else { 0 } }
+}
+
+// The new route goes on from the last step that she entered, and loses no stretch that it can keep.
+pub spec fn is_rerouted(before: Session, after: Session, entered: Int) -> Bool {
+  after.entered(after.place()) == entered
+    and after.steps[..entered] == before.steps[..entered]
+    and chosen_and_allowed(after.steps[entered..], after.limits)
+      == chosen_and_allowed(before.steps[entered..], after.limits)
 }

@@ -23,6 +23,10 @@ test "a session is at a gap only during the movement that has no transition" {
   expect [3, 4, 5].map(breaths => session.after(breaths).is_at_gap()) == [false, true, false]
 }
 
+fn Session.decline(edit self, pose: Pose) { @rule_out(Limits { declined: [pose] }, @place()) }
+
+fn Session.spare(edit self, joints: [Joint]) { @rule_out(Limits { sore: joints.list() }, @place()) }
+
 fn Session.ahead(self) -> List<Text> {
   @steps[@at()..].map(step => "{step.position.title()} {step.breaths}")
 }
@@ -42,7 +46,7 @@ test "declining a pose on the way into it goes on from the pose before" {
 
 test "backing out goes on from the pose before, though the count had begun" {
   var session = session_of([:face_down, :cobra]).after(6)
-  session.back_out()
+  session.rule_out(Limits { declined: [:cobra] }, :previous)
   expect session.ahead() == ["Sphinx 3"] and session.counted == [3]
 }
 
@@ -82,4 +86,10 @@ test "ruling out all that's left ends the session" {
   var session = session_of([:lying_twist]).after(2)
   session.spare([:back])
   expect session.is_over() and session.counted == [1]
+}
+
+test "someone who got into a pose ahead of the figure goes on from that pose" {
+  var session = session_of([:face_down, :cobra]).after(4)
+  session.rule_out(Limits { declined: [:cobra] }, :current)
+  expect session.ahead() == ["Lying face down 1", "Sphinx 3"] and session.counted == [3, 0]
 }

@@ -56,8 +56,7 @@ fn replacement(step: Step, before: [Step], after: [Step], limits: Limits) -> Lis
   candidates = Pose.all.filter(pose => pose.aim == step.pose().aim and limits.allows(pose))
   best = candidates.min_by(pose => cost(pose, before, still_to_come, limits)) else return []
   if cost(best, before, still_to_come, limits).is_pointless { return [] }
-  original = if step.purpose is :stand_in(pose) { pose } else { step.pose() }
-  hold(best, step.breaths, :stand_in(original))
+  hold(best, step.breaths, :stand_in(step.original()))
 }
 
 // What counts against a stand-in, from the most serious to the least.

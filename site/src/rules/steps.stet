@@ -17,6 +17,11 @@ pub fn Step.pose(self) -> Pose { @position.pose }
 
 pub fn Step.is_stretch(self) -> Bool { @purpose != :connecting }
 
+// The pose that the sequence asked for, however many stand-ins there have been since.
+pub fn Step.original(self) -> Pose {
+  if @purpose is :stand_in(pose) { pose } else { @pose() }
+}
+
 // How many more breaths these steps plan for a pose on the left than on the right.
 pub spec fn imbalance(steps: [Step], pose: Pose) -> Int {
   steps.sum(step => breaths_on(step, pose, :left) - breaths_on(step, pose, :right))

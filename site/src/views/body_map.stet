@@ -14,7 +14,8 @@ const star = Shape {
   camera: Camera { turn: 90, rise: 0 },
 }
 
-pub view BodyMap(sore: [Joint], on.toggle: Joint) {
+// The `locked` joints can't be unmarked.
+pub view BodyMap(sore: [Joint], locked: [Joint] = [], on.toggle: Joint) {
   <div class="body-map">
     // The checkboxes do the same job for a keyboard or a screen reader.
     <svg viewBox="-56 -163 112 174" aria-hidden="true">
@@ -25,7 +26,7 @@ pub view BodyMap(sore: [Joint], on.toggle: Joint) {
           role="presentation"
           data-joint={joint.name}
           class.marked={sore.has(joint)}
-          on.click={on.toggle(joint)}
+          on.click={if not locked.has(joint) { on.toggle(joint) }}
         >
           for i, place in Skeleton(star).places_of(joint) key i {
             point = star.camera.see(place)
@@ -37,7 +38,12 @@ pub view BodyMap(sore: [Joint], on.toggle: Joint) {
     <div class="joints">
       for joint in Joint.all {
         <label>
-          <input type="checkbox" checked={sore.has(joint)} on.change={on.toggle(joint)}/>
+          <input
+            type="checkbox"
+            checked={sore.has(joint)}
+            disabled={locked.has(joint)}
+            on.change={on.toggle(joint)}
+          />
           {joint.label}
         </label>
       }

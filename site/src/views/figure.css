@@ -5,4 +5,4 @@
 
 /* Her top and her hair have colors of their own, so that a limb in front of them stands out. */
 .trunk path:first-child { stroke: var(--top, #e39a5c) }
-.trunk path:last-child { stroke: #b9795a }
+.trunk path:nth-last-child(2) { stroke: var(--top, #b9795a) }

@@ -8,6 +8,7 @@ import ../practice
 import ../rules/session { Session }
 import ../rules/steps { Step }
 import ../words
+import ./questions { Questions }
 import ./route { Route }
 import ./stage { Stage }
 
@@ -20,9 +21,12 @@ pub view Guide(session: Session) {
     <div class="lead">
       <Instruction session={session} step={step}/>
       <Count session={session} step={step}/>
-      <Controls session={session}/>
+      <Controls session={session} step={step}/>
     </div>
-    <div class="ahead"><Route session={session} is_strip={true}/></div>
+    <div class="ahead">
+      <Route session={session} is_strip={true} on.decline={practice.ask(:decline(value))}/>
+    </div>
+    <Questions session={session}/>
   </main>
 }
 
@@ -35,7 +39,7 @@ view TopBar(session: Session) {
         <span class="sparing">"No weight on {words.joints(session.limits.sore)}"</span>
       }
     </div>
-    <button class="ghost" on.click={practice.leave()}>"End"</button>
+    <button class="ghost" on.click={practice.ask(:end)}>"End"</button>
   </header>
 }
 
@@ -95,7 +99,7 @@ view Count(session: Session, step: Step) {
   </p>
 }
 
-view Controls(session: Session) {
+view Controls(session: Session, step: Step) {
   <div class="controls">
     // It's one button, so that it keeps the focus as its job changes.
     <button
@@ -111,5 +115,9 @@ view Controls(session: Session) {
         <Icon name={icons.pause}/>"Pause"
       }
     </button>
+    <button on.click={practice.ask(:decline(step.pose()))}>
+      <Icon name={icons.route}/>"Not this pose"
+    </button>
+    <button on.click={practice.ask(:sore)}><Icon name={icons.bandage}/>"Something’s sore"</button>
   </div>
 }

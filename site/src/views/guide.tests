@@ -5,7 +5,7 @@ with test_tabs
 
 // How high the figure's head is drawn above the middle of the mat.
 fn head_height(tab: BrowserTab) -> F64 {
-  path = tab.attribute(css(".stage .trunk path:nth-child(3)"), "d") else panic("no head")
+  path = tab.attribute(css(".stage .trunk path:last-child"), "d") else panic("no head")
   -(path.cut_last(' ').1?.to_float() else panic("not a path"))
 }
 

@@ -37,4 +37,7 @@ small { font-size: .72rem; color: var(--muted-foreground) }
 .gap { justify-content: center; gap: .5rem; border: 1px dashed var(--sore); color: var(--sore) }
 
 .strip { grid-template-columns: none; grid-auto-flow: column; grid-auto-columns: 7.5rem; min-height: 8.75rem; overflow-x: auto; scrollbar-width: thin }
-.strip .stop { --thumbnail: 3.5rem }
+.strip .stop { --thumbnail: 3.75rem; position: relative; justify-content: center }
+.strip > .stop:first-child { box-shadow: inset 0 0 0 1px var(--lamp) }
+.strip .connecting { background: #ffffff06 }
+.decline { position: absolute; inset: .1rem .1rem auto auto; color: var(--muted-foreground) }

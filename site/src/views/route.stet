@@ -1,24 +1,35 @@
 // The steps of a session, as a row of small pictures.
 import icons { Icon }
 import ../rules/plan { has_gap_before }
+import ../rules/poses { Pose }
 import ../rules/session { Session }
 import ../rules/steps { Step }
 import ./figure { Thumbnail }
 
 // Only the steps that aren't over are drawn, since an earlier one may have been ruled out since.
-pub view Route(session: Session, is_strip: Bool = false) {
+pub view Route(session: Session, is_strip: Bool = false, on.decline: Pose) {
   <ol class="route" class.strip={is_strip} aria-label="The route">
     for at in session.at()..session.steps.size {
       step = session.steps.get(at) else continue
-      if at >= session.entered() and has_gap_before(session.steps, at) {
+      if at >= session.entered(session.place()) and has_gap_before(session.steps, at) {
         <li class="gap"><Icon name={icons.unlink}/>"No listed transition"</li>
       }
-      <Stop step={step}/>
+      <Stop step={step}>
+        if is_strip and at > session.at() {
+          <button
+            class="ghost icon small decline"
+            aria-label="Leave out {step.position.title()}"
+            on.click={on.decline(step.pose())}
+          >
+            <Icon name={icons.x}/>
+          </button>
+        }
+      </Stop>
     }
   </ol>
 }
 
-view Stop(step: Step) {
+view Stop(step: Step, children: view()) {
   <li
     class="stop"
     class.connecting={not step.is_stretch()}
@@ -32,5 +43,6 @@ view Stop(step: Step) {
     if step.purpose is :stand_in(original) {
       <small class="original">"for {original.title}"</small>
     }
+    children()
   </li>
 }

@@ -1,0 +1,108 @@
+// The dialogs that interrupt a session: declining a pose, marking a joint and ending early.
+import widgets/dialog
+import widgets/toasts
+import ../practice { Detour }
+import ../rules/limits { Limits }
+import ../rules/poses { Joint }
+import ../rules/session { Place, Session }
+import ../words
+import ./body_map { BodyMap }
+
+pub view Questions(session: Session) {
+  question = practice.question else return
+
+  match question {
+    :decline(pose) => {
+      <Reroute session={session} title="Leave out {pose.title}?" more={Limits { declined: [pose] }}>
+        <p class="muted">
+          if pose.is_one_sided {
+            "It won’t come up again in this session, on either side."
+          } else {
+            "It won’t come up again in this session."
+          }
+        </p>
+      </Reroute>
+    }
+    :sore => <WhatIsSore session={session}/>
+    :end => <EndEarly/>
+  }
+}
+
+view WhatIsSore(session: Session) {
+  var marked: List<Joint> = []
+
+  fn toggle(joint: Joint) {
+    if @marked.has(joint) { @marked.retain(other => other != joint) } else { @marked.push(joint) }
+  }
+
+  <Reroute session={session} title="What’s sore?" more={Limits { sore: @marked }}>
+    <BodyMap
+      sore={session.limits.sore + @marked}
+      locked={session.limits.sore}
+      on.toggle={toggle(value)}
+    />
+  </Reroute>
+}
+
+view Reroute(session: Session, title: Str, more: Limits, children: view()) {
+  var place = session.place()
+
+  fn reroute() {
+    detour = practice.rule_out(more, @place) else return
+    toasts.show(describe(detour), duration: 9s)
+  }
+
+  <dialog.Dialog aria-label={title} on.close={practice.never_mind()}>
+    <form on.submit={reroute()}>
+      <h2>{title}</h2>
+      children()
+      <Whereabouts session={session} place={edit @place}/>
+      <footer>
+        <button type="button" on.click={practice.never_mind()}>"Never mind"</button>
+        <button class="primary" autofocus disabled={more == Limits {}}>"Find another way"</button>
+      </footer>
+    </form>
+  </dialog.Dialog>
+}
+
+// The page can't see her, and someone who dislikes a pose may well not have followed it in.
+view Whereabouts(session: Session, edit place: Place) {
+  <fieldset>
+    <legend>"Where are you now?"</legend>
+    for option in Place.all {
+      step = if option == :current { session.current() } else { session.previous() }
+      <label>
+        <input type="radio" name="place" checked={@place == option} on.change={@place = option}/>
+        if step is some(there) { "In {there.position.title()}" } else { "I haven’t started" }
+      </label>
+    }
+  </fieldset>
+}
+
+fn describe(detour: Detour) -> Text {
+  var sentences = List<Text>()
+  if detour.from is some(from) { sentences.push("Going on from {from.title()}.") }
+  for change in detour.changes {
+    sentences.push(
+      if change.stand_ins.is_empty() {
+        "{change.pose.title} is left out."
+      } else {
+        "{words.poses(change.stand_ins)} in place of {change.pose.title}."
+      }
+    )
+  }
+
+  if sentences.is_empty() { "Your stretches are the same." } else { sentences.join(" ") }
+}
+
+view EndEarly() {
+  <dialog.Dialog aria-label="End the session?" on.close={practice.never_mind()}>
+    <form on.submit={practice.leave()}>
+      <h2>"End the session?"</h2>
+      <footer>
+        <button type="button" on.click={practice.never_mind()}>"Keep going"</button>
+        <button class="primary">"End it"</button>
+      </footer>
+    </form>
+  </dialog.Dialog>
+}

@@ -1,0 +1,113 @@
+import test_tabs { BrowserTab, css, open_tab, wait }
+import ../helpers { begin, breathe, now, route, stretches }
+
+with test_tabs
+
+// "Tired legs" moves from downward dog to pigeon after 6 + 2 + 6 + 2 + 6 + 2 + 6 breaths.
+fn tired_legs_after(breaths: Int) -> BrowserTab {
+  tab = open_tab("/")
+  tab.click("Tired legs")
+  begin(tab)
+  breathe(breaths)
+  tab
+}
+
+test "declining the pose that she's in reroutes from that pose" {
+  tab = tired_legs_after(33)
+  expect now(tab) == "Pigeon, left: Breath 3 of 8"
+  tab.click("Not this pose")
+  expect tab.is_checked("In Pigeon, left")
+  tab.click("Find another way")
+  expect now(tab) == "All fours: Moving"
+  expect tab.has_text(css(".toast"), "Going on from Pigeon, left. Figure four in place of Pigeon.")
+  expect stretches(tab)[..3]
+    == ["Figure four, left: 8 breaths", "Figure four, right: 8 breaths", "Butterfly: 8 breaths"]
+}
+
+test "she can say that she never went in, and the route starts from where she stayed" {
+  tab = tired_legs_after(33)
+  tab.click("Not this pose")
+  tab.click("In Downward dog")
+  tab.click("Find another way")
+  expect tab.has_text(css(".toast"), "Going on from Downward dog.")
+  wait(10m)
+  expect tab.is_visible("Figure four, left") and not tab.is_visible("Pigeon, left")
+}
+
+test "the summary shows a stretch that was cut short" {
+  tab = tired_legs_after(33)
+  tab.click("Not this pose")
+  tab.click("Find another way")
+  wait(10m)
+  expect tab.texts(css(".summary li b"))
+    == ["5", "5", "5", "5", "2 of 8", "8", "8", "8", "6", "6", "4", "8"]
+  expect tab.is_visible("You held 12 stretches for 70 breaths.") and tab.is_visible("Pigeon, left")
+}
+
+test "during a movement, she's taken to be in the pose before it" {
+  tab = tired_legs_after(30)
+  tab.click("Not this pose")
+  expect tab.is_visible("Leave out Pigeon?") and tab.is_checked("In Downward dog")
+}
+
+test "a later pose, and then its stand-in, can be declined without losing the count" {
+  tab = tired_legs_after(2)
+  tab.click("Leave out Pigeon, right")
+  tab.click("Find another way")
+  tab.click("Leave out Figure four, left")
+  tab.click("Find another way")
+  expect tab.has_text(css(".toasts"), "Happy baby in place of Figure four.")
+  expect now(tab) == "Flamingo, left: Breath 2 of 5"
+  expect tab.texts(css(".original")) == ["for Pigeon"]
+}
+
+test "the very first pose can be declined" {
+  tab = tired_legs_after(0)
+  tab.click("Not this pose")
+  expect tab.is_checked("I haven’t started")
+  tab.click("Find another way")
+  expect now(tab) == "Low lunge, left: Moving" and tab.is_visible("Begin in")
+}
+
+test "the count waits for an answer, and a change of mind changes nothing" {
+  tab = tired_legs_after(2)
+  before = route(tab)
+  tab.click("Something’s sore")
+  expect tab.is_disabled("Find another way")
+  tab.click("Knees")
+  wait(1m)
+  tab.press("escape")
+  breathe(1)
+  expect now(tab) == "Flamingo, left: Breath 3 of 5" and route(tab) == before
+  tab.click("Something’s sore")
+  expect not tab.is_checked("Knees")
+}
+
+test "once a joint is marked, the pose that loads it isn't drawn even on the way out" {
+  tab = tired_legs_after(33)
+  pigeon = tab.attribute(css(".stage .trunk path:first-child"), "d")
+  tab.click("Something’s sore")
+  tab.click("Knees")
+  tab.click("Find another way")
+  spine = tab.attribute(css(".stage .trunk path:first-child"), "d")
+  wait(3s)
+  expect spine != pigeon and spine == tab.attribute(css(".stage .trunk path:first-child"), "d")
+  expect now(tab) == "Downward dog: Moving" and tab.is_visible("No weight on knees")
+  expect tab.count(css(".stage .sore")) == 2
+}
+
+test "a joint that's marked midway stays marked, in the session and after it" {
+  tab = tired_legs_after(2)
+  tab.click("Something’s sore")
+  tab.click("Wrists")
+  tab.click("Find another way")
+  tab.click("Something’s sore")
+  tab.click(css("[data-joint=wrists] circle:first-child"))
+  expect tab.is_checked("Wrists")
+    and tab.is_disabled("Wrists")
+    and tab.is_disabled("Find another way")
+  tab.click("Never mind")
+  tab.click("End")
+  tab.click("End it")
+  expect tab.is_checked("Wrists") and tab.is_visible("Begin")
+}
