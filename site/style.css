@@ -12,14 +12,18 @@
 
   --background: var(--night);
   --foreground: #f6eee3;
+  --sidebar: var(--night);
   --card: #221e39;
-  --popover: #262140;
+  --popover: #221e39;
   --muted: var(--dusk);
-  --accent: #352e56;
+  --secondary: #352e56;
+  --accent: #3d3563;
   --muted-foreground: #b3abc9;
   --border: #393258;
   --input: #837aa6;
   --primary: var(--lamp);
+  --primary-text: #f2b872;
+  --ring: #f2b872;
   --primary-foreground: #261a0a;
 
   --radius: .75rem;

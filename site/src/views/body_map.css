@@ -1,11 +1,11 @@
-.body-map { display: grid; grid-template-columns: minmax(4.5rem, 7.25rem) minmax(min-content, 1fr); align-items: center; gap: .5rem }
+.body-map { display: grid; grid-template-columns: minmax(0, 7.25rem) minmax(min-content, 1fr); align-items: center; gap: .5rem }
 svg { --top: currentColor; --far: currentColor; color: #5c5385 }
 
 .joint { fill: var(--foreground); stroke: transparent; stroke-width: 7; cursor: pointer; transition: fill .2s, stroke .2s }
 .joint:hover { stroke: #fff3 }
 .joint.marked { fill: var(--sore); stroke: #f0625a66 }
 
-.joints { display: grid; grid-template-columns: 1fr 1fr; gap: .4rem }
+.joints { display: grid; grid-template-columns: repeat(2, minmax(max-content, 1fr)); gap: .4rem }
 
 label {
   display: flex;
@@ -21,5 +21,5 @@ label {
   cursor: pointer;
 }
 
-label:has(:checked) { --primary: var(--sore); border-color: var(--sore); color: var(--sore) }
+label:has(:checked) { --ring: var(--sore); border-color: var(--sore); color: var(--sore) }
 input { margin: 0 }

@@ -30,17 +30,14 @@ pub view Questions(session: Session) {
 
 view WhatIsSore(session: Session) {
   var marked: List<Joint> = []
+  live sore = session.limits.sore + @marked
 
   fn toggle(joint: Joint) {
     if @marked.has(joint) { @marked.retain(other => other != joint) } else { @marked.push(joint) }
   }
 
   <Reroute session={session} title="What’s sore?" more={Limits { sore: @marked }}>
-    <BodyMap
-      sore={session.limits.sore + @marked}
-      locked={session.limits.sore}
-      on.toggle={toggle(value)}
-    />
+    <BodyMap sore={@sore} locked={session.limits.sore} on.toggle={toggle(value)}/>
   </Reroute>
 }
 
@@ -82,7 +79,10 @@ view Whereabouts(session: Session, edit place: Place) {
 fn describe(detour: Detour) -> Text {
   var sentences = List<Text>()
   if detour.from is some(from) { sentences.push("Going on from {from.title()}.") }
-  for change in detour.changes {
+
+  // More than this is too much to read from the floor, and the route shows the rest.
+  told = detour.changes.first_items(2)
+  for change in told {
     sentences.push(
       if change.stand_ins.is_empty() {
         "{change.pose.title} is left out."
@@ -90,6 +90,11 @@ fn describe(detour: Detour) -> Text {
         "{words.poses(change.stand_ins)} in place of {change.pose.title}."
       }
     )
+  }
+
+  untold = detour.changes.size - told.size
+  if untold > 0 {
+    sentences.push("{untold.with_noun("more change", "more changes")} further on.")
   }
 
   if sentences.is_empty() { "Your stretches are the same." } else { sentences.join(" ") }

@@ -111,3 +111,14 @@ test "a joint that's marked midway stays marked, in the session and after it" {
   tab.click("End it")
   expect tab.is_checked("Wrists") and tab.is_visible("Begin")
 }
+
+test "marking joints that leave no way out says so at once" {
+  tab = tired_legs_after(0)
+  tab.click("Something’s sore")
+  for label in ["Knees", "Ankles", "In Flamingo, left"] { tab.click(label) }
+  tab.click("Find another way")
+  expect tab.has_text(css(".count"), "no listed way here from Flamingo")
+
+  // Flamingo and the squat are named, which leaves downward dog, pigeon and the bridge.
+  expect tab.has_text(css(".toast"), " 3 more changes further on.")
+}
