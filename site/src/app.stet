@@ -1,8 +1,14 @@
 import widgets/toasts
 import ./practice
+import ./screen
+import ./speaker { BrowserSpeaker, Speaker }
 import ./views/guide { Guide }
 import ./views/home { Home }
 import ./views/summary { Summary }
+
+with Speaker = BrowserSpeaker {}
+
+task keep_screen_lit { await screen.keep_lit() }
 
 view Page() {
   <div class="dark">

@@ -7,7 +7,20 @@ import ./rules/session { Session }
 
 pub type Pace = Int where 4 <= it <= 10
 
-data Choices { sequence: Sequence = :unwind, sore: List<Joint> = [], seconds_a_breath: Pace = 5 }
+pub table Sound | label: Str {
+  silent        | "Silent"
+  chimes        | "Chimes"
+  voice         | "Voice"
+}
+
+Sound is Json
+
+data Choices {
+  sequence: Sequence = :unwind,
+  sore: List<Joint> = [],
+  seconds_a_breath: Pace = 5,
+  sound: Sound = :chimes,
+}
 
 Choices is Json
 
@@ -16,6 +29,7 @@ live saved = storage.slot("choices", Choices {})
 pub live sequence = @saved.value.sequence
 pub live sore = Joint.all.filter(joint => @saved.value.sore.has(joint))
 pub live seconds_a_breath = @saved.value.seconds_a_breath
+pub live sound = @saved.value.sound
 pub live stretches = @sequence.stretches()
 
 // The preview shows this very session, so it can't differ from the one that begins.
@@ -24,6 +38,8 @@ pub live planned = Session(@stretches, @sore)
 pub fn choose(chosen: Sequence) { @saved.change(it => it.sequence = chosen) }
 
 pub fn set_pace(seconds: Pace) { @saved.change(it => it.seconds_a_breath = seconds) }
+
+pub fn set_sound(chosen: Sound) { @saved.change(it => it.sound = chosen) }
 
 pub fn mark(joint: Joint, is_sore: Bool) {
   @saved.change(it => {

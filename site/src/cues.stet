@@ -62,6 +62,17 @@ pub fn lead_in(session: Session) -> Text {
   how_to_move(from.position, step.position)
 }
 
+// All that she needs to hear to get into the current pose without looking.
+pub fn spoken(session: Session) -> Text {
+  step = session.current() else return "That’s all for tonight."
+  words = "{lead_in(session)}: {step.position.title()}."
+  if session.is_at_gap() {
+    return "{words} Find your own way, and press the button when you’re there."
+  }
+
+  if step.is_stretch() { "{words} {how_to_hold(step.position)}" } else { words }
+}
+
 fn how_to_move(from: Position, to: Position) -> Text {
   if from == to { return "Stay where you are" }
   if from.pose == to.pose { "Change sides" } else { movement(from.pose, to.pose) }

@@ -1,9 +1,11 @@
 // The session that's under way, and its clock.
 import ./choices
+import ./cues
 import ./rules/limits { Limits }
 import ./rules/plan { Change, changes }
 import ./rules/poses { Pose, Position }
 import ./rules/session { Place, Session }
+import ./speaker { Speaker }
 
 // A page that has stalled for longer than this picks up where it was, and doesn't skip ahead.
 const longest_frame_ms = 1000.0
@@ -92,4 +94,26 @@ task pause_when_hidden {
     await Window.wait_for(["visibilitychange"])
     if not Window.is_visible() { @is_paused = true }
   }
+}
+
+// It differs for every breath of a session, and after a reroute that changes the pose.
+live beat = @session.map(session => (session.at(), session.breath, session.current()))
+
+task sound_each_breath {
+  restart on @beat
+
+  if @session is some(session) and choices.sound != :silent { announce(session) }
+}
+
+task fall_silent {
+  run while choices.sound != :voice or @is_paused or @session is none
+
+  Speaker.hush()
+}
+
+// A low, soft note counts each breath, and a bell says that it's time to move.
+fn announce(session: Session) {
+  if session.is_holding() { return Speaker.ring(220.0, 0.06) }
+  Speaker.ring(440.0, 0.18)
+  if choices.sound == :voice { Speaker.say(cues.spoken(session)) }
 }

@@ -1,13 +1,13 @@
 .guide {
   display: grid;
-  grid-template: "bar bar" auto "scene lead" minmax(min-content, 1fr) "ahead ahead" auto / minmax(0, 3fr) minmax(0, 2fr);
+  grid-template: "bar settings" auto "scene lead" minmax(min-content, 1fr) "ahead ahead" auto / minmax(0, 3fr) minmax(0, 2fr);
   gap: .5rem 2rem;
   min-height: 100dvh;
   padding: .75rem clamp(1rem, 3vw, 2.5rem);
   background: radial-gradient(90% 80% at 32% 45%, #2a2149, var(--night) 75%);
 }
 
-header { grid-area: bar; display: flex; align-items: center; gap: .5rem }
+header { grid-area: bar; display: flex; align-items: center; gap: 1rem }
 header div { flex: 1; display: flex; flex-wrap: wrap; gap: 0 1rem; font-size: .9rem }
 .time-left { color: var(--muted-foreground) }
 .sparing { color: var(--sore) }
@@ -37,9 +37,11 @@ h1 { font-size: clamp(1.75rem, 3.6vw, 3.25rem); line-height: 1.05 }
 .controls .primary { flex-basis: 8rem }
 
 .ahead { grid-area: ahead }
+.settings { grid-area: settings; max-width: 32rem }
 
 @media (max-width: 48rem) and (orientation: portrait) {
-  .guide { grid-template: "bar" auto "scene" 1fr "lead" auto "ahead" auto / minmax(0, 1fr) }
+  .guide { grid-template: "bar" auto "scene" 1fr "lead" auto "ahead" auto "settings" auto / minmax(0, 1fr) }
+  .scene { min-height: 36dvh }
   .controls .primary { flex-basis: 100% }
 }
 

@@ -10,6 +10,7 @@ import ../rules/steps { Step }
 import ../words
 import ./questions { Questions }
 import ./route { Route }
+import ./settings { Settings }
 import ./stage { Stage }
 
 pub view Guide(session: Session) {
@@ -26,12 +27,14 @@ pub view Guide(session: Session) {
     <div class="ahead">
       <Route session={session} is_strip={true} on.decline={practice.ask(:decline(value))}/>
     </div>
+    <div class="settings"><Settings/></div>
     <Questions session={session}/>
   </main>
 }
 
 view TopBar(session: Session) {
   <header>
+    <button on.click={practice.ask(:end)}><Icon name={icons.x}/>"End"</button>
     <div>
       <strong>{choices.sequence.title}</strong>
       <span class="time-left">"{choices.minutes(session.breaths_left())} min left"</span>
@@ -39,7 +42,6 @@ view TopBar(session: Session) {
         <span class="sparing">"No weight on {words.joints(session.limits.sore)}"</span>
       }
     </div>
-    <button class="ghost" on.click={practice.ask(:end)}>"End"</button>
   </header>
 }
 

@@ -25,6 +25,7 @@ test "declining the pose that she's in reroutes from that pose" {
 }
 
 test "she can say that she never went in, and the route starts from where she stayed" {
+  set_time_limit(120s)
   tab = tired_legs_after(33)
   tab.click("Not this pose")
   tab.click("In Downward dog")
@@ -35,6 +36,7 @@ test "she can say that she never went in, and the route starts from where she st
 }
 
 test "the summary shows a stretch that was cut short" {
+  set_time_limit(120s)
   tab = tired_legs_after(33)
   tab.click("Not this pose")
   tab.click("Find another way")

@@ -7,6 +7,7 @@ import ../rules/sequences { Sequence, steps_of }
 import ../words
 import ./body_map { BodyMap }
 import ./route { Route }
+import ./settings { Settings }
 
 pub view Tonight() {
   <div class="tonight">
@@ -22,17 +23,7 @@ pub view Tonight() {
           "A mark covers both sides. Standing on straight legs counts as ankles."
         </small>
       </fieldset>
-      <label>
-        "{choices.seconds_a_breath} seconds a breath"
-        <input
-          type="range"
-          aria-label="Seconds a breath"
-          min="4"
-          max="10"
-          value={choices.seconds_a_breath}
-          on.input={choices.set_pace(value)}
-        />
-      </label>
+      <Settings/>
     </div>
     <section class="plan" aria-label="Tonight’s plan">
       <Overview/>
