@@ -1,4 +1,4 @@
-import test_tabs { css, open_tab }
+import test_tabs { css, open_tab, wait }
 import ./helpers { route, stretches }
 
 with test_tabs
@@ -67,4 +67,16 @@ test "the library says what each pose loads and leads to" {
   expect tab.count(css(".pose")) == 42
   expect tab.texts(css("[data-pose=sphinx] p"))
     == ["Weight on shoulders, elbows and lower back", "Leads to: Puppy · Lying face down"]
+}
+
+test "the preview runs through the plan, names its gaps and starts over when it changes" {
+  tab = open_tab("/")
+  tab.set_frame_rate(20)
+  wait(3s)
+  expect tab.texts(css("figcaption")) == ["Standing side bend, left"]
+  tab.click("Wrists")
+  tab.click("Knees")
+  expect tab.texts(css("figcaption")) == ["Upward reach"]
+  wait(11s)
+  expect tab.texts(css("figcaption")) == ["No listed transition to One-knee hug, left"]
 }

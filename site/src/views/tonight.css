@@ -21,7 +21,15 @@ legend { margin-bottom: .6rem; padding: 0; font: 500 1.3rem var(--font-heading) 
 .sequence span { display: grid }
 .sequence small { font-size: .8rem; color: var(--muted-foreground) }
 
-.overview { padding: 1rem 2rem; border-radius: 1.5rem; background: linear-gradient(120deg, #2b2547, #3a2950) }
+.overview {
+  display: grid;
+  grid-template-columns: repeat(2, minmax(0, 1fr));
+  align-items: center;
+  padding: .5rem 2rem .75rem;
+  border-radius: 1.5rem;
+  background: linear-gradient(120deg, #33284f, #221e39);
+}
+
 .overview h2 { font-size: clamp(1.9rem, 3.4vw, 2.75rem); line-height: 1.1 }
 .totals { display: grid; margin: .75rem 0 1.25rem; color: var(--muted-foreground) }
 .begin { min-width: 11rem; min-height: 3.25rem; font-size: 1.1rem }
@@ -34,6 +42,6 @@ legend { margin-bottom: .6rem; padding: 0; font: 500 1.3rem var(--font-heading) 
 
 @media (max-width: 56rem) {
   .tonight { grid-template-columns: minmax(0, 1fr); gap: 1.5rem }
-  .overview { padding: 1.25rem }
+  .overview { padding: .75rem .5rem .75rem 1.1rem }
   .begin { position: fixed; z-index: 1; inset: auto 1rem 1rem; box-shadow: 0 0 1.5rem 1rem var(--night) }
 }

@@ -6,6 +6,7 @@ import ../rules/plan { changes, has_gap_before }
 import ../rules/sequences { Sequence, steps_of }
 import ../words
 import ./body_map { BodyMap }
+import ./preview { Preview }
 import ./route { Route }
 import ./settings { Settings }
 
@@ -63,6 +64,7 @@ view Overview() {
         <Icon name={icons.play}/>"Begin"
       </button>
     </div>
+    <Preview planned={choices.planned}/>
   </div>
 }
 
