@@ -1,9 +1,11 @@
 // What she has chosen, which the browser keeps from one evening to the next.
 import json { Json }
 import storage
-import ./rules/poses { Joint }
-import ./rules/sequences { Sequence }
+import extra/sortable
+import ./rules/poses { Joint, Pose }
+import ./rules/sequences { Sequence, Stretch }
 import ./rules/session { Session }
+import ./rules/steps { Breaths }
 
 pub type Pace = Int where 4 <= it <= 10
 
@@ -20,7 +22,8 @@ data Choices {
   sore: List<Joint> = [],
   seconds_a_breath: Pace = 5,
   sound: Sound = :chimes,
-}
+  own: List<Stretch> = [],
+} where every stretch in own { own.count(other => other.pose == stretch.pose) == 1 }
 
 Choices is Json
 
@@ -30,7 +33,8 @@ pub live sequence = @saved.value.sequence
 pub live sore = Joint.all.filter(joint => @saved.value.sore.has(joint))
 pub live seconds_a_breath = @saved.value.seconds_a_breath
 pub live sound = @saved.value.sound
-pub live stretches = @sequence.stretches()
+pub live own = @saved.value.own
+pub live stretches = if @sequence == :own { @own } else { @sequence.stretches() }
 
 // The preview shows this very session, so it can't differ from the one that begins.
 pub live planned = Session(@stretches, @sore)
@@ -46,6 +50,27 @@ pub fn mark(joint: Joint, is_sore: Bool) {
     it.sore.retain(other => other != joint)
     if is_sore { it.sore.push(joint) }
   })
+}
+
+pub fn add(pose: Pose) {
+  @saved.change(it => {
+    if it.own.all(stretch => stretch.pose != pose) { it.own.push(Stretch { pose, breaths: 5 }) }
+  })
+}
+
+pub fn remove(pose: Pose) {
+  @saved.change(it => it.own.retain(stretch => stretch.pose != pose))
+}
+
+pub fn set_breaths(pose: Pose, breaths: Breaths) {
+  @saved.change(it => {
+    it.own =
+      it.own.map(stretch => if stretch.pose == pose { Stretch { pose, breaths } } else { stretch })
+  })
+}
+
+pub fn reorder(move: sortable.Move<Pose>) {
+  @saved.change(it => move.apply(edit it.own, stretch => stretch.pose))
 }
 
 // Rounds up, so that only a session that's over has no minutes left.

@@ -39,7 +39,7 @@ test "whatever is sore, every sequence leaves a session, and its stand-ins add n
   set_time_limit(120s)
   for bits in 0..256 {
     limits = Limits { sore: Joint.all.filter(joint => ((bits >> Int(joint)) & 1) == 1) }
-    for sequence in Sequence.all {
+    for sequence in Sequence.all.filter(other => other != :own) {
       wanted = steps_of(sequence.stretches())
       steps = plan([], wanted, limits)
       without_stand_ins = plan([], wanted.filter(step => limits.allows(step.pose())), limits)

@@ -12,6 +12,7 @@ pub table Sequence | title: Str       | summary: Str {
   desk             | "After the desk" | "Neck, shoulders, chest and a stiff spine"
   legs             | "Tired legs"     | "Hips and hamstrings, after a run or a long day"
   sleep            | "Before sleep"   | "Slow and quiet, and all on the floor"
+  own              | "Your own"       | "Whichever poses you pick from the library"
 }
 
 pub Sequence is Json
@@ -34,6 +35,7 @@ fn contents(sequence: Sequence) -> List<(Pose, Breaths)> {
       (:easy_seat, 5), (:child, 8), (:seated_twist, 5), (:happy_baby, 6), (:figure_four, 6),
       (:banana, 5), (:deep_rest, 15),
     ]
+    :own => []  // Hers is kept with her choices.
   }
 }
 

@@ -106,7 +106,7 @@ view Controls(session: Session, step: Step) {
     // It's one button, so that it keeps the focus as its job changes.
     <button
       class="primary"
-      autofocus
+      autofocus={practice.question is none}
       on.click={if session.is_at_gap() { practice.cross_gap() } else { practice.toggle_pause() }}
     >
       if session.is_at_gap() {

@@ -1,6 +1,7 @@
 // The page as it is between sessions.
 import icons { Icon }
 import widgets/tabs
+import ./editor { Editor }
 import ./library { Library }
 import ./tonight { Tonight }
 
@@ -12,7 +13,12 @@ table Tab | label: Str {
 pub view Home() {
   var tab = Tab.tonight
 
-  <main class="home">
+  fn show(other: Tab) {
+    @tab = other
+    Window.scroll_to("home")
+  }
+
+  <main id="home" class="home">
     <header>
       <hgroup>
         <h1><Icon name={icons.moon}/>"Flowing Stretch"</h1>
@@ -30,8 +36,10 @@ pub view Home() {
     </header>
     <tabs.Panel id="screens">
       match @tab {
-        :tonight => <Tonight/>
-        :library => <Library/>
+        :tonight => <Tonight on.pick_poses={show(:library)}/>
+        :library => <div class="library">
+          <Editor on.use={show(:tonight)}/><div><Library/></div>
+        </div>
       }
     </tabs.Panel>
   </main>

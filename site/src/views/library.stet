@@ -1,4 +1,6 @@
 // Every pose, with the joints that it loads and the poses that it leads into.
+import icons { Icon }
+import ../choices
 import ../rules/poses { Aim, Pose, loads }
 import ../rules/transitions { leads_to }
 import ../words
@@ -19,11 +21,22 @@ view PoseCard(pose: Pose) {
   live position = pose.positions()[0]
   live onward =
     Pose.all.filter(other => other != pose and leads_to(@position, other.positions()[0]))
+  live is_added = choices.own.any(stretch => stretch.pose == pose)
 
   <li class="pose" data-pose={pose.name}>
-    <Thumbnail position={@position}/>
+    <Portrait pose={pose}/>
     <div>
-      <h3>{pose.title}</h3>
+      <header>
+        <h3>{pose.title}</h3>
+        <button
+          class="icon small"
+          aria-label="Add {pose.title}"
+          aria-pressed={@is_added}
+          on.click={if @is_added { choices.remove(pose) } else { choices.add(pose) }}
+        >
+          <Icon name={if @is_added { icons.check } else { icons.plus }}/>
+        </button>
+      </header>
       <p class="loads">
         if loads(pose).is_empty() {
           "No weight on any joint"
@@ -34,4 +47,13 @@ view PoseCard(pose: Pose) {
       <p class="muted">"Leads to: {@onward.map(other => "{other.title}").join(" · ")}"</p>
     </div>
   </li>
+}
+
+// Not even the library draws a pose that would put weight on a sore joint.
+pub view Portrait(pose: Pose) {
+  if choices.planned.limits.spares(pose) {
+    <Thumbnail position={pose.positions()[0]}/>
+  } else {
+    <span class="not-today">"Not today"</span>
+  }
 }

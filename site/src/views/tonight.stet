@@ -10,7 +10,7 @@ import ./preview { Preview }
 import ./route { Route }
 import ./settings { Settings }
 
-pub view Tonight() {
+pub view Tonight(on.pick_poses) {
   <div class="tonight">
     <div class="questions">
       <fieldset>
@@ -28,6 +28,12 @@ pub view Tonight() {
     </div>
     <section class="plan" aria-label="Tonight’s plan">
       <Overview/>
+      if choices.sequence == :own {
+        <p class="row">
+          <button on.click={on.pick_poses()}>"Pick your poses"</button>
+          if choices.own.is_empty() { "Your sequence has none yet." }
+        </p>
+      }
       <Changes/>
       <Route session={choices.planned}/>
     </section>
@@ -60,7 +66,11 @@ view Overview() {
         <span>{@stretches.with_noun("stretch", "stretches")}</span>
         <span>{@connections.with_noun("connecting pose", "connecting poses")}</span>
       </p>
-      <button class="primary begin" on.click={practice.begin()}>
+      <button
+        class="primary begin"
+        disabled={choices.planned.is_over()}
+        on.click={practice.begin()}
+      >
         <Icon name={icons.play}/>"Begin"
       </button>
     </div>
