@@ -3,7 +3,7 @@
 @palette { color: #f2b872 }
 
 /* The page is for the evening, so it's always dark. */
-:root, :root .dark {
+:root:has(.dark) {
   --night: #171528;
   --dusk: #2b2547;
   --lamp: #f2b872;
@@ -12,7 +12,6 @@
 
   --background: var(--night);
   --foreground: #f6eee3;
-  --sidebar: var(--night);
   --card: #221e39;
   --popover: #221e39;
   --muted: var(--dusk);
@@ -20,7 +19,7 @@
   --accent: #3d3563;
   --muted-foreground: #b3abc9;
   --border: #393258;
-  --input: #837aa6;
+  --input: #968db8;
   --primary: var(--lamp);
   --primary-text: #f2b872;
   --ring: #f2b872;

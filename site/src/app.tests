@@ -80,3 +80,14 @@ test "the preview runs through the plan, names its gaps and starts over when it 
   wait(11s)
   expect tab.texts(css("figcaption")) == ["No listed transition to One-knee hug, left"]
 }
+
+test "every screen fits a phone" {
+  tab = open_tab("/")
+  tab.resize(360, 700)
+  for label in ["Poses", "Add Seated cat and cow", "Tonight", "Begin", "Something’s sore"] {
+    tab.click(label)
+    expect not tab.overflows_horizontally(css("html"))
+  }
+
+  expect not tab.overflows_horizontally(css("dialog"))
+}

@@ -18,6 +18,7 @@ pub data Detour { from: Position?, changes: List<Change> }
 
 pub var question: Question? = none
 pub var session: Session? = none
+pub var title = ""
 pub var is_paused = false
 
 // How far through the current breath she is, from 0 to 1.
@@ -31,6 +32,7 @@ pub live is_counting =
 
 pub fn begin() {
   @session = choices.planned
+  @title = choices.sequence.title
   @progress = 0.0
   @is_paused = false
 }

@@ -47,7 +47,7 @@ h1 { font-size: clamp(1.75rem, 3.6vw, 3.25rem); line-height: 1.05 }
 
 @media (max-width: 48rem), (max-height: 36rem) {
   .lead { gap: .5rem; max-width: none }
-  .instruction { gap: .15rem; min-height: 8rem }
+  .instruction { gap: .15rem; min-height: 7.5rem }
   .movement, .cue, .count span { font-size: 1rem }
   .count { min-height: 3rem; font-size: .85rem }
   .count strong { font-size: 1.35rem }

@@ -16,7 +16,7 @@ import ./stage { Stage }
 pub view Guide(session: Session) {
   step = session.current() else return
 
-  <main class="guide">
+  <main id="guide" class="guide" on.mount={Window.scroll_to("guide")}>
     <TopBar session={session}/>
     <div class="scene"><Scene session={session} step={step}/></div>
     <div class="lead">
@@ -36,7 +36,7 @@ view TopBar(session: Session) {
   <header>
     <button on.click={practice.ask(:end)}><Icon name={icons.x}/>"End"</button>
     <div>
-      <strong>{choices.sequence.title}</strong>
+      <strong>{practice.title}</strong>
       <span class="time-left">"{choices.minutes(session.breaths_left())} min left"</span>
       if not session.limits.sore.is_empty() {
         <span class="sparing">"No weight on {words.joints(session.limits.sore)}"</span>

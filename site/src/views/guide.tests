@@ -102,3 +102,10 @@ test "a whole session follows its plan, takes as long as it said and adds up its
   begin(tab)
   expect now(tab) == "Easy seat: Moving"
 }
+
+test "choosing another sequence in a second tab doesn't disturb a session" {
+  tab = open_tab("/")
+  begin(tab)
+  open_tab("/").click("Tired legs")
+  expect tab.is_visible("Evening unwind") and now(tab) == "Upward reach: Moving"
+}

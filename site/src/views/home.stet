@@ -42,5 +42,6 @@ pub view Home() {
         </div>
       }
     </tabs.Panel>
+    <footer class="muted">"This isn’t medical advice. Come out of any pose that hurts."</footer>
   </main>
 }

@@ -2,5 +2,5 @@
 figcaption { position: absolute; inset: auto 0 0; font-size: .85rem; color: var(--muted-foreground); text-align: center }
 
 @media (max-width: 36rem) {
-  .preview { height: 11.5rem }
+  .preview { height: 10.5rem }
 }

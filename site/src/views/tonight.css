@@ -3,6 +3,7 @@
 
 fieldset { display: grid; gap: .4rem; min-width: 0; margin: 0; padding: 0; border: 0 }
 legend { margin-bottom: .6rem; padding: 0; font: 500 1.3rem var(--font-heading) }
+fieldset > small { font-size: .8rem }
 
 .sequence {
   display: flex;
@@ -35,13 +36,19 @@ legend { margin-bottom: .6rem; padding: 0; font: 500 1.3rem var(--font-heading) 
 .begin { min-width: 11rem; min-height: 3.25rem; font-size: 1.1rem }
 
 .changes { display: grid; gap: .3rem; margin: 0; padding: 0; list-style: none; font-size: .9rem }
-.changes:empty { margin-bottom: -1.25rem }
+.changes:empty { position: absolute }
 .changes li { margin: 0 }
 .changes b { color: var(--stand-in) }
 .no-way { color: var(--sore) }
 
 @media (max-width: 56rem) {
   .tonight { grid-template-columns: minmax(0, 1fr); gap: 1.5rem }
-  .overview { padding: .75rem .5rem .75rem 1.1rem }
+  .plan { display: contents }
+  .overview { order: -1; padding: 0 .5rem .6rem 1.1rem }
+  .overview h2 { font-size: 1.6rem }
+  .totals { margin-bottom: 0; font-size: .9rem }
+  .sequences { display: flex; flex-flow: row wrap }
+  .sequence { flex-grow: 1; gap: .35rem; padding-inline: .5rem; font-size: .82rem }
+  .sequence small { display: none }
   .begin { position: fixed; z-index: 1; inset: auto 1rem 1rem; box-shadow: 0 0 1.5rem 1rem var(--night) }
 }

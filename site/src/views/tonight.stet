@@ -13,7 +13,7 @@ import ./settings { Settings }
 pub view Tonight(on.pick_poses) {
   <div class="tonight">
     <div class="questions">
-      <fieldset>
+      <fieldset class="sequences">
         <legend>"What would feel good?"</legend>
         for sequence in Sequence.all { <SequenceOption sequence={sequence}/> }
       </fieldset>
