@@ -91,3 +91,20 @@ test "every screen fits a phone" {
 
   expect not tab.overflows_horizontally(css("dialog"))
 }
+
+test "a mark counts even if the browser can't save it" {
+  tab = open_tab("/")
+  tab.set_storage_full(true)
+  expect route(tab).has("Cobra")
+  tab.click("Wrists")
+  tab.click("Begin")
+  expect tab.is_visible("No weight on wrists") and not route(tab).has("Cobra")
+}
+
+test "clicking around at random breaks nothing" {
+  set_time_limit(120s)
+  tab = open_tab("/")
+  tab.set_frame_rate(2)
+  tab.click(each("Tonight", "Poses", "Begin"))
+  tab.run_random_steps(40)
+}

@@ -1,5 +1,4 @@
-// A session that's under way. Its type carries the page's three rules, so no handler can break
-// them.
+// A session that's under way. Its type carries the page's rules, so no handler can break them.
 import ./limits { Limits }
 import ./plan { has_gap_before, is_joined_if_possible, plan }
 import ./poses { Joint, Pose, Position, loads }
@@ -35,7 +34,9 @@ pub type Session {
   }
 
 pub fn Session.new(stretches: [Stretch], sore: [Joint]) -> Session {
-  claim result.limits.sore == sore
+  claim result.limits.sore == sore and result.limits.declined.is_empty()
+  claim chosen_and_allowed(result.steps, result.limits)
+    == chosen_and_allowed(steps_of(stretches), result.limits)
   claim every step in result.steps {
     every joint in sore { not loads(step.pose()).has(joint) }
   }
@@ -55,7 +56,14 @@ pub fn Session.is_holding(self) -> Bool { @breath > 0 }
 
 pub fn Session.is_over(self) -> Bool { @at() == @steps.size }
 
-pub fn Session.is_at_gap(self) -> Bool { not @is_holding() and has_gap_before(@steps, @at()) }
+pub fn Session.is_at_gap(self) -> Bool {
+  // She's never led through a movement that isn't listed.
+  claim if not @is_holding() and @previous() is some(from) and @current() is some(to) {
+    result == not leads_to(from.position, to.position)
+  }
+
+  not @is_holding() and has_gap_before(@steps, @at())
+}
 
 // The position that the figure is shown moving out of. With none, it simply appears in the current
 // pose, since a made-up movement across a gap could show weight on anything.

@@ -93,3 +93,37 @@ test "someone who got into a pose ahead of the figure goes on from that pose" {
   session.rule_out(Limits { declined: [:cobra] }, :current)
   expect session.ahead() == ["Lying face down 1", "Sphinx 3"] and session.counted == [3, 0]
 }
+
+type Event = breaths(u8) | decline(ahead: u8, place: Place) | sore(joint: Joint, place: Place)
+
+// The type's claim is about each pose's total. This looks at every pair by itself.
+fn Session.has_even_pairs(self) -> Bool {
+  stretches = @steps.filter(step => step.is_stretch() and @limits.allows(step.pose()))
+  stretches.filter(step => step.pose().is_one_sided).chunks(2).all(pair => {
+    pair.map(step => step.position) == pair[0].pose().positions()
+      and pair[0].breaths == pair[1].breaths
+  })
+}
+
+test "whatever happens, the left side is followed by as long on the right, and the session ends" (
+  sequence: sequences.Sequence,
+  own: List<Stretch>,
+  events: List<Event>,
+) {
+  set_time_limit(120s)
+  var session = Session(sequence.stretches() + own, [])
+  for event in events {
+    match event {
+      :breaths(count) => session = session.after(count % 16)
+      :decline(ahead, place) => {
+        step = session.steps.get(session.at() + ahead % 4) else continue
+        session.rule_out(Limits { declined: [step.pose()] }, place)
+      }
+      :sore(joint, place) => session.rule_out(Limits { sore: [joint] }, place)
+    }
+
+    expect session.has_even_pairs()
+  }
+
+  expect session.after(session.breaths_left()).is_over()
+}

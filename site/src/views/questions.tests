@@ -124,3 +124,11 @@ test "marking joints that leave no way out says so at once" {
   // Flamingo and the squat are named, which leaves downward dog, pigeon and the bridge.
   expect tab.has_text(css(".toast"), " 3 more changes further on.")
 }
+
+test "after a reroute, the space bar pauses again" {
+  tab = tired_legs_after(1)
+  tab.click("Not this pose")
+  tab.press("enter")
+  tab.press("space")
+  expect now(tab) == "Mountain: Moving" and tab.is_visible("Paused")
+}
