@@ -28,6 +28,8 @@ test "the plan lists a sequence's stretches, its connecting poses and its length
     == ["About 8 minutes", "10 stretches", "10 connecting poses"]
   tab.type("Seconds a breath", "10")
   expect tab.is_visible("About 16 minutes")
+  tab.type("Seconds a breath", "6")
+  expect tab.is_visible("About 10 minutes")
 }
 
 test "marking a joint swaps the poses that load it, and unmarking it brings them back" {

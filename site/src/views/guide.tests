@@ -3,10 +3,17 @@ import ../helpers { begin, breathe, now, route }
 
 with test_tabs
 
-// How high the figure's head is drawn above the middle of the mat.
-fn head_height(tab: BrowserTab) -> F64 {
-  path = tab.attribute(css(".stage .trunk path:last-child"), "d") else panic("no head")
-  -(path.cut_last(' ').1?.to_float() else panic("not a path"))
+// Where a figure's head is drawn: how far right of the middle of the mat, and how far above it.
+fn head(tab: BrowserTab, picture: Str) -> (F64, F64) {
+  path = tab.attribute(css("{picture} .trunk path:last-child"), "d") else panic("no head")
+  numbers = path[1..].cut('L').0.words().list().filter_map(word => word.to_float())
+  (numbers[0], -numbers[1])
+}
+
+fn head_height(tab: BrowserTab) -> F64 { head(tab, ".stage").1 }
+
+fn moon_radius(tab: BrowserTab) -> F64 {
+  tab.attribute(css(".stage .moon"), "r")?.to_float() else panic("no moon")
 }
 
 test "a session counts the same breaths on each side" {
@@ -28,7 +35,7 @@ test "a breath goes in and then out, and lights a bead" {
   tab = open_tab("/")
   begin(tab)
   breathe(2)
-  expect tab.is_visible("Breathe in")
+  expect tab.is_visible("Breathe in") and moon_radius(tab) > 88.0
   expect tab.count(css(".bead")) == 3 and tab.count(css(".bead.lit")) == 2
   wait(2s)
   expect tab.is_visible("Breathe out")
@@ -47,7 +54,9 @@ test "the figure moves through the transition that the words describe" {
   begin(tab)
   breathe(13)
   expect now(tab) == "Mountain: Breath 1 of 1" and head_height(tab) > 135.0
-  wait(6s)
+  wait(4s)
+  expect tab.is_visible("Fold forward") and head_height(tab) > 125.0
+  wait(2s)
   expect tab.is_visible("Fold forward") and 50.0 < head_height(tab) < 125.0
   wait(4s)
   expect now(tab) == "Forward fold: Breath 1 of 5" and head_height(tab) < 30.0
@@ -108,4 +117,14 @@ test "choosing another sequence in a second tab doesn't disturb a session" {
   begin(tab)
   open_tab("/").click("Tired legs")
   expect tab.is_visible("Evening unwind") and now(tab) == "Upward reach: Moving"
+}
+
+test "the figure faces her, so it leans to its left on the right of the picture" {
+  tab = open_tab("/")
+  begin(tab)
+  breathe(5)
+  expect now(tab) == "Standing side bend, left: Breath 1 of 3" and head(tab, ".stage").0 > 15.0
+  expect head(tab, ".stop:nth-child(1)").0 > 15.0 and head(tab, ".stop:nth-child(2)").0 < -15.0
+  breathe(4)
+  expect head(tab, ".stage").0 < -15.0
 }
