@@ -1,11 +1,11 @@
-import ../rules/poses { Pose, Position, loads }
+import ../rules/poses { Position, loads }
 import ../rules/transitions { leads_to }
 import ./camera { Point }
 import ./helpers { props }
 import ./shapes { shape_of }
 
 fn transitions() -> List<(Position, Position)> {
-  all = Pose.all.flat_map(pose => pose.positions())
+  all = Position.all()
   all.flat_map(from => all.filter(to => leads_to(from, to)).map(to => (from, to)))
 }
 

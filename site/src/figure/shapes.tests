@@ -8,7 +8,7 @@ test "the geometry can tell what a drawing rests on" {
 }
 
 test "no pose is drawn resting on a joint that the library doesn't list for it" {
-  for position in Pose.all.flat_map(pose => pose.positions()) {
+  for position in Position.all() {
     resting_on = props(shape_of(position)) + props(shape_of(position, fullness: 1.0))
     expect (position, resting_on.filter(joint => not loads(position.pose).has(joint)))
       == (position, [])

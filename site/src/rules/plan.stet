@@ -23,15 +23,6 @@ pub fn plan(behind: [Step], wanted: [Step], limits: Limits) -> List<Step> {
   stretches = substitute(behind, wanted, limits)
   var planned = List<Step>()
   for at, stretch in stretches {
-    invariant every step in planned { limits.allows(step.pose()) }
-    invariant every i in 1..planned.size {
-      is_joined_if_possible(planned[i - 1], planned[i], limits)
-    }
-
-    invariant if behind.size > 0 and planned.size > 0 {
-      is_joined_if_possible(behind[behind.size - 1], planned[0], limits)
-    }
-
     invariant every pose: Pose { imbalance(planned, pose) == imbalance(stretches[..at], pose) }
     invariant chosen_and_allowed(planned, limits) == chosen_and_allowed(stretches[..at], limits)
 

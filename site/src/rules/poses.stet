@@ -118,6 +118,13 @@ pub fn Pose.positions(self) -> List<Position> {
   [Position { pose: self, side: :left }, Position { pose: self, side: :right }]
 }
 
+pub fn Position.all() -> List<Position> {
+  claim every position: Position { result.has(position) }
+
+  prove every position: Position { position.pose.positions().has(position) }
+  Pose.all.flat_map(pose => pose.positions())
+}
+
 pub fn Position.title(self) -> Text {
   if @side == :both { @pose.title } else { "{@pose.title}, {@side.name}" }
 }

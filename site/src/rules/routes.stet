@@ -1,6 +1,6 @@
 // Finds the connecting poses between two positions.
 import ./limits { Limits }
-import ./poses { Pose, Position }
+import ./poses { Position }
 import ./transitions { leads_to }
 
 // A route never passes through a one-sided pose, which would give that side an extra breath.
@@ -62,8 +62,7 @@ fn neighbors(here: Position, limits: Limits) -> List<Position> {
     result.has(position) == (can_pass_through(position, limits) and leads_to(here, position))
   }
 
-  Pose.all
-    .flat_map(pose => pose.positions())
+  Position.all()
     .filter(position => can_pass_through(position, limits) and leads_to(here, position))
     .sorted_by(position => position.pose.aim is not :base | :rest)
 }

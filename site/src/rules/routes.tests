@@ -1,3 +1,5 @@
+import ./poses { Pose }
+
 fn route(from: Pose, to: Pose, limits: Limits) -> List<Pose>? {
   via = try find_route(Position { pose: from }, Position { pose: to }, limits)
   via.map(position => position.pose)
@@ -25,7 +27,7 @@ test "a route doesn't pass through a one-sided pose, even if that's the only way
 
 test "with nothing ruled out, every pose can be reached and left" {
   mountain = Position { pose: :mountain }
-  for position in Pose.all.flat_map(pose => pose.positions()) {
+  for position in Position.all() {
     expect find_route(mountain, position, Limits {}) is not none
     expect find_route(position, mountain, Limits {}) is not none
   }

@@ -47,11 +47,7 @@ pub fn steps_of(stretches: [Stretch]) -> List<Step> {
   claim every pose: Pose { imbalance(result, pose) == 0 }
 
   var steps = List<Step>()
-  for stretch in stretches {
-    invariant every pose: Pose { imbalance(steps, pose) == 0 }
-
-    steps.extend(hold(stretch.pose, stretch.breaths, :chosen))
-  }
+  for stretch in stretches { steps.extend(hold(stretch.pose, stretch.breaths, :chosen)) }
 
   steps
 }
