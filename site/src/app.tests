@@ -45,6 +45,19 @@ test "marking a joint swaps the poses that load it, and unmarking it brings them
   expect route(tab) == before and tab.count(css(".changes li")) == 0
 }
 
+test "a sore neck keeps her out of the bridge, the needle and the neck release" {
+  (sequence, pose) = each(
+    ("Tired legs", "Bridge"),
+    ("After the desk", "Thread the needle"),
+    ("After the desk", "Neck release"),
+  )
+  tab = open_tab("/")
+  tab.click(sequence)
+  expect route(tab).any(name => name.starts_with(pose))
+  tab.click("Neck")
+  expect not route(tab).any(name => name.starts_with(pose))
+}
+
 test "the plan says where it has no transition, and what it left out" {
   tab = open_tab("/")
   tab.click("Wrists")

@@ -16,5 +16,10 @@ pub fn props(shape: Shape) -> List<Joint> {
     found.push(:ankles)
   }
 
+  // With her hips in the air and a shoulder on the floor, her weight runs down into her neck.
+  is_on_a_shoulder = body.hips().y > 20.0 and body.arms.any(arm => arm.root.y < 6.0)
+  if is_on_a_shoulder { found.push(:neck) }
+  if is_on_a_shoulder or found.has(:wrists) or found.has(:elbows) { found.push(:shoulders) }
+
   found
 }

@@ -2,9 +2,12 @@ import ../rules/poses { loads }
 import ./helpers { props }
 
 test "the geometry can tell what a drawing rests on" {
-  expect props(shape_of(Position { pose: :all_fours })) == [:wrists, :knees]
-  expect props(shape_of(Position { pose: :down_dog })) == [:wrists, :ankles]
-  expect props(shape_of(Position { pose: :sphinx })) == [:elbows]
+  expect props(shape_of(Position { pose: :all_fours })) == [:wrists, :knees, :shoulders]
+  expect props(shape_of(Position { pose: :down_dog })) == [:wrists, :ankles, :shoulders]
+  expect props(shape_of(Position { pose: :sphinx })) == [:elbows, :shoulders]
+  expect props(shape_of(Position { pose: :bridge })) == [:ankles, :neck, :shoulders]
+  expect props(shape_of(Position { pose: :needle, side: :left }))
+    == [:wrists, :knees, :neck, :shoulders]
 }
 
 test "no pose is drawn resting on a joint that the library doesn't list for it" {
