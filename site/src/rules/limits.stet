@@ -14,7 +14,12 @@ pub fn Limits.spares(self, pose: Pose) -> Bool {
   not loads(pose).any(joint => @sore.has(joint))
 }
 
-pub fn Limits.allows(self, pose: Pose) -> Bool { @spares(pose) and not @declined.has(pose) }
+pub fn Limits.allows(self, pose: Pose) -> Bool {
+  // The session's claims are all worded with this function, so it needs one of its own.
+  claim result == not (@declined.has(pose) or any joint in loads(pose) { @sore.has(joint) })
+
+  @spares(pose) and not @declined.has(pose)
+}
 
 test "a pose is ruled out by any one sore joint, or by being declined" {
   limits = Limits { sore: [:neck, :wrists], declined: [:butterfly] }

@@ -15,7 +15,9 @@ pub spec fn end_of(from: Position, via: [Position]) -> Position {
 
 pub spec fn is_walk(from: Position, via: [Position], limits: Limits) -> Bool {
   every i in 0..via.size {
-    can_pass_through(via[i], limits) and leads_to(if i == 0 { from } else { via[i - 1] }, via[i])
+    via[i].side == :both
+      and limits.allows(via[i].pose)
+      and leads_to(if i == 0 { from } else { via[i - 1] }, via[i])
   }
 }
 

@@ -35,6 +35,7 @@ pub type Session {
 
 pub fn Session.new(stretches: [Stretch], sore: [Joint]) -> Session {
   claim result.limits.sore == sore and result.limits.declined.is_empty()
+  claim result.counted.is_empty() and result.breath == 0
   claim chosen_and_allowed(result.steps, result.limits)
     == chosen_and_allowed(steps_of(stretches), result.limits)
   claim every step in result.steps {
@@ -83,6 +84,14 @@ pub fn Session.shown_leaving(self) -> Position? {
 pub fn Session.breathe(edit self) {
   claim @steps == old @steps and @limits == old @limits
 
+  // No breath is skipped, and a step ends only once all of its breaths have been counted.
+  claim match old @current() {
+    none => identical(self, old self)
+    some(step) if old @breath == step.breaths =>
+      @counted == old @counted + [step.breaths] and @breath == 0
+    some(_) => @counted == old @counted and @breath == old @breath + 1
+  }
+
   step = @current() else return
   if @breath < step.breaths {
     @breath += 1
@@ -119,6 +128,7 @@ pub fn Session.rule_out(edit self, more: Limits, place: Place) {
   claim @limits.sore == old @limits.sore + more.sore
   claim @limits.declined == old @limits.declined + more.declined
   claim is_rerouted(old self, self, old @entered(place))
+  claim keeps_count(old self, self, place)
 
   limits = Limits { sore: @limits.sore + more.sore, declined: @limits.declined + more.declined }
   (at, entered) = (@at(), @entered(place))
@@ -140,4 +150,20 @@ pub spec fn is_rerouted(before: Session, after: Session, entered: Int) -> Bool {
     and after.steps[..entered] == before.steps[..entered]
     and chosen_and_allowed(after.steps[entered..], after.limits)
       == chosen_and_allowed(before.steps[entered..], after.limits)
+}
+
+// If she may stay in the pose that she's in, the count goes on from where it was. If she has to
+// leave, it gets the breaths that she finished. The counts of earlier steps never change.
+pub spec fn keeps_count(before: Session, after: Session, place: Place) -> Bool {
+  at = before.counted.size
+  if place == :previous or at == before.steps.size {
+    after.counted == before.counted and after.breath == 0
+  } else if after.limits.allows(before.steps[at].pose()) {
+    after.counted == before.counted
+      and after.current() == before.steps[at]
+      and after.breath == if before.breath == 0 { 1 } else { before.breath }
+  } else {
+    finished = if before.breath == 0 { 0 } else { before.breath - 1 }
+    after.counted == before.counted + [finished] and after.breath == 0
+  }
 }
