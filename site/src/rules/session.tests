@@ -94,6 +94,13 @@ test "someone who got into a pose ahead of the figure goes on from that pose" {
   expect session.ahead() == ["Lying face down 1", "Sphinx 3"] and session.counted == [3, 0]
 }
 
+test "a stand-in doesn't repeat the stretch that she left by a connecting pose" {
+  var session = session_of([:sphinx, :cobra], sore: [:hips, :ankles]).after(5)
+  expect session.ahead() == ["Lying face down 1", "Cobra 3"]
+  session.decline(:cobra)
+  expect session.ahead() == ["Lying face down 1"]
+}
+
 type Event = breaths(u8) | decline(ahead: u8, place: Place) | sore(joint: Joint, place: Place)
 
 // The type's claim is about each pose's total. This looks at every pair by itself.

@@ -64,33 +64,30 @@ data Cost { is_pointless: Bool, gaps: Int, repeats: Int, connections: Int }
 Cost is Ordered
 
 fn cost(pose: Pose, before: [Step], after: [Step], limits: Limits) -> Cost {
-  // Transitions work both ways and on either side, so one position can speak for the pose.
-  position = pose.positions()[0]
-  beside = before.last_items(1).list() + after.first_items(1).list()
-  routes = beside.filter_map(step => find_route(step.position, position, limits))
-  gaps = beside.size - routes.size
-  is_beside_itself = beside.any(step => step.is_stretch() and step.pose() == pose)
+  positions = pose.positions()
+  (first, last) = (positions[0], positions[positions.size - 1])
+  (from, to) = (before.last()?.position, after.first()?.position)
+  (way_in, way_out) = (distance(from, first, limits), distance(last, to, limits))
+  gaps = [way_in, distance(first, last, limits), way_out].count(way => way is none)
+  gaps_anyway = if distance(from, to, limits) is none { 1 } else { 0 }
+  beside = [before.last_where(step => step.is_stretch()), after.first()]
   Cost {
-    is_pointless: is_beside_itself or gaps > gaps_anyway(before, after, limits),
+    is_pointless: beside.any(step => step?.pose() == pose) or gaps > gaps_anyway,
     gaps,
-    repeats: times_held(before, position) + times_held(after, position),
-    connections: routes.sum(via => Int(via.size)),
+    repeats: times_held(before, first) + times_held(after, first),
+    connections: (way_in else 0) + (way_out else 0),
   }
 }
 
-// The gaps that there would be with no stand-in, since one is never worth another gap.
-fn gaps_anyway(before: [Step], after: [Step], limits: Limits) -> Int {
-  from = before.last()?.position else return 0
+// How many connecting poses it takes to get from one position to another, or none if there's a gap.
+// There's no `from` at the start of a session, and no `to` at its end.
+fn distance(from: Position?, to: Position?, limits: Limits) -> Size? {
+  start = from else return 0
+  if to is some(finish) { return find_route(start, finish, limits)?.size }
 
   // Even with nothing more to do, she has to get from her last stretch to somewhere restful.
-  onward: List<Position> = match after.first() {
-    some(step) => [step.position]
-    none => Pose.all
-      .filter(pose => pose.aim == :rest and limits.allows(pose))
-      .flat_map(pose => pose.positions())
-  }
-
-  if onward.any(to => find_route(from, to, limits) is not none) { 0 } else { 1 }
+  restful = Position.all().filter(it => it.pose.aim == :rest and limits.allows(it.pose))
+  if restful.any(finish => find_route(start, finish, limits) is not none) { 0 } else { none }
 }
 
 fn times_held(steps: [Step], position: Position) -> Int {

@@ -49,3 +49,16 @@ test "a gap is better than ending a session in a pose that has no way out" {
   expect substituted([:down_dog, :easy_seat], Limits { sore: [:back, :knees] })
     == ["Downward dog", "Mountain"]
 }
+
+test "a stand-in isn't used if there would be a gap between its two sides" {
+  limits = Limits { sore: [:back, :wrists], declined: [:lie] }
+  in_lie = hold(:lie, 1, :chosen)
+  expect substitute(in_lie, hold(:seated_fold, 4, :chosen), limits) == []
+  expect substituted([:bridge], Limits { declined: [:bridge, :mountain] })
+    == ["Low lunge, left", "Low lunge, right"]
+}
+
+test "a session doesn't end in a stand-in that has no way out" {
+  expect substituted([:forward_fold], Limits { sore: [:back, :knees] })
+    == ["Lying leg stretch, left", "Lying leg stretch, right"]
+}
