@@ -59,10 +59,9 @@ pub fn rule_out(more: Limits, place: Place) -> Detour? {
   for joint in more.sore { choices.mark(joint, true) }
   @question = none
   @session = after
-  entered = before.entered(place)
   Detour {
-    from: before.steps.get(entered - 1)?.position,
-    changes: changes(before.steps[before.at()..], after.steps[entered..], after.limits),
+    from: before.steps.get(before.entered(place) - 1)?.position,
+    changes: changes(before.steps[before.at()..], after.steps[after.at()..]),
   }
 }
 

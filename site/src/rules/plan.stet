@@ -57,14 +57,14 @@ pub fn has_gap_before(steps: [Step], at: Int) -> Bool {
   0 < at < steps.size and not leads_to(steps[at - 1].position, steps[at].position)
 }
 
-// What became of a stretch that's ruled out. It was left out if it has no stand-ins.
+// What became of a stretch that's no longer planned. It was left out if it has no stand-ins.
 pub data Change { key pose: Pose, stand_ins: List<Pose> }
 
-pub fn changes(wanted: [Step], planned: [Step], limits: Limits) -> List<Change> {
-  ruled_out = wanted.filter(step => step.is_stretch() and not limits.allows(step.pose()))
-  poses_of(ruled_out).map(pose => {
+pub fn changes(wanted: [Step], planned: [Step]) -> List<Change> {
+  gone = wanted.filter(step => step.is_stretch() and not planned.has(step))
+  poses_of(gone).map(pose => {
     purposes =
-      ruled_out.filter(step => step.pose() == pose).map(step => Purpose.stand_in(step.original()))
+      gone.filter(step => step.pose() == pose).map(step => Purpose.stand_in(step.original()))
     Change { pose, stand_ins: poses_of(planned.filter(step => purposes.has(step.purpose))) }
   })
 }

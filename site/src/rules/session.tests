@@ -101,6 +101,29 @@ test "a stand-in doesn't repeat the stretch that she left by a connecting pose" 
   expect session.ahead() == ["Lying face down 1"]
 }
 
+test "a stand-in is dropped once the way to it is ruled out" {
+  var session = session_of([:lie, :cobra, :deep_rest], sore: [:elbows])
+  expect session.ahead().has("Seated cactus 3")
+  session.decline(:sit)
+  expect session.ahead().has("Seated cactus 3")
+  session.decline(:long_sit)
+  expect session.ahead() == ["Lying, knees up 3", "Deep rest 3"]
+}
+
+test "a stand-in is dropped once nothing separates it from the same stretch" {
+  var session = session_of([:cobra, :long_stretch, :sphinx], sore: [:wrists, :hips, :ankles])
+  expect session.ahead().count(step => step == "Sphinx 3") == 2
+  session.decline(:long_stretch)
+  expect session.ahead() == ["Sphinx 3"]
+}
+
+test "a stand-in that's done on one side is done on the other, even across a gap" {
+  var session = session_of([:seated_fold], sore: [:hips]).after(2)
+  session.decline(:lie)
+  expect session.ahead() == ["Lying leg stretch, left 3", "Lying leg stretch, right 3"]
+  expect session.after(2).is_at_gap()
+}
+
 type Event = breaths(u8) | decline(ahead: u8, place: Place) | sore(joint: Joint, place: Place)
 
 // The type's claim is about each pose's total. This looks at every pair by itself.

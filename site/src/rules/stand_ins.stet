@@ -5,7 +5,8 @@ import ./routes { find_route }
 import ./steps { Step, hold, imbalance }
 
 // Returns the stretches of `wanted`, with a stand-in, or else nothing, for each that's ruled out.
-// `behind` has the steps that lead up to them.
+// `behind` has the steps that lead up to them. A stand-in from an earlier plan is weighed again,
+// unless she has done its first side, since the way to it may have been ruled out since.
 pub fn substitute(behind: [Step], wanted: [Step], limits: Limits) -> List<Step> {
   claim every step in result { step.is_stretch() and limits.allows(step.pose()) }
   claim every pose: Pose {
@@ -24,9 +25,11 @@ pub fn substitute(behind: [Step], wanted: [Step], limits: Limits) -> List<Step> 
     invariant chosen_and_allowed(kept, limits) == chosen_and_allowed(wanted[..at], limits)
 
     if not step.is_stretch() { continue }
-    if limits.allows(step.pose()) {
+    is_second = is_second_of_pair(step, wanted[..at])
+    is_half_done = step.position.side == :right and not is_second
+    if limits.allows(step.pose()) and (step.purpose == :chosen or is_half_done) {
       kept.push(step)
-    } else if not is_second_of_pair(step, wanted[..at]) {
+    } else if not is_second {
       kept.extend(replacement(step, behind.list() + copy kept, wanted[at + 1..], limits))
     }
   }
@@ -52,11 +55,22 @@ fn replacement(step: Step, before: [Step], after: [Step], limits: Limits) -> Lis
   claim every other in result { other.pose().aim == step.pose().aim }
   claim every pose: Pose { imbalance(result, pose) == 0 }
 
-  still_to_come = after.filter(other => other.is_stretch() and limits.allows(other.pose()))
-  candidates = Pose.all.filter(pose => pose.aim == step.pose().aim and limits.allows(pose))
-  best = candidates.min_by(pose => cost(pose, before, still_to_come, limits)) else return []
-  if cost(best, before, still_to_come, limits).is_pointless { return [] }
+  to_come = after.filter(
+    other => other.is_stretch() and other.position.side != :right and limits.allows(other.pose())
+  )
+  best = best_stand_in(step.pose(), before, to_come, limits) else return []
   hold(best, step.breaths, :stand_in(step.original()))
+}
+
+// A stand-in that will still do keeps its place, so that a reroute changes no more than it must.
+fn best_stand_in(planned: Pose, before: [Step], after: [Step], limits: Limits) -> Pose? {
+  if limits.allows(planned) and not cost(planned, before, after, limits).is_pointless {
+    return planned
+  }
+
+  candidates = Pose.all.filter(pose => pose.aim == planned.aim and limits.allows(pose))
+  best = try candidates.min_by(pose => cost(pose, before, after, limits))
+  if cost(best, before, after, limits).is_pointless { none } else { best }
 }
 
 // What counts against a stand-in, from the most serious to the least.
@@ -66,11 +80,14 @@ Cost is Ordered
 fn cost(pose: Pose, before: [Step], after: [Step], limits: Limits) -> Cost {
   positions = pose.positions()
   (first, last) = (positions[0], positions[positions.size - 1])
-  (from, to) = (before.last()?.position, after.first()?.position)
+
+  // The stand-ins that come later may yet be dropped, so only a chosen stretch can be counted on.
+  next_chosen = after.first_where(step => step.purpose == :chosen)
+  (from, to) = (before.last()?.position, next_chosen?.position)
   (way_in, way_out) = (distance(from, first, limits), distance(last, to, limits))
   gaps = [way_in, distance(first, last, limits), way_out].count(way => way is none)
   gaps_anyway = if distance(from, to, limits) is none { 1 } else { 0 }
-  beside = [before.last_where(step => step.is_stretch()), after.first()]
+  beside = [before.last_where(step => step.is_stretch()), after.first(), next_chosen]
   Cost {
     is_pointless: beside.any(step => step?.pose() == pose) or gaps > gaps_anyway,
     gaps,

@@ -63,6 +63,24 @@ test "a later pose, and then its stand-in, can be declined without losing the co
   expect tab.texts(css(".original")) == ["for Pigeon"]
 }
 
+test "she's told when a stand-in goes because the way to it has gone" {
+  tab = open_tab("/")
+  for label in ["Elbows", "Poses", "Add Lying, knees up", "Add Cobra", "Use it tonight"] {
+    tab.click(label)
+  }
+
+  begin(tab)
+  breathe(1)
+  tab.click("Leave out Sitting, knees up")
+  tab.click("Find another way")
+  expect tab.has_text(css(".toast"), "Going on from Lying, knees up.")
+    and not tab.has_text(css(".toast"), "left out")
+  tab.click("Leave out Long sit")
+  tab.click("Find another way")
+  expect tab.has_text(css(".toasts"), "Seated cactus is left out.")
+  expect route(tab) == ["Lying, knees up"]
+}
+
 test "the very first pose can be declined" {
   tab = tired_legs_after(0)
   tab.click("Not this pose")

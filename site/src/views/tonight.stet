@@ -83,7 +83,7 @@ view Changes() {
   live limits = choices.planned.limits
 
   <ul class="changes" aria-live="polite">
-    for change in changes(steps_of(choices.stretches), @steps, @limits) {
+    for change in changes(steps_of(choices.stretches), @steps) {
       <li>
         if change.stand_ins.is_empty() {
           "{change.pose.title} is left out"
