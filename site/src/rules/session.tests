@@ -1,3 +1,5 @@
+import ./routes { find_route }
+
 fn session_of(poses: [Pose], sore: [Joint] = []) -> Session {
   Session(poses.map(pose => Stretch { pose, breaths: 3 }), sore)
 }
@@ -126,7 +128,6 @@ test "a stand-in that's done on one side is done on the other, even across a gap
 
 type Event = breaths(u8) | decline(ahead: u8, place: Place) | sore(joint: Joint, place: Place)
 
-// The type's claim is about each pose's total. This looks at every pair by itself.
 fn Session.has_even_pairs(self) -> Bool {
   stretches = @steps.filter(step => step.is_stretch() and @limits.allows(step.pose()))
   stretches.filter(step => step.pose().is_one_sided).chunks(2).all(pair => {
@@ -135,13 +136,92 @@ fn Session.has_even_pairs(self) -> Bool {
   })
 }
 
-test "whatever happens, the left side is followed by as long on the right, and the session ends" (
+// The stretches that she hasn't begun, and before them, any second side that she still has to do.
+fn Session.stretches_to_come(self) -> (List<Step>, List<Step>) {
+  stretches = @steps[@entered(@place())..].filter(step => step.is_stretch())
+  begun = if stretches.first()?.position.side == :right { 1 } else { 0 }
+  (stretches[..begun].list(), stretches[begun..].list())
+}
+
+fn Session.has_no_way_out_of(self, last: Step?) -> Bool {
+  from = last?.position else return false
+  [Pose.mountain, :sit, :easy_seat, :lie, :deep_rest].all(pose => {
+    not @limits.allows(pose) or find_route(from, Position { pose }, @limits) is none
+  })
+}
+
+// How many more gaps lie ahead than there would be with no stand-ins, not counting one that gets
+// her out of a last pose that has no way out.
+fn Session.gaps_added(self) -> Int {
+  entered = @entered(@place())
+  (begun, later) = @stretches_to_come()
+  bare =
+    @steps[..entered].last_items(1).list() + begun + later.filter(step => step.purpose == :chosen)
+  var added = 0
+  for at in entered..@steps.size {
+    if has_gap_before(@steps, at) { added += 1 }
+  }
+
+  for at in 1..bare.size {
+    if find_route(bare[at - 1].position, bare[at].position, @limits) is none { added -= 1 }
+  }
+
+  is_rescued = @has_no_way_out_of(bare.last()) and not @has_no_way_out_of(@steps.last())
+  if is_rescued { added - 1 } else { added }
+}
+
+fn Session.repeats_a_stretch(self) -> Bool {
+  stretches = @steps.filter(step => step.is_stretch())
+  for at in stretches.size - @stretches_to_come().1.size..stretches.size {
+    step = stretches[at]
+    if step.purpose == :chosen { continue }
+    if step.position.side != :right and stretches.get(at - 1)?.pose() == step.pose() { return true }
+    if step.position.side != :left and stretches.get(at + 1)?.pose() == step.pose() { return true }
+  }
+
+  false
+}
+
+// The promises that a session breaks, if it has just been planned or rerouted.
+fn Session.faults(self) -> List<Text> {
+  var faults = List<Text>(), again = copy self
+  if not @has_even_pairs() { faults.push("a pair is uneven") }
+  if @gaps_added() > 0 { faults.push("a stand-in adds a gap") }
+  if @repeats_a_stretch() { faults.push("a stand-in repeats the stretch beside it") }
+  again.rule_out(Limits {}, @place())
+  if again != self { faults.push("ruling out nothing changes the plan") }
+  faults
+}
+
+test "no reroute breaks a promise, from any step of any sequence" {
+  set_time_limit(120s)
+  sequence = each(sequences.Sequence.all.filter(other => other != :own))
+  var session = Session(sequence.stretches(), [each(Joint.wrists, :back, :knees)])
+  while not session.is_over() {
+    poses = Pose.all.filter(pose => session.steps[session.at()..].any(step => step.pose() == pose))
+    options = Joint.all.map(joint => Limits { sore: [joint] })
+      + poses.map(pose => Limits { declined: [pose] })
+    for more in options {
+      for place in Place.all {
+        var rerouted = copy session
+        rerouted.rule_out(more, place)
+        expect rerouted.faults().map(fault => (fault, session.at(), more, place)) == []
+      }
+    }
+
+    session = session.after(session.steps[session.at()].breaths + 1)
+  }
+}
+
+test "whatever happens, no promise is broken, and the session ends" (
   sequence: sequences.Sequence,
   own: List<Stretch>,
+  sore: Joint?,
   events: List<Event>,
 ) {
   set_time_limit(120s)
-  var session = Session(sequence.stretches() + own, [])
+  var session = Session(sequence.stretches() + own, Joint.all.filter(joint => joint == sore))
+  expect session.faults() == []
   for event in events {
     match event {
       :breaths(count) => session = session.after(count % 16)
@@ -152,7 +232,7 @@ test "whatever happens, the left side is followed by as long on the right, and t
       :sore(joint, place) => session.rule_out(Limits { sore: [joint] }, place)
     }
 
-    expect session.has_even_pairs()
+    expect session.faults() == []
   }
 
   expect session.after(session.breaths_left()).is_over()
