@@ -1,29 +1,29 @@
 // Turns the stretches that someone wants into steps that they can follow today.
 import ./limits { Limits }
+import ./pairs { is_paired }
 import ./poses { Pose, Position }
 import ./routes { find_route, is_cut_off }
 import ./stand_ins { chosen_and_allowed, substitute }
-import ./steps { Purpose, Step, imbalance }
+import ./steps { Purpose, Step, stretches_in }
 import ./transitions { leads_to }
 
 // Plans the steps that come after `behind`, which is empty at the start of a session.
 pub fn plan(behind: [Step], wanted: [Step], limits: Limits) -> List<Step> {
+  proved require is_paired(stretches_in(behind) + stretches_in(wanted), limits)
   claim every step in result { limits.allows(step.pose()) }
   claim every i in 1..result.size { is_joined_if_possible(result[i - 1], result[i], limits) }
   claim if behind.size > 0 and result.size > 0 {
     is_joined_if_possible(behind[behind.size - 1], result[0], limits)
   }
 
-  claim every pose: Pose {
-    if limits.allows(pose) { imbalance(result, pose) == imbalance(wanted, pose) }
-  }
-
+  claim is_paired(stretches_in(behind) + stretches_in(result), limits)
   claim chosen_and_allowed(result, limits) == chosen_and_allowed(wanted, limits)
 
-  stretches = substitute(behind, wanted, limits)
+  proof chosen_steps_are_stretches(wanted, limits)
+  stretches = substitute(behind, wanted.filter(step => step.is_stretch()), limits)
   var planned = List<Step>()
   for at, stretch in stretches {
-    invariant every pose: Pose { imbalance(planned, pose) == imbalance(stretches[..at], pose) }
+    invariant stretches_in(planned) == stretches[..at]
     invariant chosen_and_allowed(planned, limits) == chosen_and_allowed(stretches[..at], limits)
 
     previous = if planned.is_empty() { behind.last() } else { planned.last() }
@@ -34,6 +34,10 @@ pub fn plan(behind: [Step], wanted: [Step], limits: Limits) -> List<Step> {
   planned
 }
 
+proof fn chosen_steps_are_stretches(steps: [Step], limits: Limits) {
+  claim chosen_and_allowed(stretches_in(steps), limits) == chosen_and_allowed(steps, limits)
+}
+
 // Two steps may be left without a transition only if there's no route between them at all.
 pub spec fn is_joined_if_possible(from: Step, to: Step, limits: Limits) -> Bool {
   leads_to(from.position, to.position) or is_cut_off(from.position, to.position, limits)
@@ -41,11 +45,11 @@ pub spec fn is_joined_if_possible(from: Step, to: Step, limits: Limits) -> Bool 
 
 // The connecting steps that lead to a stretch, and then the stretch itself.
 fn approach(from: Step, stretch: Step, limits: Limits) -> List<Step> {
-  proved require limits.allows(stretch.pose())
+  proved require stretch.is_stretch() and limits.allows(stretch.pose())
   claim result.size > 0 and is_joined_if_possible(from, result[0], limits)
   claim every i in 1..result.size { is_joined_if_possible(result[i - 1], result[i], limits) }
   claim every step in result { limits.allows(step.pose()) }
-  claim every pose: Pose { imbalance(result, pose) == imbalance([stretch], pose) }
+  claim stretches_in(result) == [stretch]
   claim chosen_and_allowed(result, limits) == chosen_and_allowed([stretch], limits)
 
   via = find_route(from.position, stretch.position, limits) else return [stretch]

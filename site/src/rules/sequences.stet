@@ -1,7 +1,9 @@
 // The sequences on offer. Each names only its stretches, and the planner joins them up.
 import json { Json }
+import ./limits { Limits }
+import ./pairs { is_paired }
 import ./poses { Pose }
-import ./steps { Breaths, Step, hold, imbalance }
+import ./steps { Breaths, Step, hold, stretches_in }
 
 // The breaths are for each side, so a sequence has no way to favor one.
 pub data Stretch { pose: Pose, breaths: Breaths }
@@ -44,7 +46,8 @@ pub fn Sequence.stretches(self) -> List<Stretch> {
 }
 
 pub fn steps_of(stretches: [Stretch]) -> List<Step> {
-  claim every pose: Pose { imbalance(result, pose) == 0 }
+  claim every step in result { step.purpose == :chosen }
+  claim is_paired(result, Limits {})
 
   var steps = List<Step>()
   for stretch in stretches { steps.extend(hold(stretch.pose, stretch.breaths, :chosen)) }

@@ -1,10 +1,11 @@
 // A session that's under way. Its type carries the page's rules, so no handler can break them.
 import ./limits { Limits }
+import ./pairs { even_pairs_make_even_totals, is_paired }
 import ./plan { has_gap_before, is_joined_if_possible, plan }
 import ./poses { Joint, Pose, Position, loads }
 import ./sequences { Stretch, steps_of }
 import ./stand_ins { chosen_and_allowed }
-import ./steps { Step, imbalance }
+import ./steps { Step, imbalance, stretches_in }
 import ./transitions { leads_to }
 
 // Which step she is actually in.
@@ -28,6 +29,8 @@ pub type Session {
   claim every i in 1..@steps.size {
     i < @counted.size + min(@breath, 1) or is_joined_if_possible(@steps[i - 1], @steps[i], @limits)
   }
+  // The next stretch after a left side is its right side, with the same breaths.
+  claim is_paired(stretches_in(@steps), @limits)
   // From start to finish, a pose that isn't ruled out has the same breaths on each side.
   claim every pose: Pose {
     if @limits.allows(pose) { imbalance(@steps, pose) == 0 }
@@ -43,7 +46,9 @@ pub fn Session.new(stretches: [Stretch], sore: [Joint]) -> Session {
   }
 
   limits = Limits { sore: sore.list() }
-  Session { steps: plan([], steps_of(stretches), limits), limits }
+  steps = plan([], steps_of(stretches), limits)
+  proof even_pairs_make_even_totals(steps, limits)
+  Session { steps, limits }
 }
 
 // The index of the current step.
@@ -138,6 +143,7 @@ pub fn Session.rule_out(edit self, more: Limits, place: Place) {
   wanted = @steps[if can_stay { entered } else { at }..]
   behind = @steps[..entered].list()
   steps = behind + plan(behind, wanted, limits)
+  proof even_pairs_make_even_totals(steps, limits)
 
   // The breath during which she left doesn't count.
   counted = if entered > at and not can_stay { @counted + [max(@breath - 1, 0)] } else { @counted }

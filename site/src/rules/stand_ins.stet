@@ -1,35 +1,30 @@
 // Replaces the stretches that are ruled out.
 import ./limits { Limits }
+import ./pairs { is_paired }
 import ./poses { Pose, Position }
 import ./routes { find_route }
-import ./steps { Step, hold, imbalance }
+import ./steps { Step, hold, stretches_in }
 
-// Returns the stretches of `wanted`, with a stand-in, or else nothing, for each that's ruled out.
+// Returns the `wanted` stretches, with a stand-in, or else nothing, for each that's ruled out.
 // `behind` has the steps that lead up to them. A stand-in from an earlier plan is weighed again,
 // unless she has done its first side, since the way to it may have been ruled out since.
 pub fn substitute(behind: [Step], wanted: [Step], limits: Limits) -> List<Step> {
+  proved require every step in wanted { step.is_stretch() }
+  proved require is_paired(stretches_in(behind) + wanted, limits)
   claim every step in result { step.is_stretch() and limits.allows(step.pose()) }
-  claim every pose: Pose {
-    if limits.allows(pose) { imbalance(result, pose) == imbalance(wanted, pose) }
-  }
-
+  claim is_paired(stretches_in(behind) + result, limits)
   claim chosen_and_allowed(result, limits) == chosen_and_allowed(wanted, limits)
 
   var kept = List<Step>()
   for at, step in wanted {
     invariant every other in kept { other.is_stretch() and limits.allows(other.pose()) }
-    invariant every pose: Pose {
-      if limits.allows(pose) { imbalance(kept, pose) == imbalance(wanted[..at], pose) }
-    }
-
+    invariant is_paired(stretches_in(behind) + kept + owed(wanted, at, limits), limits)
     invariant chosen_and_allowed(kept, limits) == chosen_and_allowed(wanted[..at], limits)
 
-    if not step.is_stretch() { continue }
-    is_second = is_second_of_pair(step, wanted[..at])
-    is_half_done = step.position.side == :right and not is_second
-    if limits.allows(step.pose()) and (step.purpose == :chosen or is_half_done) {
+    if is_settled(wanted, at, limits) {
       kept.push(step)
-    } else if not is_second {
+    } else if step.position.side != :right or at == 0 {
+      // A pair gets one stand-in, at its left side, or at its right if the left has been done.
       kept.extend(replacement(step, behind.list() + copy kept, wanted[at + 1..], limits))
     }
   }
@@ -41,9 +36,24 @@ pub spec fn chosen_and_allowed(steps: [Step], limits: Limits) -> [Step] {
   steps.filter(step => step.purpose == :chosen and limits.allows(step.pose()))
 }
 
-// A pair gets one stand-in, at its left side, or at its right if the left has been done already.
-fn is_second_of_pair(step: Step, earlier: [Step]) -> Bool {
-  step.position.side == :right and earlier.any(other => other.is_stretch())
+// Whether a stretch has to stay as it is: it's allowed, and she chose it or has done its left side.
+fn is_settled(wanted: [Step], at: Int, limits: Limits) -> Bool {
+  require 0 <= at < wanted.size
+
+  step = wanted[at]
+  limits.allows(step.pose())
+    and (step.purpose == :chosen or (at == 0 and step.position.side == :right))
+}
+
+// The right side that has to come next, if there is one.
+spec fn owed(wanted: [Step], at: Int, limits: Limits) -> [Step] {
+  if 0 <= at < wanted.size
+      and wanted[at].position.side == :right
+      and is_settled(wanted, at, limits) {
+    [wanted[at]]
+  } else {
+    []
+  }
 }
 
 // A stand-in gets the breaths of the step that it replaces, on both sides if it has two.
@@ -53,7 +63,7 @@ fn replacement(step: Step, before: [Step], after: [Step], limits: Limits) -> Lis
   }
 
   claim every other in result { other.pose().aim == step.pose().aim }
-  claim every pose: Pose { imbalance(result, pose) == 0 }
+  claim is_paired(result, limits)
 
   to_come = after.filter(
     other => other.is_stretch() and other.position.side != :right and limits.allows(other.pose())

@@ -1,4 +1,5 @@
 // A step is one position of a session, with the breaths that are planned for it.
+import ./pairs { is_pair }
 import ./poses { Pose, Position, Side }
 
 pub const most_breaths = 30
@@ -22,6 +23,8 @@ pub fn Step.original(self) -> Pose {
   if @purpose is :stand_in(pose) { pose } else { @pose() }
 }
 
+pub spec fn stretches_in(steps: [Step]) -> [Step] { steps.filter(step => step.is_stretch()) }
+
 // How many more breaths these steps plan for a pose on the left than on the right.
 pub spec fn imbalance(steps: [Step], pose: Pose) -> Int {
   steps.sum(step => breaths_on(step, pose, :left) - breaths_on(step, pose, :right))
@@ -38,7 +41,11 @@ pub fn hold(pose: Pose, breaths: Breaths, purpose: Purpose) -> List<Step> {
     step.pose() == pose and step.breaths == breaths and step.purpose == purpose
   }
 
-  claim every other: Pose { imbalance(result, other) == 0 }
+  claim if pose.is_one_sided {
+    result.size == 2 and is_pair(result[0], result[1])
+  } else {
+    result.size == 1
+  }
 
   pose.positions().map(position => Step { position, breaths, purpose })
 }
