@@ -3,7 +3,7 @@ import ./limits { Limits }
 import ./pairs { is_paired }
 import ./poses { Pose, Position }
 import ./routes { find_route, is_cut_off }
-import ./stand_ins { chosen_and_allowed, substitute }
+import ./stand_ins { chosen_and_allowed, substitute, takes_the_place_of }
 import ./steps { Purpose, Step, stretches_in }
 import ./transitions { leads_to }
 
@@ -14,6 +14,10 @@ pub fn plan(behind: [Step], wanted: [Step], limits: Limits) -> List<Step> {
   claim every i in 1..result.size { is_joined_if_possible(result[i - 1], result[i], limits) }
   claim if behind.size > 0 and result.size > 0 {
     is_joined_if_possible(behind[behind.size - 1], result[0], limits)
+  }
+
+  claim every step in stretches_in(result) {
+    any other in stretches_in(wanted) { takes_the_place_of(step, other, limits) }
   }
 
   claim is_paired(stretches_in(behind) + stretches_in(result), limits)

@@ -46,7 +46,11 @@ pub fn Sequence.stretches(self) -> List<Stretch> {
 }
 
 pub fn steps_of(stretches: [Stretch]) -> List<Step> {
-  claim every step in result { step.purpose == :chosen }
+  claim result == stretches.flat_map(stretch => hold(stretch.pose, stretch.breaths, :chosen))
+  claim every step in result {
+    step.purpose == :chosen and stretches.has(Stretch { pose: step.pose(), breaths: step.breaths })
+  }
+
   claim is_paired(result, Limits {})
 
   var steps = List<Step>()

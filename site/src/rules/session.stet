@@ -4,7 +4,7 @@ import ./pairs { even_pairs_make_even_totals, is_paired }
 import ./plan { has_gap_before, is_joined_if_possible, plan }
 import ./poses { Joint, Pose, Position, loads }
 import ./sequences { Stretch, steps_of }
-import ./stand_ins { chosen_and_allowed }
+import ./stand_ins { chosen_and_allowed, takes_the_place_of }
 import ./steps { Step, imbalance, stretches_in }
 import ./transitions { leads_to }
 
@@ -18,6 +18,8 @@ pub type Session {
   pub readonly counted: List<Int> = [],
   // Which breath of the current step this is. It's 0 during the movement into it.
   pub readonly breath: Int = 0,
+  // The sequence that she picked.
+  pub readonly asked_for: List<Stretch>,
 }
   claim @counted.size <= @steps.size and 0 <= @breath
   claim if @breath > 0 {
@@ -35,9 +37,20 @@ pub type Session {
   claim every pose: Pose {
     if @limits.allows(pose) { imbalance(@steps, pose) == 0 }
   }
+  // However many stand-ins there have been, a stretch has the aim and breaths that she asked for.
+  claim every step in @steps {
+    not step.is_stretch() or is_as_asked(step, @asked_for, @limits)
+  }
+
+pub spec fn is_as_asked(step: Step, asked_for: [Stretch], limits: Limits) -> Bool {
+  asked_for.has(Stretch { pose: step.original(), breaths: step.breaths })
+    and step.pose().aim == step.original().aim
+    and (step.purpose == :chosen or not limits.allows(step.original()))
+}
 
 pub fn Session.new(stretches: [Stretch], sore: [Joint]) -> Session {
   claim result.limits.sore == sore and result.limits.declined.is_empty()
+  claim result.asked_for == stretches
   claim result.counted.is_empty() and result.breath == 0
   claim chosen_and_allowed(result.steps, result.limits)
     == chosen_and_allowed(steps_of(stretches), result.limits)
@@ -48,7 +61,7 @@ pub fn Session.new(stretches: [Stretch], sore: [Joint]) -> Session {
   limits = Limits { sore: sore.list() }
   steps = plan([], steps_of(stretches), limits)
   proof even_pairs_make_even_totals(steps, limits)
-  Session { steps, limits }
+  Session { steps, limits, asked_for: stretches.list() }
 }
 
 // The index of the current step.
@@ -87,7 +100,7 @@ pub fn Session.shown_leaving(self) -> Position? {
 
 // Moves on by one breath. The movement into a pose takes one, which isn't counted toward the pose.
 pub fn Session.breathe(edit self) {
-  claim @steps == old @steps and @limits == old @limits
+  claim @steps == old @steps and @limits == old @limits and @asked_for == old @asked_for
 
   // No breath is skipped, and a step ends only once all of its breaths have been counted.
   claim match old @current() {
@@ -132,6 +145,7 @@ pub fn Session.entered(self, place: Place) -> Int {
 pub fn Session.rule_out(edit self, more: Limits, place: Place) {
   claim @limits.sore == old @limits.sore + more.sore
   claim @limits.declined == old @limits.declined + more.declined
+  claim @asked_for == old @asked_for
   claim is_rerouted(old self, self, old @entered(place))
   claim keeps_count(old self, self, place)
 
@@ -142,12 +156,15 @@ pub fn Session.rule_out(edit self, more: Limits, place: Place) {
   // A pose that she has to leave early is planned again, so that it gets a stand-in.
   wanted = @steps[if can_stay { entered } else { at }..]
   behind = @steps[..entered].list()
-  steps = behind + plan(behind, wanted, limits)
+  ahead = plan(behind, wanted, limits)
+  proof stand_ins_are_as_asked(ahead, wanted, @asked_for, limits)
+  steps = behind + ahead
   proof even_pairs_make_even_totals(steps, limits)
 
   // The breath during which she left doesn't count.
   counted = if entered > at and not can_stay { @counted + [max(@breath - 1, 0)] } else { @counted }
-  self = Session { limits, steps, counted, breath: if can_stay { max(@breath, 1) } else { 0 } }
+  breath = if can_stay { max(@breath, 1) } else { 0 }
+  self = Session { limits, steps, counted, breath, asked_for: @asked_for }
 }
 
 // The new route goes on from the last step that she entered, and loses no stretch that it can keep.
@@ -172,4 +189,26 @@ pub spec fn keeps_count(before: Session, after: Session, place: Place) -> Bool {
     finished = if before.breath == 0 { 0 } else { before.breath - 1 }
     after.counted == before.counted + [finished] and after.breath == 0
   }
+}
+
+proof fn stand_ins_are_as_asked(
+  planned: [Step],
+  wanted: [Step],
+  asked_for: [Stretch],
+  limits: Limits,
+) {
+  require every step in wanted {
+    not step.is_stretch() or is_as_asked(step, asked_for, limits)
+  }
+
+  require every step in stretches_in(planned) {
+    any other in stretches_in(wanted) { takes_the_place_of(step, other, limits) }
+  }
+
+  claim every step in planned {
+    not step.is_stretch() or is_as_asked(step, asked_for, limits)
+  }
+
+  prove every step in stretches_in(wanted) { is_as_asked(step, asked_for, limits) }
+  prove every step in stretches_in(planned) { is_as_asked(step, asked_for, limits) }
 }

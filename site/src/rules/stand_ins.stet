@@ -12,12 +12,20 @@ pub fn substitute(behind: [Step], wanted: [Step], limits: Limits) -> List<Step> 
   proved require every step in wanted { step.is_stretch() }
   proved require is_paired(stretches_in(behind) + wanted, limits)
   claim every step in result { step.is_stretch() and limits.allows(step.pose()) }
+  claim every step in result {
+    any other in wanted { takes_the_place_of(step, other, limits) }
+  }
+
   claim is_paired(stretches_in(behind) + result, limits)
   claim chosen_and_allowed(result, limits) == chosen_and_allowed(wanted, limits)
 
   var kept = List<Step>()
   for at, step in wanted {
     invariant every other in kept { other.is_stretch() and limits.allows(other.pose()) }
+    invariant every done in kept {
+      any other in wanted { takes_the_place_of(done, other, limits) }
+    }
+
     invariant is_paired(stretches_in(behind) + kept + owed(wanted, at, limits), limits)
     invariant chosen_and_allowed(kept, limits) == chosen_and_allowed(wanted[..at], limits)
 
@@ -34,6 +42,16 @@ pub fn substitute(behind: [Step], wanted: [Step], limits: Limits) -> List<Step> 
 
 pub spec fn chosen_and_allowed(steps: [Step], limits: Limits) -> [Step] {
   steps.filter(step => step.purpose == :chosen and limits.allows(step.pose()))
+}
+
+// Whether `step` is `other` itself, or else a stand-in for it with the same aim and breaths. A
+// chosen stretch has a stand-in only if it's ruled out.
+pub spec fn takes_the_place_of(step: Step, other: Step, limits: Limits) -> Bool {
+  step == other
+    or (step.purpose == :stand_in(other.original())
+      and step.pose().aim == other.pose().aim
+      and step.breaths == other.breaths
+      and (other.purpose != :chosen or not limits.allows(other.pose())))
 }
 
 // Whether a stretch has to stay as it is: it's allowed, and she chose it or has done its left side.
@@ -59,10 +77,13 @@ spec fn owed(wanted: [Step], at: Int, limits: Limits) -> [Step] {
 // A stand-in gets the breaths of the step that it replaces, on both sides if it has two.
 fn replacement(step: Step, before: [Step], after: [Step], limits: Limits) -> List<Step> {
   claim every other in result {
-    other.purpose is :stand_in(_) and limits.allows(other.pose())
+    other.purpose == :stand_in(step.original()) and limits.allows(other.pose())
   }
 
-  claim every other in result { other.pose().aim == step.pose().aim }
+  claim every other in result {
+    other.pose().aim == step.pose().aim and other.breaths == step.breaths
+  }
+
   claim is_paired(result, limits)
 
   to_come = after.filter(
