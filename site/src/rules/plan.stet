@@ -1,9 +1,10 @@
 // Turns the stretches that someone wants into steps that they can follow today.
+import ./gaps { gaps_add_up, gaps_along, is_gap }
 import ./limits { Limits }
 import ./pairs { is_paired }
 import ./poses { Pose, Position }
-import ./routes { find_route, is_cut_off }
-import ./stand_ins { chosen_and_allowed, substitute, takes_the_place_of }
+import ./routes { find_route, is_cut_off, is_route }
+import ./stand_ins { adds_no_gap, chosen_and_allowed, substitute, takes_the_place_of }
 import ./steps { Purpose, Step, stretches_in }
 import ./transitions { leads_to }
 
@@ -22,16 +23,23 @@ pub fn plan(behind: [Step], wanted: [Step], limits: Limits) -> List<Step> {
 
   claim is_paired(stretches_in(behind) + stretches_in(result), limits)
   claim chosen_and_allowed(result, limits) == chosen_and_allowed(wanted, limits)
+  claim adds_no_gap(behind, result, stretches_in(wanted), limits)
 
   proof chosen_steps_are_stretches(wanted, limits)
   stretches = substitute(behind, wanted.filter(step => step.is_stretch()), limits)
+  spec start = behind.last()?.position
   var planned = List<Step>()
   for at, stretch in stretches {
     invariant stretches_in(planned) == stretches[..at]
     invariant chosen_and_allowed(planned, limits) == chosen_and_allowed(stretches[..at], limits)
+    invariant planned.last() == stretches[..at].last()
+    invariant gaps_along(start, planned, none, limits)
+      == gaps_along(start, stretches[..at], none, limits)
 
     previous = if planned.is_empty() { behind.last() } else { planned.last() }
     leg = if previous is some(from) { approach(from, stretch, limits) } else { [stretch] }
+    proof gaps_add_up(start, planned, leg, none, limits)
+    proof gaps_add_up(start, stretches[..at], [stretch], none, limits)
     planned.extend(leg)
   }
 
@@ -55,9 +63,29 @@ fn approach(from: Step, stretch: Step, limits: Limits) -> List<Step> {
   claim every step in result { limits.allows(step.pose()) }
   claim stretches_in(result) == [stretch]
   claim chosen_and_allowed(result, limits) == chosen_and_allowed([stretch], limits)
+  claim result.last() == stretch
+  claim gaps_along(from.position, result, none, limits)
+    == gaps_along(from.position, [stretch], none, limits)
 
   via = find_route(from.position, stretch.position, limits) else return [stretch]
-  via.map(position => Step { position, breaths: 1, purpose: :connecting }) + [stretch]
+  connecting = via.map(position => Step { position, breaths: 1, purpose: :connecting })
+  proof a_route_has_no_gaps(from.position, connecting, stretch.position, limits)
+  connecting + [stretch]
+}
+
+proof fn a_route_has_no_gaps(from: Position, via: [Step], to: Position, limits: Limits) {
+  spec last = if via.size == 0 { from } else { via[via.size - 1].position }
+
+  require every i in 0..via.size {
+    leads_to(if i == 0 { from } else { via[i - 1].position }, via[i].position)
+  }
+
+  require leads_to(last, to)
+
+  claim gaps_along(from, via, to, limits) == 0
+
+  prove is_route(last, [], to, limits)
+  if via.size > 0 { a_route_has_no_gaps(from, via[..via.size - 1], last, limits) }
 }
 
 // Whether the library has no transition into the step at this index. The page has to say so.

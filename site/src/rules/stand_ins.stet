@@ -1,8 +1,8 @@
 // Replaces the stretches that are ruled out.
+import ./gaps { distance, gaps_add_up, gaps_along }
 import ./limits { Limits }
 import ./pairs { is_paired }
 import ./poses { Pose, Position }
-import ./routes { find_route }
 import ./steps { Step, hold, stretches_in }
 
 // Returns the `wanted` stretches, with a stand-in, or else nothing, for each that's ruled out.
@@ -18,7 +18,9 @@ pub fn substitute(behind: [Step], wanted: [Step], limits: Limits) -> List<Step> 
 
   claim is_paired(stretches_in(behind) + result, limits)
   claim chosen_and_allowed(result, limits) == chosen_and_allowed(wanted, limits)
+  claim adds_no_gap(behind, result, wanted, limits)
 
+  spec from = behind.last()?.position
   var kept = List<Step>()
   for at, step in wanted {
     invariant every other in kept { other.is_stretch() and limits.allows(other.pose()) }
@@ -28,12 +30,18 @@ pub fn substitute(behind: [Step], wanted: [Step], limits: Limits) -> List<Step> 
 
     invariant is_paired(stretches_in(behind) + kept + owed(wanted, at, limits), limits)
     invariant chosen_and_allowed(kept, limits) == chosen_and_allowed(wanted[..at], limits)
+    invariant at > 0 or kept.size == 0
+    invariant gaps_along(from, kept, next_chosen(wanted[at..], limits), limits)
+      <= gaps_along(from, settled(wanted, at, limits), next_chosen(wanted[at..], limits), limits)
 
     if is_settled(wanted, at, limits) {
       kept.push(step)
     } else if step.position.side != :right or at == 0 {
       // A pair gets one stand-in, at its left side, or at its right if the left has been done.
-      kept.extend(replacement(step, behind.list() + copy kept, wanted[at + 1..], limits))
+      stand_in = replacement(step, behind.list() + copy kept, wanted[at + 1..], limits)
+      prove next_chosen(wanted[at..], limits) == next_chosen(wanted[at + 1..], limits)
+      proof gaps_add_up(from, kept, stand_in, next_chosen(wanted[at..], limits), limits)
+      kept.extend(stand_in)
     }
   }
 
@@ -63,6 +71,20 @@ fn is_settled(wanted: [Step], at: Int, limits: Limits) -> Bool {
     and (step.purpose == :chosen or (at == 0 and step.position.side == :right))
 }
 
+// The first `count` of the wanted stretches, as they would be with no stand-ins that can be left
+// out.
+pub spec fn settled(wanted: [Step], count: Int, limits: Limits) -> [Step] {
+  if not (0 < count <= wanted.size) { return [] }
+  settled(wanted, count - 1, limits)
+    + if is_settled(wanted, count - 1, limits) { [wanted[count - 1]] } else { [] }
+}
+
+pub spec fn adds_no_gap(behind: [Step], planned: [Step], wanted: [Step], limits: Limits) -> Bool {
+  from = behind.last()?.position
+  gaps_along(from, planned, none, limits)
+    <= gaps_along(from, settled(wanted, wanted.size, limits), none, limits)
+}
+
 // The right side that has to come next, if there is one.
 spec fn owed(wanted: [Step], at: Int, limits: Limits) -> [Step] {
   if 0 <= at < wanted.size
@@ -85,59 +107,56 @@ fn replacement(step: Step, before: [Step], after: [Step], limits: Limits) -> Lis
   }
 
   claim is_paired(result, limits)
+  spec from = before.last()?.position
+  spec to = next_chosen(after, limits)
+  claim gaps_along(from, result, to, limits) <= gaps_along(from, [], to, limits)
 
-  to_come = after.filter(
-    other => other.is_stretch() and other.position.side != :right and limits.allows(other.pose())
-  )
-  best = best_stand_in(step.pose(), before, to_come, limits) else return []
+  best = best_stand_in(step.pose(), Slot(before, after, limits), limits) else return []
   hold(best, step.breaths, :stand_in(step.original()))
 }
 
-// A stand-in that will still do keeps its place, so that a reroute changes no more than it must.
-fn best_stand_in(planned: Pose, before: [Step], after: [Step], limits: Limits) -> Pose? {
-  if limits.allows(planned) and not cost(planned, before, after, limits).is_pointless {
-    return planned
-  }
+// The stand-ins that come later may yet be dropped, so only a chosen stretch can be counted on.
+fn next_chosen(after: [Step], limits: Limits) -> Position? {
+  after.first_where(step => step.purpose == :chosen and limits.allows(step.pose()))?.position
+}
 
+// Where a stand-in would go, with the stretches beside it and in the rest of the session.
+data Slot { from: Position?, to: Position?, beside: List<Pose?>, others: List<Step> }
+
+fn Slot.new(before: [Step], after: [Step], limits: Limits) -> Slot {
+  earlier = before.filter(step => step.is_stretch())
+  later = after.filter(step => step.position.side != :right and limits.allows(step.pose()))
+  to = next_chosen(after, limits)
+  Slot {
+    from: before.last()?.position,
+    to,
+    beside: [earlier.last()?.pose(), later.first()?.pose(), to?.pose],
+    others: earlier + later,
+  }
+}
+
+// A stand-in that will still do keeps its place, so that a reroute changes no more than it must.
+fn best_stand_in(planned: Pose, slot: Slot, limits: Limits) -> Pose? {
+  if limits.allows(planned) and not cost(planned, slot, limits).is_pointless { return planned }
   candidates = Pose.all.filter(pose => pose.aim == planned.aim and limits.allows(pose))
-  best = try candidates.min_by(pose => cost(pose, before, after, limits))
-  if cost(best, before, after, limits).is_pointless { none } else { best }
+  best = try candidates.min_by(pose => cost(pose, slot, limits))
+  if cost(best, slot, limits).is_pointless { none } else { best }
 }
 
 // What counts against a stand-in, from the most serious to the least.
 data Cost { is_pointless: Bool, gaps: Int, repeats: Int, connections: Int }
 Cost is Ordered
 
-fn cost(pose: Pose, before: [Step], after: [Step], limits: Limits) -> Cost {
+fn cost(pose: Pose, slot: Slot, limits: Limits) -> Cost {
   positions = pose.positions()
   (first, last) = (positions[0], positions[positions.size - 1])
-
-  // The stand-ins that come later may yet be dropped, so only a chosen stretch can be counted on.
-  next_chosen = after.first_where(step => step.purpose == :chosen)
-  (from, to) = (before.last()?.position, next_chosen?.position)
-  (way_in, way_out) = (distance(from, first, limits), distance(last, to, limits))
+  (way_in, way_out) = (distance(slot.from, first, limits), distance(last, slot.to, limits))
   gaps = [way_in, distance(first, last, limits), way_out].count(way => way is none)
-  gaps_anyway = if distance(from, to, limits) is none { 1 } else { 0 }
-  beside = [before.last_where(step => step.is_stretch()), after.first(), next_chosen]
+  gaps_anyway = if distance(slot.from, slot.to, limits) is none { 1 } else { 0 }
   Cost {
-    is_pointless: beside.any(step => step?.pose() == pose) or gaps > gaps_anyway,
+    is_pointless: slot.beside.has(pose) or gaps > gaps_anyway,
     gaps,
-    repeats: times_held(before, first) + times_held(after, first),
+    repeats: slot.others.count(step => step.position == first),
     connections: (way_in else 0) + (way_out else 0),
   }
-}
-
-// How many connecting poses it takes to get from one position to another, or none if there's a gap.
-// There's no `from` at the start of a session, and no `to` at its end.
-fn distance(from: Position?, to: Position?, limits: Limits) -> Size? {
-  start = from else return 0
-  if to is some(finish) { return find_route(start, finish, limits)?.size }
-
-  // Even with nothing more to do, she has to get from her last stretch to somewhere restful.
-  restful = Position.all().filter(it => it.pose.aim == :rest and limits.allows(it.pose))
-  if restful.any(finish => find_route(start, finish, limits) is not none) { 0 } else { none }
-}
-
-fn times_held(steps: [Step], position: Position) -> Int {
-  steps.count(step => step.is_stretch() and step.position == position)
 }
