@@ -4,7 +4,9 @@ import ./limits { Limits }
 import ./pairs { is_paired }
 import ./poses { Pose, Position }
 import ./routes { find_route, is_cut_off, is_route }
-import ./stand_ins { adds_no_gap, chosen_and_allowed, substitute, takes_the_place_of }
+import ./stand_ins {
+  adds_no_gap, chosen_and_allowed, repeats_nothing, substitute, takes_the_place_of,
+}
 import ./steps { Purpose, Step, stretches_in }
 import ./transitions { leads_to }
 
@@ -23,6 +25,7 @@ pub fn plan(behind: [Step], wanted: [Step], limits: Limits) -> List<Step> {
 
   claim is_paired(stretches_in(behind) + stretches_in(result), limits)
   claim chosen_and_allowed(result, limits) == chosen_and_allowed(wanted, limits)
+  claim repeats_nothing(stretches_in(behind).last(), stretches_in(result))
   claim adds_no_gap(behind, result, stretches_in(wanted), limits)
 
   proof chosen_steps_are_stretches(wanted, limits)

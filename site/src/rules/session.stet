@@ -4,7 +4,7 @@ import ./pairs { even_pairs_make_even_totals, is_paired }
 import ./plan { has_gap_before, is_joined_if_possible, plan }
 import ./poses { Joint, Pose, Position, loads }
 import ./sequences { Stretch, steps_of }
-import ./stand_ins { adds_no_gap, chosen_and_allowed, takes_the_place_of }
+import ./stand_ins { adds_no_gap, chosen_and_allowed, repeats_nothing, takes_the_place_of }
 import ./steps { Step, imbalance, stretches_in }
 import ./transitions { leads_to }
 
@@ -54,6 +54,7 @@ pub fn Session.new(stretches: [Stretch], sore: [Joint]) -> Session {
   claim result.counted.is_empty() and result.breath == 0
   claim chosen_and_allowed(result.steps, result.limits)
     == chosen_and_allowed(steps_of(stretches), result.limits)
+  claim repeats_nothing(none, stretches_in(result.steps))
   claim adds_no_gap([], result.steps, stretches_in(steps_of(stretches)), result.limits)
   claim every step in result.steps {
     every joint in sore { not loads(step.pose()).has(joint) }
@@ -149,7 +150,7 @@ pub fn Session.rule_out(edit self, more: Limits, place: Place) {
   claim @asked_for == old @asked_for
   claim is_rerouted(old self, self, old @entered(place))
   claim keeps_count(old self, self, place)
-  claim stand_ins_add_no_gap(old self, self, old @entered(place))
+  claim has_useful_stand_ins(old self, self, old @entered(place))
 
   limits = Limits { sore: @limits.sore + more.sore, declined: @limits.declined + more.declined }
   (at, entered) = (@at(), @entered(place))
@@ -193,10 +194,12 @@ pub spec fn keeps_count(before: Session, after: Session, place: Place) -> Bool {
   }
 }
 
-// Stand-ins leave no more gaps ahead than there would be without them.
-pub spec fn stand_ins_add_no_gap(before: Session, after: Session, entered: Int) -> Bool {
-  wanted = stretches_in(before.steps[if after.is_holding() { entered } else { before.at() }..])
-  adds_no_gap(after.steps[..entered], after.steps[entered..], wanted, after.limits)
+// The stand-ins ahead of her add no gap, and none repeats the stretch beside it.
+pub spec fn has_useful_stand_ins(before: Session, after: Session, entered: Int) -> Bool {
+  (behind, ahead) = (after.steps[..entered], after.steps[entered..])
+  wanted = before.steps[if after.is_holding() { entered } else { before.at() }..]
+  adds_no_gap(behind, ahead, stretches_in(wanted), after.limits)
+    and repeats_nothing(stretches_in(behind).last(), stretches_in(ahead))
 }
 
 proof fn stand_ins_are_as_asked(

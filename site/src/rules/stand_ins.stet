@@ -19,6 +19,7 @@ pub fn substitute(behind: [Step], wanted: [Step], limits: Limits) -> List<Step> 
   claim is_paired(stretches_in(behind) + result, limits)
   claim chosen_and_allowed(result, limits) == chosen_and_allowed(wanted, limits)
   claim adds_no_gap(behind, result, wanted, limits)
+  claim repeats_nothing(stretches_in(behind).last(), result)
 
   spec from = behind.last()?.position
   var kept = List<Step>()
@@ -30,6 +31,11 @@ pub fn substitute(behind: [Step], wanted: [Step], limits: Limits) -> List<Step> 
 
     invariant is_paired(stretches_in(behind) + kept + owed(wanted, at, limits), limits)
     invariant chosen_and_allowed(kept, limits) == chosen_and_allowed(wanted[..at], limits)
+    invariant repeats_nothing(stretches_in(behind).last(), kept)
+    invariant if kept.size > 0 and is_new_stand_in(kept, kept.size - 1) {
+      next_chosen(wanted[at..], limits)?.pose != kept[kept.size - 1].pose()
+    }
+
     invariant at > 0 or kept.size == 0
     invariant gaps_along(from, kept, next_chosen(wanted[at..], limits), limits)
       <= gaps_along(from, settled(wanted, at, limits), next_chosen(wanted[at..], limits), limits)
@@ -40,6 +46,7 @@ pub fn substitute(behind: [Step], wanted: [Step], limits: Limits) -> List<Step> 
       // A pair gets one stand-in, at its left side, or at its right if the left has been done.
       stand_in = replacement(step, behind.list() + copy kept, wanted[at + 1..], limits)
       prove next_chosen(wanted[at..], limits) == next_chosen(wanted[at + 1..], limits)
+      proof stretches_are_kept(behind, kept)
       proof gaps_add_up(from, kept, stand_in, next_chosen(wanted[at..], limits), limits)
       kept.extend(stand_in)
     }
@@ -85,6 +92,24 @@ pub spec fn adds_no_gap(behind: [Step], planned: [Step], wanted: [Step], limits:
     <= gaps_along(from, settled(wanted, wanted.size, limits), none, limits)
 }
 
+// No stand-in that she has yet to begin is the same pose as the stretch before it, or the one
+// after.
+pub spec fn repeats_nothing(previous: Step?, stretches: [Step]) -> Bool {
+  every i, step in stretches {
+    if is_new_stand_in(stretches, i) {
+      before = if i == 0 { previous } else { some(stretches[i - 1]) }
+      (step.position.side == :right or before?.pose() != step.pose())
+        and (step.position.side == :left or stretches.get(i + 1)?.pose() != step.pose())
+    }
+  }
+}
+
+pub spec fn is_new_stand_in(stretches: [Step], at: Int) -> Bool {
+  0 <= at < stretches.size
+    and stretches[at].purpose != :chosen
+    and (at > 0 or stretches[at].position.side != :right)
+}
+
 // The right side that has to come next, if there is one.
 spec fn owed(wanted: [Step], at: Int, limits: Limits) -> [Step] {
   if 0 <= at < wanted.size
@@ -107,6 +132,12 @@ fn replacement(step: Step, before: [Step], after: [Step], limits: Limits) -> Lis
   }
 
   claim is_paired(result, limits)
+  claim repeats_nothing(stretches_in(before).last(), result)
+  claim every other in result {
+    stretches_in(before).last()?.pose() != other.pose()
+      and next_chosen(after, limits)?.pose != other.pose()
+  }
+
   spec from = before.last()?.position
   spec to = next_chosen(after, limits)
   claim gaps_along(from, result, to, limits) <= gaps_along(from, [], to, limits)
@@ -159,4 +190,9 @@ fn cost(pose: Pose, slot: Slot, limits: Limits) -> Cost {
     repeats: slot.others.count(step => step.position == first),
     connections: (way_in else 0) + (way_out else 0),
   }
+}
+
+proof fn stretches_are_kept(steps: [Step], stretches: [Step]) {
+  require every step in stretches { step.is_stretch() }
+  claim stretches_in(steps + stretches) == stretches_in(steps) + stretches
 }
