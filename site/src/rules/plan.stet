@@ -1,12 +1,11 @@
 // Turns the stretches that someone wants into steps that they can follow today.
-import ./gaps { gaps_add_up, gaps_along, is_gap }
+import ./gaps { gaps_add_up, gaps_along }
 import ./limits { Limits }
 import ./pairs { is_paired }
 import ./poses { Pose, Position }
+import ./promises { adds_no_gap, chosen_and_allowed, repeats_nothing, takes_the_place_of }
 import ./routes { find_route, is_cut_off, is_route }
-import ./stand_ins {
-  adds_no_gap, chosen_and_allowed, repeats_nothing, substitute, takes_the_place_of,
-}
+import ./stand_ins { substitute }
 import ./steps { Purpose, Step, stretches_in }
 import ./transitions { leads_to }
 

@@ -3,8 +3,8 @@ import ./limits { Limits }
 import ./pairs { even_pairs_make_even_totals, is_paired }
 import ./plan { has_gap_before, is_joined_if_possible, plan }
 import ./poses { Joint, Pose, Position, loads }
+import ./promises { adds_no_gap, chosen_and_allowed, repeats_nothing, takes_the_place_of }
 import ./sequences { Stretch, steps_of }
-import ./stand_ins { adds_no_gap, chosen_and_allowed, repeats_nothing, takes_the_place_of }
 import ./steps { Step, imbalance, stretches_in }
 import ./transitions { leads_to }
 

@@ -3,6 +3,10 @@ import ./gaps { distance, gaps_add_up, gaps_along }
 import ./limits { Limits }
 import ./pairs { is_paired }
 import ./poses { Pose, Position }
+import ./promises {
+  adds_no_gap, chosen_and_allowed, is_new_stand_in, repeats_nothing, takes_the_place_of,
+  without_stand_ins,
+}
 import ./steps { Step, hold, stretches_in }
 
 // Returns the `wanted` stretches, with a stand-in, or else nothing, for each that's ruled out.
@@ -37,8 +41,12 @@ pub fn substitute(behind: [Step], wanted: [Step], limits: Limits) -> List<Step> 
     }
 
     invariant at > 0 or kept.size == 0
-    invariant gaps_along(from, kept, next_chosen(wanted[at..], limits), limits)
-      <= gaps_along(from, settled(wanted, at, limits), next_chosen(wanted[at..], limits), limits)
+    invariant gaps_along(from, kept, next_chosen(wanted[at..], limits), limits) <= gaps_along(
+      from,
+      without_stand_ins(wanted, at, limits),
+      next_chosen(wanted[at..], limits),
+      limits,
+    )
 
     if is_settled(wanted, at, limits) {
       kept.push(step)
@@ -55,20 +63,6 @@ pub fn substitute(behind: [Step], wanted: [Step], limits: Limits) -> List<Step> 
   kept
 }
 
-pub spec fn chosen_and_allowed(steps: [Step], limits: Limits) -> [Step] {
-  steps.filter(step => step.purpose == :chosen and limits.allows(step.pose()))
-}
-
-// Whether `step` is `other` itself, or else a stand-in for it with the same aim and breaths. A
-// chosen stretch has a stand-in only if it's ruled out.
-pub spec fn takes_the_place_of(step: Step, other: Step, limits: Limits) -> Bool {
-  step == other
-    or (step.purpose == :stand_in(other.original())
-      and step.pose().aim == other.pose().aim
-      and step.breaths == other.breaths
-      and (other.purpose != :chosen or not limits.allows(other.pose())))
-}
-
 // Whether a stretch has to stay as it is: it's allowed, and she chose it or has done its left side.
 fn is_settled(wanted: [Step], at: Int, limits: Limits) -> Bool {
   require 0 <= at < wanted.size
@@ -76,38 +70,6 @@ fn is_settled(wanted: [Step], at: Int, limits: Limits) -> Bool {
   step = wanted[at]
   limits.allows(step.pose())
     and (step.purpose == :chosen or (at == 0 and step.position.side == :right))
-}
-
-// The first `count` of the wanted stretches, as they would be with no stand-ins that can be left
-// out.
-pub spec fn settled(wanted: [Step], count: Int, limits: Limits) -> [Step] {
-  if not (0 < count <= wanted.size) { return [] }
-  settled(wanted, count - 1, limits)
-    + if is_settled(wanted, count - 1, limits) { [wanted[count - 1]] } else { [] }
-}
-
-pub spec fn adds_no_gap(behind: [Step], planned: [Step], wanted: [Step], limits: Limits) -> Bool {
-  from = behind.last()?.position
-  gaps_along(from, planned, none, limits)
-    <= gaps_along(from, settled(wanted, wanted.size, limits), none, limits)
-}
-
-// No stand-in that she has yet to begin is the same pose as the stretch before it, or the one
-// after.
-pub spec fn repeats_nothing(previous: Step?, stretches: [Step]) -> Bool {
-  every i, step in stretches {
-    if is_new_stand_in(stretches, i) {
-      before = if i == 0 { previous } else { some(stretches[i - 1]) }
-      (step.position.side == :right or before?.pose() != step.pose())
-        and (step.position.side == :left or stretches.get(i + 1)?.pose() != step.pose())
-    }
-  }
-}
-
-pub spec fn is_new_stand_in(stretches: [Step], at: Int) -> Bool {
-  0 <= at < stretches.size
-    and stretches[at].purpose != :chosen
-    and (at > 0 or stretches[at].position.side != :right)
 }
 
 // The right side that has to come next, if there is one.
