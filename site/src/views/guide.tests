@@ -31,6 +31,15 @@ test "a session counts the same breaths on each side" {
     == poses.flat_map(pose => counts.map(count => "{pose}: {count}")) + ["Mountain: Moving"]
 }
 
+test "the cue on the screen changes sides with the pose" {
+  tab = open_tab("/")
+  begin(tab)
+  breathe(5)
+  expect tab.texts(css(".cue")) == ["Reach your right arm overhead, and lean to the left."]
+  breathe(4)
+  expect tab.texts(css(".cue")) == ["Reach your left arm overhead, and lean to the right."]
+}
+
 test "a breath goes in and then out, and lights a bead" {
   tab = open_tab("/")
   begin(tab)
