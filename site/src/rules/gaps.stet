@@ -44,12 +44,6 @@ fn is_stranded(start: Position, limits: Limits) -> Bool {
     if is_restful(finish, limits) and find_route(start, finish, limits) is not none { return false }
   }
 
-  prove every finish: Position {
-    not is_restful(finish, limits) or is_cut_off(start, finish, limits)
-  } by {
-    prove positions.has(finish)
-  }
-
   true
 }
 

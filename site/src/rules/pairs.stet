@@ -32,12 +32,7 @@ pub proof fn even_pairs_make_even_totals(steps: [Step], limits: Limits) {
     if limits.allows(pose) { imbalance(steps, pose) == 0 }
   } by {
     only_a_last_left_is_uneven(stretches_in(steps), stretches_in(steps).size, pose, limits)
-    only_stretches_have_sides(steps, pose)
   }
-}
-
-proof fn only_stretches_have_sides(steps: [Step], pose: Pose) {
-  claim imbalance(steps, pose) == imbalance(stretches_in(steps), pose)
 }
 
 proof fn only_a_last_left_is_uneven(stretches: [Step], count: Int, pose: Pose, limits: Limits) {

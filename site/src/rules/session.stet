@@ -221,5 +221,4 @@ proof fn stand_ins_are_as_asked(
   }
 
   prove every step in stretches_in(wanted) { is_as_asked(step, asked_for, limits) }
-  prove every step in stretches_in(planned) { is_as_asked(step, asked_for, limits) }
 }
