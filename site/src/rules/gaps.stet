@@ -13,14 +13,15 @@ pub spec fn is_gap(from: Position?, to: Position?, limits: Limits) -> Bool {
   }
 }
 
+pub spec fn gaps_between(from: Position?, to: Position?, limits: Limits) -> Int {
+  if is_gap(from, to, limits) { 1 } else { 0 }
+}
+
 pub spec fn gaps_along(from: Position?, steps: [Step], to: Position?, limits: Limits) -> Int {
-  if steps.size == 0 {
-    return if is_gap(from, to, limits) { 1 } else { 0 }
-  }
+  if steps.size == 0 { return gaps_between(from, to, limits) }
 
   last = steps[steps.size - 1].position
-  gaps_along(from, steps[..steps.size - 1], last, limits)
-    + if is_gap(last, to, limits) { 1 } else { 0 }
+  gaps_along(from, steps[..steps.size - 1], last, limits) + gaps_between(last, to, limits)
 }
 
 // How many connecting poses it takes to get from one position to another.

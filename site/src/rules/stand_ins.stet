@@ -1,5 +1,5 @@
 // Replaces the stretches that are ruled out.
-import ./gaps { distance, gaps_add_up, gaps_along }
+import ./gaps { distance, gaps_add_up, gaps_along, gaps_between }
 import ./limits { Limits }
 import ./pairs { is_paired }
 import ./poses { Pose, Position }
@@ -128,8 +128,24 @@ fn Slot.new(before: [Step], after: [Step], limits: Limits) -> Slot {
   }
 }
 
+spec fn fits(pose: Pose, slot: Slot, limits: Limits) -> Bool {
+  first = Position { pose, side: if pose.is_one_sided { :left } else { :both } }
+  last = Position { pose, side: if pose.is_one_sided { :right } else { :both } }
+  gaps = gaps_between(slot.from, first, limits)
+    + gaps_between(first, last, limits)
+    + gaps_between(last, slot.to, limits)
+  not slot.beside.has(pose) and gaps <= gaps_between(slot.from, slot.to, limits)
+}
+
 // A stand-in that will still do keeps its place, so that a reroute changes no more than it must.
 fn best_stand_in(planned: Pose, slot: Slot, limits: Limits) -> Pose? {
+  claim match result {
+    some(pose) => pose.aim == planned.aim and limits.allows(pose) and fits(pose, slot, limits)
+    none => every pose in Pose.all {
+      not (pose.aim == planned.aim and limits.allows(pose) and fits(pose, slot, limits))
+    }
+  }
+
   if limits.allows(planned) and not cost(planned, slot, limits).is_pointless { return planned }
   candidates = Pose.all.filter(pose => pose.aim == planned.aim and limits.allows(pose))
   best = try candidates.min_by(pose => cost(pose, slot, limits))
@@ -141,6 +157,8 @@ data Cost { is_pointless: Bool, gaps: Int, repeats: Int, connections: Int }
 Cost is Ordered
 
 fn cost(pose: Pose, slot: Slot, limits: Limits) -> Cost {
+  claim result.is_pointless == not fits(pose, slot, limits)
+
   positions = pose.positions()
   (first, last) = (positions[0], positions[positions.size - 1])
   (way_in, way_out) = (distance(slot.from, first, limits), distance(last, slot.to, limits))
