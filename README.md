@@ -13,23 +13,30 @@ To run it, use `stet run --watch`, and open the address that it prints. To check
 
 - **What counts as weight on a joint?** Here a pose loads a joint if it presses it into the floor, props the body on it, or hangs weight from it while it's bent. So standing on two straight legs counts for the ankles and not the knees, and lying flat or rolling over counts for nothing. No physiotherapist has checked the poses, their joints or the transitions.
 - **What if you rule a pose out after its first side?** The second side is dropped, since it would load the joint or be the pose that you declined. Any stand-in is done on both sides. The summary shows what was really held.
+- **Is a stand-in ever worth a gap?** In one case. If the session would otherwise end in a pose with no listed way to any restful one, such as Downward dog with a sore back and knees, a stand-in may follow it across a gap, since you have to get out of it anyway.
 - **When does "today" end?** Marks stay until you clear them, since forgetting one is worse than keeping it.
 
 ## The rules, and what's proved
 
-The rules are claims on the `Session` type and its methods, in site/src/rules/session.stet. They hold for any sequence and any sore joints, and after any number of reroutes. They take the library's lists of joints and transitions as given.
+The rules are claims on the `Session` type and its methods, in site/src/rules/session.stet. They hold for any sequence and any sore joints, and after any number of reroutes.
 
 - **No weight on a sore joint.** Neither the current pose nor any later one loads a marked joint, or has been declined. A pose that the session gives the figure to move out of doesn't load one either.
 - **No made-up transitions.** Each movement that's still to come is a listed transition, or else the session reports a gap when it gets there. It leaves a gap only if no chain of allowed, symmetrical poses joins the two.
-- **Even sides.** Over the whole session, each pose that isn't ruled out is planned for as many breaths on the left as on the right.
-- **A reroute starts where you say that you are.** It leaves the steps up to there alone, and keeps each chosen stretch that's still allowed, in order and with its breaths.
+- **Even sides.** Unless its pose is ruled out, each left side has its right as the next stretch, planned for the same breaths, and no right side comes without its left. So the totals are even too.
+- **Your stretches are kept.** Each one that's allowed stays in the plan, in order and with its breaths.
+- **A stand-in has the aim and the breaths of the stretch that you asked for,** even if it replaces another stand-in. Only a stretch that's ruled out gets one.
+- **Stand-ins add no gap and no repeat.** A plan or a reroute has no more gaps than it would without the stand-ins that you haven't begun, where ending with no way to a restful pose counts as a gap. None of those stand-ins is the same pose as the stretch before it or after it.
+- **A reroute starts where you say that you are.** It leaves the steps up to there alone, with their counts. If you can stay in your pose, its count goes on from where it was. If you can't, it gets the breaths that you finished.
+- **No breath is skipped.** Each moves the count on by one, and only a reroute ends a pose early.
+
+The proofs stop at the session. They take the library's joints, aims and transitions as given, and say nothing about what the page passes to the session, when it counts a breath, or what it draws and says.
 
 These are only tested:
 
-- That the page draws what the session holds, says so at each gap and waits there, and that the library hides the poses that load a marked joint.
-- That the count, the totals and the times are right, and that each single left side is followed by an equal right.
-- That a sensible stand-in is found, and a short route. Each built-in sequence is tried with all 256 sets of sore joints.
-- That no drawing of a pose or a transition plainly rests on a wrist, elbow, knee or ankle that the library doesn't list for it. The other four joints have no such check.
+- **The library.** Each pose's joints match a second list, which is written a joint at a time and reflects the same judgment. No drawing of a pose or a transition plainly rests on a neck, shoulder, elbow, wrist, knee or ankle that isn't listed for it. The lower back and the hips have only the second list. The transitions that change posture or side match a second list too, but not the others, or the aims.
+- **Left and right.** Each right side's cue and drawing mirror the left's, and each left's cue names the left.
+- **The page.** It draws what the session holds, says so at each gap and waits there, and tells you which stretches were swapped or left out. The library hides the poses that load a marked joint. The pace, the totals and the times are right.
+- **The choice of stand-in and route.** The search for a stand-in is proved to find one whenever one fits. That it's run once for each stretch that's ruled out, picks a sensible one and keeps one that will still do is only tested, and so is that a route is short. Each built-in sequence is planned with all 256 sets of sore joints. With sore wrists, back or knees, it's also rerouted from every step, for each joint and each pose to come.
 - Editing your own sequence, saving your choices, and which sounds are asked for.
 
 Nothing checks how the chimes and the voice sound, or that the screen stays lit during a session.
@@ -38,15 +45,16 @@ Nothing checks how the chimes and the voice sound, or that the screen stays lit 
 
 - A mark covers both sides of the body, since every one-sided pose is done on both.
 - A movement takes one breath, and a connecting pose is held for one. A one-sided pose is never used to connect.
-- A stand-in has the same aim and breaths as the pose that it replaces. If there's none, or it would add a gap or repeat the stretch beside it, the pose is left out and the page says so.
-- What you rule out during a session stays out until it ends.
+- If no stand-in fits, the pose is left out and the page says so.
+- A reroute replaces or drops a stand-in that would now add a gap or a repeat, and says so. Once you've begun a stand-in, you finish it on both sides unless you rule it out, even across a gap.
+- What you rule out during a session stays out until it ends. A mark that you make in another tab counts from the next session.
 - Hiding the page pauses a session, and reloading it ends one.
 
 ## The code
 
 | In site/src | What it has |
 |-|-|
-| rules/ | The library, the route search, the planner and the session, with no vars or views |
+| rules/ | The library, the route search, the planner and the session, with no vars or views. pairs.stet, gaps.stet and promises.stet define the words that the claims use |
 | figure/ | The figure's geometry, which is worked out in three dimensions and then flattened |
 | choices.stet, practice.stet | The saved choices, and the session's clock |
 | views/ | The screens, each with its own styles |
