@@ -128,6 +128,20 @@ test "choosing another sequence in a second tab doesn't disturb a session" {
   expect tab.is_visible("Evening unwind") and now(tab) == "Upward reach: Moving"
 }
 
+test "a joint that's marked in a second tab is spared in the session that's under way" {
+  tab = open_tab("/")
+  tab.click("Tired legs")
+  begin(tab)
+  breathe(26)
+  expect now(tab) == "Downward dog: Breath 2 of 5"
+  tab.hide()
+  open_tab("/").click("Wrists")
+  tab.show()
+  expect now(tab) == "Forward fold: Moving" and tab.is_visible("No weight on wrists")
+  expect tab.has_text(css(".toast"), "Forward fold in place of Downward dog.")
+  expect not route(tab).has("Pigeon, left") and tab.is_visible("Resume")
+}
+
 test "the figure faces her, so it leans to its left on the right of the picture" {
   tab = open_tab("/")
   begin(tab)
