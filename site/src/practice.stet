@@ -30,6 +30,11 @@ pub live is_under_way = @session is some(session) and not session.is_over()
 pub live is_counting =
   @is_under_way and not @is_paused and @question is none and @session?.is_at_gap() == false
 
+// The session's proofs are about its own limits, so those have to have every mark, wherever it's made.
+tested claim if @is_under_way and @session is some(session) {
+  choices.sore.all(joint => session.limits.sore.has(joint))
+}
+
 pub fn begin() {
   @session = choices.planned
   @title = choices.sequence.title
