@@ -1,9 +1,10 @@
 // The session that's under way, and its clock.
+import widgets/toasts
 import ./choices
 import ./cues
+import ./notice
 import ./rules/limits { Limits }
-import ./rules/plan { Change, changes }
-import ./rules/poses { Pose, Position }
+import ./rules/poses { Pose }
 import ./rules/session { Place, Session }
 import ./speaker { Speaker }
 
@@ -12,9 +13,6 @@ const longest_frame_ms = 1000.0
 
 // What she has been asked to confirm. The clock waits for her answer.
 pub type Question = decline(Pose) | sore | end
-
-// What came of ruling something out.
-pub data Detour { from: Position?, changes: List<Change> }
 
 pub var question: Question? = none
 pub var session: Session? = none
@@ -51,8 +49,8 @@ pub fn ask(asked: Question) { @question = asked }
 
 pub fn never_mind() { @question = none }
 
-pub fn rule_out(more: Limits, place: Place) -> Detour? {
-  before = copy try @session
+pub fn rule_out(more: Limits, place: Place) {
+  before = copy @session else return
   var after = copy before
   after.rule_out(more, place)
   if after.at() != before.at()
@@ -64,10 +62,7 @@ pub fn rule_out(more: Limits, place: Place) -> Detour? {
   for joint in more.sore { choices.mark(joint, true) }
   @question = none
   @session = after
-  Detour {
-    from: before.steps.get(before.entered(place) - 1)?.position,
-    changes: changes(before.steps[before.at()..], after.steps[after.at()..]),
-  }
+  toasts.show(notice.of_reroute(before, after, place), duration: 9s)
 }
 
 pub fn toggle_pause() { @is_paused = not @is_paused }

@@ -1,11 +1,9 @@
 // The dialogs that interrupt a session: declining a pose, marking a joint and ending early.
 import widgets/dialog
-import widgets/toasts
-import ../practice { Detour }
+import ../practice
 import ../rules/limits { Limits }
 import ../rules/poses { Joint }
 import ../rules/session { Place, Session }
-import ../words
 import ./body_map { BodyMap }
 
 pub view Questions(session: Session) {
@@ -44,13 +42,8 @@ view WhatIsSore(session: Session) {
 view Reroute(session: Session, title: Str, more: Limits, children: view()) {
   var place = session.place()
 
-  fn reroute() {
-    detour = practice.rule_out(more, @place) else return
-    toasts.show(describe(detour), duration: 9s)
-  }
-
   <dialog.Dialog aria-label={title} on.close={practice.never_mind()}>
-    <form on.submit={reroute()}>
+    <form on.submit={practice.rule_out(more, @place)}>
       <h2>{title}</h2>
       children()
       <Whereabouts session={session} place={edit @place}/>
@@ -74,30 +67,6 @@ view Whereabouts(session: Session, edit place: Place) {
       </label>
     }
   </fieldset>
-}
-
-fn describe(detour: Detour) -> Text {
-  var sentences = List<Text>()
-  if detour.from is some(from) { sentences.push("Going on from {from.title()}.") }
-
-  // More than this is too much to read from the floor, and the route shows the rest.
-  told = detour.changes.first_items(2)
-  for change in told {
-    sentences.push(
-      if change.stand_ins.is_empty() {
-        "{change.pose.title} is left out."
-      } else {
-        "{words.poses(change.stand_ins)} in place of {change.pose.title}."
-      }
-    )
-  }
-
-  untold = detour.changes.size - told.size
-  if untold > 0 {
-    sentences.push("{untold.with_noun("more change", "more changes")} further on.")
-  }
-
-  if sentences.is_empty() { "Your stretches are the same." } else { sentences.join(" ") }
 }
 
 view EndEarly() {
