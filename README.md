@@ -47,7 +47,7 @@ Nothing checks how the chimes and the voice sound, or that the screen stays lit 
 - A movement takes one breath, and a connecting pose is held for one. A one-sided pose is never used to connect.
 - If no stand-in fits, the pose is left out and the page says so.
 - A reroute replaces or drops a stand-in that would now add a gap or a repeat, and says so. Once you've begun a stand-in, you finish it on both sides unless you rule it out, even across a gap.
-- What you rule out during a session stays out until it ends. A mark that you make in another tab counts from the next session.
+- What you rule out during a session stays out until it ends. A mark that you make in another tab reroutes it at once, from where the figure is.
 - Hiding the page pauses a session, and reloading it ends one.
 
 ## The code

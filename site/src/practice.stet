@@ -28,7 +28,7 @@ pub live is_under_way = @session is some(session) and not session.is_over()
 pub live is_counting =
   @is_under_way and not @is_paused and @question is none and @session?.is_at_gap() == false
 
-// The session's proofs are about its own limits, so those have to have every mark, wherever it's made.
+// The session's proofs are about its own limits, so those need every mark, wherever it was made.
 tested claim if @is_under_way and @session is some(session) {
   choices.sore.all(joint => session.limits.sore.has(joint))
 }
@@ -50,6 +50,23 @@ pub fn ask(asked: Question) { @question = asked }
 pub fn never_mind() { @question = none }
 
 pub fn rule_out(more: Limits, place: Place) {
+  reroute(more, place)
+  for joint in more.sore { choices.mark(joint, true) }
+  @question = none
+}
+
+// A mark from another tab can't wait for her to say where she is, so she's taken to have kept up.
+task follow_marks {
+  run while @is_under_way
+  restart on choices.sore
+
+  if @session is some(session) {
+    sore = choices.sore.filter(joint => not session.limits.sore.has(joint))
+    if not sore.is_empty() { reroute(Limits { sore }, session.place()) }
+  }
+}
+
+fn reroute(more: Limits, place: Place) {
   before = copy @session else return
   var after = copy before
   after.rule_out(more, place)
@@ -59,8 +76,6 @@ pub fn rule_out(more: Limits, place: Place) {
     @progress = 0.0
   }
 
-  for joint in more.sore { choices.mark(joint, true) }
-  @question = none
   @session = after
   toasts.show(notice.of_reroute(before, after, place), duration: 9s)
 }

@@ -42,6 +42,13 @@ view WhatIsSore(session: Session) {
 view Reroute(session: Session, title: Str, more: Limits, children: view()) {
   var place = session.place()
 
+  // A mark from another tab can change which steps the two places stand for.
+  task ask_afresh {
+    restart on session.at(), session.current()
+
+    @place = session.place()
+  }
+
   <dialog.Dialog aria-label={title} on.close={practice.never_mind()}>
     <form on.submit={practice.rule_out(more, @place)}>
       <h2>{title}</h2>

@@ -132,6 +132,23 @@ test "a joint that's marked midway stays marked, in the session and after it" {
   expect tab.is_checked("Wrists") and tab.is_visible("Begin")
 }
 
+test "a question that's open keeps her marks and her place through another tab's mark" {
+  set_time_limit(120s)
+  tab = tired_legs_after(2)
+  tab.click("Something’s sore")
+  tab.click("Wrists")
+  other = open_tab("/")
+  other.click("Knees")
+  expect tab.is_checked("Wrists") and tab.is_checked("Knees")
+  expect now(tab) == "Mountain: Moving" and tab.is_checked("In Flamingo, left")
+
+  // Clearing a mark doesn't bring its poses back, and the session doesn't bring the mark back.
+  other.click("Knees")
+  tab.click("Find another way")
+  expect tab.is_visible("No weight on knees and wrists")
+  expect other.is_checked("Wrists") and not other.is_checked("Knees")
+}
+
 test "marking joints that leave no way out says so at once" {
   tab = tired_legs_after(0)
   tab.click("Something’s sore")
