@@ -1,0 +1,30 @@
+import ./rules/limits { Limits }
+import ./rules/sequences { Sequence }
+
+fn moving_into(at: Int, planned: Session) -> Session {
+  var session = copy planned
+  while session.at() < at { session.breathe() }
+  session
+}
+
+fn rerouted(before: Session, more: Limits, place: Place) -> Session {
+  var after = copy before
+  after.rule_out(more, place)
+  after
+}
+
+test "a stand-in that goes isn't called left out, since the same pose may still be to come" {
+  before = Session(Sequence.unwind.stretches(), [:hips])
+  after = rerouted(before, Limits { sore: [:shoulders] }, :previous)
+  expect after.steps.any(step => step.is_stretch() and step.pose() == :knee_hug)
+  expect of_reroute(before, after, :previous)
+    == "Knee hug no longer stands in for Cat and cow. Cobra is left out."
+}
+
+test "a pose that stood in for two stretches is reported for each" {
+  before = moving_into(5, Session(Sequence.desk.stretches(), [:hips]))
+  after = rerouted(before, Limits { declined: [:long_stretch] }, :previous)
+  expect not after.steps.any(step => step.original() == :puppy)
+  expect of_reroute(before, after, :previous)
+    .contains("Long stretch no longer stands in for Puppy.")
+}
