@@ -1,4 +1,5 @@
 import ./rules/limits { Limits }
+import ./rules/poses { Joint, Pose }
 import ./rules/sequences { Sequence }
 
 fn moving_into(at: Int, planned: Session) -> Session {
@@ -27,4 +28,24 @@ test "a pose that stood in for two stretches is reported for each" {
   expect not after.steps.any(step => step.original() == :puppy)
   expect of_reroute(before, after, :previous)
     .contains("Long stretch no longer stands in for Puppy.")
+}
+
+test "a pose that's called left out is no stretch to come, and one that's called a stand-in is" {
+  set_time_limit(120s)
+  sequence = each(Sequence.all.filter(other => other != :own))
+  before = Session(sequence.stretches(), [each(Joint.all)])
+  options = Joint.all.map(joint => Limits { sore: [joint] })
+    + before.steps.map(step => Limits { declined: [step.pose()] })
+  for more in options {
+    after = rerouted(before, more, :current)
+    said = of_reroute(before, after, :current)
+    untrue = Pose.all.filter(pose => {
+      is_to_come = after.steps[after.at()..].any(step => step.is_stretch() and step.pose() == pose)
+      said.contains(
+        if is_to_come { ". {pose.title} is left out" } else { ". {pose.title} in place" }
+      )
+    })
+
+    expect untrue.map(pose => (pose, said)) == []
+  }
 }

@@ -99,6 +99,13 @@ pub fn has_gap_before(steps: [Step], at: Int) -> Bool {
 pub data Change { key pose: Pose, stand_ins: List<Pose> }
 
 pub fn changes(wanted: [Step], planned: [Step]) -> List<Change> {
+  // A stretch that goes with nothing in its place is reported as such.
+  claim every step in stretches_in(wanted) {
+    planned.has(step)
+      or planned.any(other => other.purpose == :stand_in(step.original()))
+      or result.any(change => change.pose == step.pose() and change.stand_ins.is_empty())
+  }
+
   gone = wanted.filter(step => step.is_stretch() and not planned.has(step))
   poses_of(gone).map(pose => {
     purposes =
