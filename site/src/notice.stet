@@ -1,5 +1,5 @@
 // What she's told about a reroute.
-import ./rules/plan { changes }
+import ./rules/plan { Change, changes }
 import ./rules/session { Place, Session }
 import ./words
 
@@ -9,24 +9,27 @@ pub fn of_reroute(before: Session, after: Session, place: Place) -> Text {
     sentences.push("Going on from {from.position.title()}.")
   }
 
-  changed = changes(before.steps[before.at()..], after.steps[after.at()..])
+  changed =
+    Set.of(changes(before.steps[before.at()..], after.steps[after.at()..]).map(describe)).keys()
 
   // More than this is too much to read from the floor, and the route shows the rest.
   told = changed.first_items(2)
-  for change in told {
-    sentences.push(
-      if change.stand_ins.is_empty() {
-        "{change.pose.title} is left out."
-      } else {
-        "{words.poses(change.stand_ins)} in place of {change.pose.title}."
-      }
-    )
-  }
-
+  sentences.extend(told)
   untold = changed.size - told.size
   if untold > 0 {
     sentences.push("{untold.with_noun("more change", "more changes")} further on.")
   }
 
   if sentences.is_empty() { "Your stretches are the same." } else { sentences.join(" ") }
+}
+
+// When a stand-in goes, its pose may still be there for another stretch, so it isn't "left out".
+fn describe(change: Change) -> Text {
+  if not change.stand_ins.is_empty() {
+    "{words.poses(change.stand_ins)} in place of {change.pose.title}."
+  } else if change.pose == change.original {
+    "{change.pose.title} is left out."
+  } else {
+    "{change.pose.title} no longer stands in for {change.original.title}."
+  }
 }

@@ -6,7 +6,7 @@ import ./poses { Pose, Position }
 import ./promises { adds_no_gap, chosen_and_allowed, repeats_nothing, takes_the_place_of }
 import ./routes { find_route, is_cut_off, is_route }
 import ./stand_ins { substitute }
-import ./steps { Purpose, Step, stretches_in }
+import ./steps { Step, stretches_in }
 import ./transitions { leads_to }
 
 // Plans the steps that come after `behind`, which is empty at the start of a session.
@@ -96,22 +96,30 @@ pub fn has_gap_before(steps: [Step], at: Int) -> Bool {
 }
 
 // What became of a stretch that's no longer planned. It was left out if it has no stand-ins.
-pub data Change { key pose: Pose, stand_ins: List<Pose> }
+// A pose can be in a session for more than one `original`, and each may fare differently.
+pub data Change { key original: Pose, pose: Pose, stand_ins: List<Pose> }
 
 pub fn changes(wanted: [Step], planned: [Step]) -> List<Change> {
-  // A stretch that goes with nothing in its place is reported as such.
-  claim every step in stretches_in(wanted) {
-    planned.has(step)
-      or planned.any(other => other.purpose == :stand_in(step.original()))
-      or result.any(change => change.pose == step.pose() and change.stand_ins.is_empty())
+  claim every step in wanted { is_accounted_for(step, planned, result) }
+
+  var found = List<Change>()
+  for at, step in wanted {
+    invariant every i in 0..at { is_accounted_for(wanted[i], planned, found) }
+
+    if not step.is_stretch() or planned.has(step) { continue }
+    stand_ins = poses_of(planned.filter(other => other.purpose == :stand_in(step.original())))
+    found.push_unique(Change { original: step.original(), pose: step.pose(), stand_ins })
   }
 
-  gone = wanted.filter(step => step.is_stretch() and not planned.has(step))
-  poses_of(gone).map(pose => {
-    purposes =
-      gone.filter(step => step.pose() == pose).map(step => Purpose.stand_in(step.original()))
-    Change { pose, stand_ins: poses_of(planned.filter(step => purposes.has(step.purpose))) }
-  })
+  found
+}
+
+// A stretch is still planned, or has a stand-in, or is reported to have gone without one.
+pub spec fn is_accounted_for(step: Step, planned: [Step], reported: [Change]) -> Bool {
+  not step.is_stretch()
+    or planned.has(step)
+    or planned.any(other => other.purpose == :stand_in(step.original()))
+    or reported.any(change => change.pose == step.pose() and change.stand_ins.is_empty())
 }
 
 fn poses_of(steps: [Step]) -> List<Pose> { Set.of(steps.map(step => step.pose())).keys() }

@@ -75,9 +75,10 @@ test "she's told when a stand-in goes because the way to it has gone" {
   tab.click("Find another way")
   expect tab.has_text(css(".toast"), "Going on from Lying, knees up.")
     and not tab.has_text(css(".toast"), "left out")
+    and not tab.has_text(css(".toast"), "no longer")
   tab.click("Leave out Long sit")
   tab.click("Find another way")
-  expect tab.has_text(css(".toasts"), "Seated cactus is left out.")
+  expect tab.has_text(css(".toasts"), "Seated cactus no longer stands in for Cobra.")
   expect route(tab) == ["Lying, knees up"]
 }
 
