@@ -168,3 +168,30 @@ test "after a reroute, the space bar pauses again" {
   tab.press("space")
   expect now(tab) == "Mountain: Moving" and tab.is_visible("Paused")
 }
+
+// The longest notice, at a gap, which has the longest instruction.
+fn rerouted_on_screen(width: Int, height: Int) -> BrowserTab {
+  tab = open_tab("/")
+  tab.resize(width, height)
+  begin(tab)
+  for label in ["Something’s sore", "Ankles", "In Upward reach", "Find another way"] {
+    tab.click(label)
+  }
+
+  wait(1s)
+  tab
+}
+
+fn is_under_notice(tab: BrowserTab, part: Str) -> Bool {
+  (notice, box) = (tab.bounding_box(css(".toast")), tab.bounding_box(css(part)))
+  notice.x < box.x + box.width
+    and box.x < notice.x + notice.width
+    and notice.y < box.y + box.height
+    and box.y < notice.y + notice.height
+}
+
+test "on a phone that's on its side, she can read the new pose, and nothing runs off the edge" {
+  set_time_limit(120s)
+  tab = rerouted_on_screen(667, 375)
+  expect (is_under_notice(tab, "h1"), tab.overflows_horizontally(css("html"))) == (false, false)
+}
