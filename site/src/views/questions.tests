@@ -195,3 +195,10 @@ test "on a phone that's on its side, she can read the new pose, and nothing runs
   tab = rerouted_on_screen(667, 375)
   expect (is_under_notice(tab, "h1"), tab.overflows_horizontally(css("html"))) == (false, false)
 }
+
+test "no screen is too narrow, or has the notice over the words that lead her" {
+  set_time_limit(120s)
+  (width, height) = each((360, 700), (844, 390), (768, 1024), (800, 1280), (1366, 600))
+  tab = rerouted_on_screen(width, height)
+  expect not is_under_notice(tab, ".lead") and not tab.overflows_horizontally(css("html"))
+}
