@@ -34,5 +34,5 @@ h1, h2, h3 { font-family: var(--font-heading); font-weight: 500; margin: 0 }
 h2 { font-size: 1.4rem }
 h3 { font-size: 1.15rem }
 
-/* The bottom of the screen belongs to the route. */
-.toasts { --toasts-inset: 3.5rem 1rem auto auto }
+/* The bottom of the screen belongs to the route, and the right to the words that lead her. */
+.toasts { --toasts-inset: 3.5rem auto auto 1rem }

@@ -1,6 +1,7 @@
+/* The second column is never narrower than the settings. */
 .guide {
   display: grid;
-  grid-template: "bar settings" auto "scene lead" minmax(min-content, 1fr) "ahead ahead" auto / minmax(0, 3fr) minmax(0, 2fr);
+  grid-template: "bar settings" auto "scene lead" minmax(min-content, 1fr) "ahead ahead" auto / minmax(0, 3fr) minmax(18.25rem, 2fr);
   gap: .5rem 2rem;
   min-height: 100dvh;
   padding: .75rem clamp(1rem, 3vw, 2.5rem);
