@@ -11,9 +11,12 @@ To run it, use `stet run --watch`, and open the address that it prints. To check
 
 ## Open questions
 
-- **What counts as weight on a joint?** Here a pose loads a joint if it presses it into the floor, props the body on it, or hangs weight from it while it's bent. So standing on two straight legs counts for the ankles and not the knees, and lying flat or rolling over counts for nothing. No physiotherapist has checked the poses, their joints or the transitions.
-- **What if you rule a pose out after its first side?** The second side is dropped, since it would load the joint or be the pose that you declined. Any stand-in is done on both sides. The summary shows what was really held.
+- **What counts as weight on a joint?** Here a pose loads a joint if it presses it into the floor, props the body on it, or hangs weight from it while it's bent. So standing on two straight legs counts for the ankles and not the knees, and lying flat or rolling over counts for nothing. The closest calls are Forward fold, which is cued with soft knees but offered for sore ones, and Child’s pose and Puppy, which lower the head to the floor but are offered for a sore neck. No physiotherapist has checked the poses, their joints or the transitions.
+- **What if you rule a pose out after its first side?** The second side is dropped, since it would load the joint or be the pose that you declined. Any stand-in is done on both sides. The summary shows the breaths that were counted.
+- **What if you're in neither the current pose nor the one before it?** A reroute offers only those two, so you can't say that you stopped following earlier.
+- **What if you come out of a pose before you reroute?** Saying that you're in the pose before is taken to mean that you never went in. Its breaths aren't counted, and if it's still allowed it starts over, so you may hold one side for longer than the other.
 - **Is a stand-in ever worth a gap?** In one case. If the session would otherwise end in a pose with no listed way to any restful one, such as Downward dog with a sore back and knees, a stand-in may follow it across a gap, since you have to get out of it anyway.
+- **Should a stand-in repeat a pose that's coming soon?** Here it's never the next of your own stretches, even with other stand-ins between them. So Tired legs with sore hips leaves out Downward dog, rather than do Lying leg stretch twice.
 - **When does "today" end?** Marks stay until you clear them, since forgetting one is worse than keeping it.
 
 ## The rules, and what's proved
@@ -29,14 +32,14 @@ The rules are claims on the `Session` type and its methods, in site/src/rules/se
 - **A reroute starts where you say that you are.** It leaves the steps up to there alone, with their counts. If you can stay in your pose, its count goes on from where it was. If you can't, it gets the breaths that you finished.
 - **No breath is skipped.** Each moves the count on by one, and only a reroute ends a pose early.
 
-The proofs stop at the session. They take the library's joints, aims and transitions as given, and say nothing about what the page passes to the session, when it counts a breath, or what it draws and says.
+It's also proved that a stretch that goes with no stand-in is on the list of changes that the page is given. Beyond that, the proofs stop at the session. They take the library's joints, aims and transitions as given, and say nothing about what the page passes to the session, when it counts a breath, or what it draws and says.
 
 These are only tested:
 
 - **The library.** Each pose's joints match a second list, which is written a joint at a time and reflects the same judgment. No drawing of a pose or a transition plainly rests on a neck, shoulder, elbow, wrist, knee or ankle that isn't listed for it. The lower back and the hips have only the second list. The transitions that change posture or side match a second list too, but not the others, or the aims.
 - **Left and right.** Each right side's cue and drawing mirror the left's, and each left's cue names the left.
-- **The page.** It draws what the session holds, says so at each gap and waits there, and tells you which stretches were swapped or left out. The library hides the poses that load a marked joint. The pace, the totals and the times are right.
-- **The choice of stand-in and route.** The search for a stand-in is proved to find one whenever one fits. That it's run once for each stretch that's ruled out, picks a sensible one and keeps one that will still do is only tested, and so is that a route is short. Each built-in sequence is planned with all 256 sets of sore joints. With sore wrists, back or knees, it's also rerouted from every step, for each joint and each pose to come.
+- **The page.** It draws what the session holds, says so at each gap and waits there, and tells you which stretches were swapped or left out. A session under way has every marked joint, whichever tab marked it. The library hides the poses that load a marked joint. The pace, the totals and the times are right.
+- **The choice of stand-in and route.** The proofs would allow a plan with no stand-ins at all. That a stretch that's ruled out gets one, that it's a sensible one and that it's kept while it will still do is only tested, and so is that a route is short. Each built-in sequence is planned with all 256 sets of sore joints. With sore wrists, back or knees, it's also rerouted from every step, for each joint and each pose to come.
 - Editing your own sequence, saving your choices, and which sounds are asked for.
 
 Nothing checks how the chimes and the voice sound, or that the screen stays lit during a session.
@@ -44,8 +47,8 @@ Nothing checks how the chimes and the voice sound, or that the screen stays lit 
 ## Other things that you might notice
 
 - A mark covers both sides of the body, since every one-sided pose is done on both.
-- A movement takes one breath, and a connecting pose is held for one. A one-sided pose is never used to connect.
-- If no stand-in fits, the pose is left out and the page says so.
+- A movement takes one breath, and a connecting pose is held for one. A one-sided pose is never used to connect, even if that leaves a gap.
+- If no stand-in fits, the pose is left out and the page says so. A reroute's notice names the first two changes, and counts the rest.
 - A reroute replaces or drops a stand-in that would now add a gap or a repeat, and says so. Once you've begun a stand-in, you finish it on both sides unless you rule it out, even across a gap.
 - What you rule out during a session stays out until it ends. A mark that you make in another tab reroutes it at once, from where the figure is.
 - Hiding the page pauses a session, and reloading it ends one.
@@ -56,7 +59,7 @@ Nothing checks how the chimes and the voice sound, or that the screen stays lit 
 |-|-|
 | rules/ | The library, the route search, the planner and the session, with no vars or views. pairs.stet, gaps.stet and promises.stet define the words that the claims use |
 | figure/ | The figure's geometry, which is worked out in three dimensions and then flattened |
-| choices.stet, practice.stet | The saved choices, and the session's clock |
+| choices.stet, practice.stet, notice.stet | The saved choices, the session's clock, and what's said about a reroute |
 | views/ | The screens, each with its own styles |
 
 It uses Stet's look, icons, tabs, dialog, toasts and sortable list. It leaves out MultiSelect, since all eight joints fit on the screen, and tooltips, since nobody can hover from a mat. It also leaves out the shortcuts widget: the main button has the focus, so the space bar already pauses.
