@@ -11,13 +11,8 @@ To run it, use `stet run --watch`, and open the address that it prints. To check
 
 ## Open questions
 
-- **What counts as weight on a joint?** Here a pose loads a joint if it presses it into the floor, props the body on it, or hangs weight from it while it's bent. So standing on two straight legs counts for the ankles and not the knees, and lying flat or rolling over counts for nothing. The closest calls are Forward fold, which is cued with soft knees but offered for sore ones, and Child’s pose and Puppy, which lower the head to the floor but are offered for a sore neck. No physiotherapist has checked the poses, their joints or the transitions.
-- **What if you rule a pose out after its first side?** The second side is dropped, since it would load the joint or be the pose that you declined. Any stand-in is done on both sides. The summary shows the breaths that were counted.
 - **What if you're in neither the current pose nor the one before it?** A reroute offers only those two, so you can't say that you stopped following earlier.
 - **What if you come out of a pose before you reroute?** Saying that you're in the pose before is taken to mean that you never went in. Its breaths aren't counted, and if it's still allowed it starts over, so you may hold one side for longer than the other.
-- **Is a stand-in ever worth a gap?** In one case. If the session would otherwise end in a pose with no listed way to any restful one, such as Downward dog with a sore back and knees, a stand-in may follow it across a gap, since you have to get out of it anyway.
-- **Should a stand-in repeat a pose that's coming soon?** Here it's never the next of your own stretches, even with other stand-ins between them. So Tired legs with sore hips leaves out Downward dog, rather than do Lying leg stretch twice.
-- **When does "today" end?** Marks stay until you clear them, since forgetting one is worse than keeping it.
 
 ## The rules, and what's proved
 
@@ -44,14 +39,21 @@ These are only tested:
 
 Nothing checks how the chimes and the voice sound, or that the screen stays lit during a session.
 
-## Other things that you might notice
+## Other rules and limits
 
-- A mark covers both sides of the body, since every one-sided pose is done on both.
+- **No physiotherapist has checked the library:** its poses, their joints or the transitions.
+- A pose loads a joint if it presses it into the floor, props the body on it, or hangs weight from it while it's bent. So standing on two straight legs counts for the ankles and not the knees, and lying flat or rolling over counts for nothing. "Soft knees" means unlocked, so Forward fold is offered for sore knees.
+- A mark covers both sides of the body, since every one-sided pose is done on both. Marks stay until you clear them.
 - A movement takes one breath, and a connecting pose is held for one. A one-sided pose is never used to connect, even if that leaves a gap.
+- A pose that's ruled out after its first side loses its second. Any stand-in is done on both sides, and the summary shows the breaths that were counted.
 - If no stand-in fits, the pose is left out and the page says so. A reroute's notice names the first two changes, and counts the rest.
+- A stand-in is never the next of your own stretches, even with other stand-ins between them. So Tired legs with sore hips leaves out Downward dog, rather than do Lying leg stretch twice.
+- If the session would otherwise end in a pose with no listed way to any restful one, such as Downward dog with a sore back and knees, a stand-in may follow it across a gap, since you have to get out of it anyway.
 - A reroute replaces or drops a stand-in that would now add a gap or a repeat, and says so. Once you've begun a stand-in, you finish it on both sides unless you rule it out, even across a gap.
 - What you rule out during a session stays out until it ends. A mark that you make in another tab reroutes it at once, from where the figure is.
 - Hiding the page pauses a session, and reloading it ends one.
+- Removing a pose from your own sequence has no undo.
+- Saved choices that can't be read are reset, marks included.
 
 ## The code
 
