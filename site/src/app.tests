@@ -1,5 +1,5 @@
 import test_tabs { css, open_tab, wait }
-import ./helpers { route, stretches }
+import ./helpers { begin_silently, breathe_until, route, stretches }
 
 with test_tabs
 
@@ -56,6 +56,27 @@ test "a sore neck keeps her out of the bridge, the needle and the neck release" 
   expect route(tab).any(name => name.starts_with(pose))
   tab.click("Neck")
   expect not route(tab).any(name => name.starts_with(pose))
+}
+
+test "a sore neck keeps her out of Child’s pose, on the route and in the library" {
+  tab = open_tab("/")
+  tab.click("Before sleep")
+  before = route(tab)
+  tab.click("Neck")
+  expect not route(tab).has("Child’s pose")
+  expect stretches(tab)[1] == "Seated cat and cow: 8 breaths"
+  expect tab.texts(css(".original")) == ["for Child’s pose"]
+  tab.click("Poses")
+  expect tab.texts(css("[data-pose=child] .not-today")) == ["Not today"]
+  tab.click("Tonight")
+  tab.click("Neck")
+  expect route(tab) == before and before.has("Child’s pose")
+}
+
+test "with a sore neck, Puppy stays, and she's told to keep her head off the floor" {
+  tab = begin_silently(["After the desk", "Neck"])
+  breathe_until(tab, "Puppy: Breath 1 of 5")
+  expect tab.has_text(css(".cue"), "keep your head off the floor")
 }
 
 test "the plan says where it has no transition, and what it left out" {

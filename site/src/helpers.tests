@@ -1,4 +1,4 @@
-import test_tabs { BrowserTab, css, wait }
+import test_tabs { BrowserTab, css, open_tab, wait }
 
 // The stretches on the route, as in "Cobra: 4 breaths".
 pub fn stretches(tab: BrowserTab) -> List<Text> {
@@ -17,7 +17,24 @@ pub fn begin(tab: BrowserTab) {
   wait(2s)
 }
 
+// Makes these choices in a new tab, and begins. A chime would need Chromium, which is much slower.
+pub fn begin_silently(choices: [Str]) -> BrowserTab {
+  tab = open_tab("/")
+  tab.type("Sound", "Silent")
+  for label in choices { tab.click(label) }
+  begin(tab)
+  tab
+}
+
 pub fn breathe(breaths: Int) { wait(5s * breaths) }
 
 // The current pose and its count, as in "Cobra: Breath 2 of 4".
 pub fn now(tab: BrowserTab) -> Text { tab.texts(css("h1, .count span")).join(": ") }
+
+// Follows the session until `now` gives these words.
+pub fn breathe_until(tab: BrowserTab, words: Str) {
+  while now(tab) != words {
+    expect tab.is_visible("Pause")
+    breathe(1)
+  }
+}
