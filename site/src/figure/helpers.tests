@@ -18,7 +18,10 @@ pub fn props(shape: Shape) -> List<Joint> {
 
   // With her hips in the air and a shoulder on the floor, her weight runs down into her neck.
   is_on_a_shoulder = body.hips().y > 20.0 and body.arms.any(arm => arm.root.y < 6.0)
-  if is_on_a_shoulder { found.push(:neck) }
+
+  // So it does if her head is down and she isn't lying flat. A head is drawn with a radius of 9.
+  is_on_her_head = body.hips().y > 15.0 and body.head.y < 12.0
+  if is_on_a_shoulder or is_on_her_head { found.push(:neck) }
   if is_on_a_shoulder or found.has(:wrists) or found.has(:elbows) { found.push(:shoulders) }
 
   found
