@@ -31,7 +31,7 @@ It's also proved that a stretch that goes with no stand-in is on the list of cha
 
 These are only tested:
 
-- **The library.** Each pose's joints match a second list, which is written a joint at a time and reflects the same judgment. No drawing of a pose or a transition plainly rests on a neck, shoulder, elbow, wrist, knee or ankle that isn't listed for it. The lower back and the hips have only the second list. The transitions that change posture or side match a second list too, but not the others, or the aims.
+- **The library.** Each pose's joints match a second list, which is written a joint at a time and reflects the same judgment. No drawing of a pose or a transition plainly rests on a neck, shoulder, elbow, wrist, knee or ankle that isn't listed for it, where a head on the floor counts for the neck unless you're lying flat. The lower back and the hips have only the second list. The transitions that change posture or side match a second list too, but not the others, or the aims.
 - **Left and right.** Each right side's cue and drawing mirror the left's, and each left's cue names the left.
 - **The page.** It draws what the session holds, says so at each gap and waits there, and tells you which stretches were swapped or left out. A session under way has every marked joint, whichever tab marked it. The library hides the poses that load a marked joint. The pace, the totals and the times are right.
 - **The choice of stand-in and route.** The proofs would allow a plan with no stand-ins at all. That a stretch that's ruled out gets one, that it's a sensible one and that it's kept while it will still do is only tested, and so is that a route is short. Each built-in sequence is planned with all 256 sets of sore joints. With sore wrists, back or knees, it's also rerouted from every step, for each joint and each pose to come.
@@ -42,7 +42,7 @@ Nothing checks how the chimes and the voice sound, or that the screen stays lit 
 ## Other rules and limits
 
 - **No physiotherapist has checked the library:** its poses, their joints or the transitions.
-- A pose loads a joint if it presses it into the floor, props the body on it, or hangs weight from it while it's bent. So standing on two straight legs counts for the ankles and not the knees, and lying flat or rolling over counts for nothing. "Soft knees" means unlocked, so Forward fold is offered for sore knees.
+- A pose loads a joint if it presses it into the floor, props the body on it, or hangs weight from it while it's bent. So standing on two straight legs counts for the ankles and not the knees, and lying flat or rolling over counts for nothing. "Soft knees" means unlocked, so Forward fold is offered for sore knees. Child’s pose loads the neck. Puppy doesn't, since the arms take the weight and the head stays off the floor.
 - A mark covers both sides of the body, since every one-sided pose is done on both. Marks stay until you clear them.
 - A movement takes one breath, and a connecting pose is held for one. A one-sided pose is never used to connect, even if that leaves a gap.
 - A pose that's ruled out after its first side loses its second. Any stand-in is done on both sides, and the summary shows the breaths that were counted.

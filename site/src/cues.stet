@@ -20,7 +20,7 @@ pub fn how_to_hold(position: Position) -> Text {
     :needle => "Slide your {side} arm under your {other}, and rest on that shoulder."
     :pigeon => "Fold your {side} leg in front, and slide your {other} leg long behind."
     :child => "Sit back on your heels, and let your forehead sink."
-    :puppy => "Keep your hips high, slide your arms forward and let your chest melt."
+    :puppy => "With your hips high, rest on your forearms and keep your head off the floor."
     :down_dog => "Press the floor away, and send your hips up and back."
     :plank => "Make one long line from your head to your heels."
     :face_down => "Lie on your front, and let the floor take your weight."

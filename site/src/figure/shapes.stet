@@ -133,7 +133,7 @@ fn on_the_left(pose: Pose, fullness: F64) -> Shape {
       curl: 50,
       hands: Pair(-29, 0, 22),
     }
-    :puppy => Shape { ..kneeling, lean: 126, curl: -20, nod: -20, hands: Pair(91, 0, 12) }
+    :puppy => Shape { ..kneeling, lean: 114, curl: -20, nod: -25, hands: Pair(90, 0, 12) }
     :down_dog => Shape {
       ..on_all_fours,
       hips: Vector(-21, 66, 0),

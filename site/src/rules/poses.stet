@@ -85,7 +85,8 @@ pub table loads(pose: Pose) -> List<Joint> {
   :side_bend or :standing_twist               => [:back, :ankles]
   :forward_fold                               => [:back, :hips, :ankles]
   :flamingo or :squat or :low_lunge           => [:hips, :knees, :ankles]
-  :child or :easy_seat                        => [:hips, :knees, :ankles]
+  :easy_seat                                  => [:hips, :knees, :ankles]
+  :child                                      => [:neck, :hips, :knees, :ankles]
   :kneel                                      => [:knees, :ankles]
   :all_fours or :cat_cow                      => [:shoulders, :elbows, :wrists, :hips, :knees]
   :needle                                     => [:neck, :shoulders, :elbows, :wrists, :back, :hips, :knees]

@@ -19,7 +19,7 @@ fn hard_on(joint: Joint) -> List<Pose> {
   rounded: List<Pose> = [:forward_fold, :seated_fold, :knee_hug, :happy_baby]
 
   match joint {
-    :neck => [:needle, :neck_release, :bridge]
+    :neck => [:needle, :child, :neck_release, :bridge]
     :shoulders => on_hands + on_forearms + [:bridge]
     :elbows => on_hands + on_forearms
     :wrists => on_hands
