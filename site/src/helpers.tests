@@ -38,3 +38,16 @@ pub fn breathe_until(tab: BrowserTab, words: Str) {
     breathe(1)
   }
 }
+
+// Follows the session to its end, and returns the summary's lines, as in "Cobra: 2 of 4".
+pub fn finish(tab: BrowserTab) -> List<Text> {
+  tab.set_frame_rate(1)
+  while not tab.is_visible("Done") {
+    if tab.is_visible("I’m there") { tab.click("I’m there") }
+    expect tab.is_visible("Pause")
+    wait(10m)
+  }
+
+  (names, counts) = (tab.texts(css(".summary li span")), tab.texts(css(".summary li b")))
+  List.filled_by(names.size, i => "{names[i]}: {counts[i]}")
+}

@@ -1,5 +1,5 @@
 import test_tabs { BrowserTab, css, open_tab, wait }
-import ../helpers { begin, breathe, now, route, stretches }
+import ../helpers { begin, begin_silently, breathe, breathe_until, finish, now, route, stretches }
 
 with test_tabs
 
@@ -33,6 +33,22 @@ test "she can say that she never went in, and the route starts from where she st
   expect tab.has_text(css(".toast"), "Going on from Downward dog.")
   wait(10m)
   expect tab.is_visible("Figure four, left") and not tab.is_visible("Pigeon, left")
+}
+
+fn places(tab: BrowserTab) -> List<Text> { tab.texts(css("label:has([name=place])")) }
+
+test "she can say that she stayed in the last stretch, and doesn't repeat it" {
+  set_time_limit(120s)
+  tab = begin_silently(["Knees"])
+  breathe_until(tab, "Plank: Breath 1 of 1")
+  tab.click("Something’s sore")
+  expect places(tab) == ["In Forward fold", "In Downward dog", "In Plank"]
+  expect tab.is_checked("In Plank")
+  for label in ["Wrists", "In Forward fold", "Find another way"] { tab.click(label) }
+  expect tab.texts(css(".toast"))[0].starts_with("Going on from Forward fold.")
+  wait(1m)
+  expect tab.has_text(css(".count"), "no listed way here from Forward fold")
+  expect finish(tab).filter(line => line.starts_with("Forward fold")) == ["Forward fold: 5"]
 }
 
 test "the summary shows a stretch that was cut short" {
