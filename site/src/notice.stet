@@ -5,9 +5,7 @@ import ./words
 
 pub fn of_reroute(before: Session, after: Session, place: Place) -> Text {
   var sentences = List<Text>()
-  if before.steps.get(before.entered(place) - 1) is some(from) {
-    sentences.push("Going on from {from.position.title()}.")
-  }
+  if before.position_at(place) is some(from) { sentences.push("Going on from {from.title()}.") }
 
   changed =
     Set.of(changes(before.steps[before.at()..], after.steps[after.at()..]).map(describe)).keys()

@@ -143,6 +143,27 @@ pub fn Session.entered(self, place: Place) -> Int {
   if place == :current and not @is_over() { @at() + 1 } else { @at() }
 }
 
+// It's none if she hasn't started.
+pub fn Session.position_at(self, place: Place) -> Position? {
+  @steps.get(@entered(place) - 1)?.position
+}
+
+// The places that she can say she's in.
+pub fn Session.places(self) -> List<Place> {
+  // She may have stopped following anywhere since the last stretch.
+  claim every i, step in @steps {
+    if i <= @at() and only_connects(@steps, i + 1, @at()) {
+      any place in result { @position_at(place) == step.position }
+    }
+  }
+
+  Place.all.list()
+}
+
+pub spec fn only_connects(steps: [Step], from: Int, to: Int) -> Bool {
+  every i, step in steps { not (from <= i < to and step.is_stretch()) }
+}
+
 // Rules out more joints or poses for the rest of the session, and goes on from where she is.
 pub fn Session.rule_out(edit self, more: Limits, place: Place) {
   claim @limits.sore == old @limits.sore + more.sore

@@ -66,11 +66,14 @@ view Reroute(session: Session, title: Str, more: Limits, children: view()) {
 view Whereabouts(session: Session, edit place: Place) {
   <fieldset>
     <legend>"Where are you now?"</legend>
-    for option in Place.all {
-      step = if option == :current { session.current() } else { session.previous() }
+    for option in session.places() {
       <label>
         <input type="radio" name="place" checked={@place == option} on.change={@place = option}/>
-        if step is some(there) { "In {there.position.title()}" } else { "I haven’t started" }
+        if session.position_at(option) is some(there) {
+          "In {there.title()}"
+        } else {
+          "I haven’t started"
+        }
       </label>
     }
   </fieldset>
