@@ -11,7 +11,6 @@ To run it, use `stet run --watch`, and open the address that it prints. To check
 
 ## Open questions
 
-- **What if you're in neither the current pose nor the one before it?** A reroute offers only those two, so you can't say that you stopped following earlier.
 - **What if you come out of a pose before you reroute?** Saying that you're in the pose before is taken to mean that you never went in. Its breaths aren't counted, and if it's still allowed it starts over, so you may hold one side for longer than the other.
 
 ## The rules, and what's proved
@@ -24,6 +23,7 @@ The rules are claims on the `Session` type and its methods, in site/src/rules/se
 - **Your stretches are kept.** Each one that's allowed stays in the plan, in order and with its breaths.
 - **A stand-in has the aim and the breaths of the stretch that you asked for,** even if it replaces another stand-in. Only a stretch that's ruled out gets one.
 - **Stand-ins add no gap and no repeat.** A plan or a reroute has no more gaps than it would without the stand-ins that you haven't begun, where ending with no way to a restful pose counts as a gap. None of those stand-ins is the same pose as the stretch before it or after it.
+- **You can say where you are.** The places on offer are the last stretch, each connecting pose since and the current step, in order, with each position once.
 - **A reroute starts where you say that you are.** It leaves the steps up to there alone, with their counts. If you can stay in your pose, its count goes on from where it was. If you can't, it gets the breaths that you finished.
 - **No breath is skipped.** Each moves the count on by one, and only a reroute ends a pose early.
 

@@ -16,17 +16,17 @@ fn rerouted(before: Session, more: Limits, place: Place) -> Session {
 
 test "a stand-in that goes isn't called left out, since the same pose may still be to come" {
   before = Session(Sequence.unwind.stretches(), [:hips])
-  after = rerouted(before, Limits { sore: [:shoulders] }, :previous)
+  after = rerouted(before, Limits { sore: [:shoulders] }, :earlier(1))
   expect after.steps.any(step => step.is_stretch() and step.pose() == :knee_hug)
-  expect of_reroute(before, after, :previous)
+  expect of_reroute(before, after, :earlier(1))
     == "Knee hug no longer stands in for Cat and cow. Cobra is left out."
 }
 
 test "a pose that stood in for two stretches is reported for each" {
   before = moving_into(5, Session(Sequence.desk.stretches(), [:hips]))
-  after = rerouted(before, Limits { declined: [:long_stretch] }, :previous)
+  after = rerouted(before, Limits { declined: [:long_stretch] }, :earlier(1))
   expect not after.steps.any(step => step.original() == :puppy)
-  expect of_reroute(before, after, :previous)
+  expect of_reroute(before, after, :earlier(1))
     .contains("Long stretch no longer stands in for Puppy.")
 }
 

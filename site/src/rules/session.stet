@@ -8,8 +8,8 @@ import ./sequences { Stretch, steps_of }
 import ./steps { Step, imbalance, stretches_in }
 import ./transitions { leads_to }
 
-// Which step she is actually in.
-pub type Place = previous | current
+// Which step she is actually in. One back from the first step means that she hasn't started.
+pub type Place = earlier(steps_back: Int) | current
 
 pub type Session {
   pub readonly limits: Limits,
@@ -135,12 +135,15 @@ pub fn Session.held(self) -> List<(Step, Int)> {
 
 // Where she is if she has kept up. Until a movement is over, she's still in the step before it.
 pub fn Session.place(self) -> Place {
-  if @is_holding() { :current } else { :previous }
+  if @is_holding() { :current } else { :earlier(1) }
 }
 
 // How many steps she has got into, if that's where she is.
 pub fn Session.entered(self, place: Place) -> Int {
-  if place == :current and not @is_over() { @at() + 1 } else { @at() }
+  match place {
+    :earlier(steps_back) => @at() + 1 - steps_back
+    :current => if @is_over() { @at() } else { @at() + 1 }
+  }
 }
 
 // It's none if she hasn't started.
@@ -148,7 +151,7 @@ pub fn Session.position_at(self, place: Place) -> Position? {
   @steps.get(@entered(place) - 1)?.position
 }
 
-// The places that she can say she's in.
+// The places that she can say she's in, in the order of the route.
 pub fn Session.places(self) -> List<Place> {
   // She may have stopped following anywhere since the last stretch.
   claim every i, step in @steps {
@@ -157,7 +160,32 @@ pub fn Session.places(self) -> List<Place> {
     }
   }
 
-  Place.all.list()
+  claim result.has(@place()) and every place in result { can_be_in(self, place) }
+  claim every later in 0..result.size {
+    every i in 0..later {
+      @entered(result[i]) < @entered(result[later])
+        and @position_at(result[i]) != @position_at(result[later])
+    }
+  }
+
+  // A position that comes twice stands for its later step, unless the earlier is where she should
+  // be.
+  var places: List<Place> = [@place()]
+  if @position_at(:current) != @position_at(@place()) { places.push(:current) }
+  for steps_back in 1..=max(@at(), 1) {
+    place = Place.earlier(steps_back)
+    if places.all(other => @position_at(other) != @position_at(place)) { places.insert(0, place) }
+    if @steps.get(@at() - steps_back)?.is_stretch() == true { break }
+  }
+
+  places
+}
+
+// She can't go back past a stretch.
+pub spec fn can_be_in(session: Session, place: Place) -> Bool {
+  :earlier(steps_back) = place else return true
+  1 <= steps_back <= max(session.at(), 1)
+    and only_connects(session.steps, session.at() + 1 - steps_back, session.at())
 }
 
 pub spec fn only_connects(steps: [Step], from: Int, to: Int) -> Bool {
@@ -166,6 +194,7 @@ pub spec fn only_connects(steps: [Step], from: Int, to: Int) -> Bool {
 
 // Rules out more joints or poses for the rest of the session, and goes on from where she is.
 pub fn Session.rule_out(edit self, more: Limits, place: Place) {
+  require @places().has(place)
   claim @limits.sore == old @limits.sore + more.sore
   claim @limits.declined == old @limits.declined + more.declined
   claim @asked_for == old @asked_for
@@ -186,7 +215,12 @@ pub fn Session.rule_out(edit self, more: Limits, place: Place) {
   proof even_pairs_make_even_totals(steps, limits)
 
   // The breath during which she left doesn't count.
-  counted = if entered > at and not can_stay { @counted + [max(@breath - 1, 0)] } else { @counted }
+  counted = if entered > at and not can_stay {
+    @counted + [max(@breath - 1, 0)]
+  } else {
+    @counted[..min(entered, at)].list()
+  }
+
   breath = if can_stay { max(@breath, 1) } else { 0 }
   self = Session { limits, steps, counted, breath, asked_for: @asked_for }
 }
@@ -203,8 +237,8 @@ pub spec fn is_rerouted(before: Session, after: Session, entered: Int) -> Bool {
 // leave, it gets the breaths that she finished. The counts of earlier steps never change.
 pub spec fn keeps_count(before: Session, after: Session, place: Place) -> Bool {
   at = before.counted.size
-  if place == :previous or at == before.steps.size {
-    after.counted == before.counted and after.breath == 0
+  if place != :current or at == before.steps.size {
+    after.counted == before.counted[..before.entered(place)] and after.breath == 0
   } else if after.limits.allows(before.steps[at].pose()) {
     after.counted == before.counted
       and after.current() == before.steps[at]

@@ -48,8 +48,35 @@ test "declining a pose on the way into it goes on from the pose before" {
 
 test "backing out goes on from the pose before, though the count had begun" {
   var session = session_of([:face_down, :cobra]).after(6)
-  session.rule_out(Limits { declined: [:cobra] }, :previous)
+  session.rule_out(Limits { declined: [:cobra] }, :earlier(1))
   expect session.ahead() == ["Sphinx 3"] and session.counted == [3]
+}
+
+fn Session.offered(self) -> List<Text> {
+  @places().map(place => @position_at(place)?.title() else "not started")
+}
+
+test "the places go back as far as the last stretch, or else to before the start" {
+  session = session_of([:mountain, :upward_reach, :plank])
+  expect session.offered() == ["not started", "Mountain"]
+  expect session.after(3).offered() == ["not started", "Mountain"]
+  expect session.after(4).offered() == ["Mountain", "Upward reach"]
+  expect session.after(13).offered() == ["Upward reach", "Forward fold", "Downward dog", "Plank"]
+}
+
+test "a position that she comes back through is offered once" {
+  var session = session_of([:flamingo, :puppy, :standing_twist]).after(13)
+  expect session.offered() == ["Flamingo, right", "Mountain", "Tall kneel"]
+  session.decline(:puppy)
+  expect session.after(2).offered() == ["Flamingo, right", "Tall kneel", "Mountain"]
+}
+
+test "a position that she stays in for the next step is offered once, as the usual place" {
+  var session = session_of([:upward_reach, :down_dog]).after(6)
+  session.decline(:down_dog)
+  expect session.ahead() == ["Forward fold 3"]
+  expect session.offered() == ["Upward reach", "Forward fold"]
+  expect session.places()[1] == :earlier(1) and session.after(1).places()[1] == :current
 }
 
 test "declining a later pose doesn't disturb the count" {
@@ -126,7 +153,9 @@ test "a stand-in that's done on one side is done on the other, even across a gap
   expect session.after(2).is_at_gap()
 }
 
-type Event = breaths(u8) | decline(ahead: u8, place: Place) | sore(joint: Joint, place: Place)
+type Event = breaths(u8) | decline(ahead: u8, place: u8) | sore(joint: Joint, place: u8)
+
+fn Session.pick(self, place: u8) -> Place { @places()[Int(place) % @places().size] }
 
 fn Session.has_even_pairs(self) -> Bool {
   stretches = @steps.filter(step => step.is_stretch() and @limits.allows(step.pose()))
@@ -202,7 +231,7 @@ test "no reroute breaks a promise, from any step of any sequence" {
     options = Joint.all.map(joint => Limits { sore: [joint] })
       + poses.map(pose => Limits { declined: [pose] })
     for more in options {
-      for place in Place.all {
+      for place in session.places() {
         var rerouted = copy session
         rerouted.rule_out(more, place)
         expect rerouted.faults().map(fault => (fault, session.at(), more, place)) == []
@@ -227,9 +256,9 @@ test "whatever happens, no promise is broken, and the session ends" (
       :breaths(count) => session = session.after(count % 16)
       :decline(ahead, place) => {
         step = session.steps.get(session.at() + ahead % 4) else continue
-        session.rule_out(Limits { declined: [step.pose()] }, place)
+        session.rule_out(Limits { declined: [step.pose()] }, session.pick(place))
       }
-      :sore(joint, place) => session.rule_out(Limits { sore: [joint] }, place)
+      :sore(joint, place) => session.rule_out(Limits { sore: [joint] }, session.pick(place))
     }
 
     expect session.faults() == []

@@ -42,7 +42,7 @@ view WhatIsSore(session: Session) {
 view Reroute(session: Session, title: Str, more: Limits, children: view()) {
   var place = session.place()
 
-  // A mark from another tab can change which steps the two places stand for.
+  // A mark from another tab can change which steps the places stand for.
   task ask_afresh {
     restart on session.at(), session.current()
 
@@ -66,7 +66,7 @@ view Reroute(session: Session, title: Str, more: Limits, children: view()) {
 view Whereabouts(session: Session, edit place: Place) {
   <fieldset>
     <legend>"Where are you now?"</legend>
-    for option in session.places() {
+    for i, option in session.places() key i {
       <label>
         <input type="radio" name="place" checked={@place == option} on.change={@place = option}/>
         if session.position_at(option) is some(there) {

@@ -206,6 +206,36 @@ fn is_under_notice(tab: BrowserTab, part: Str) -> Bool {
     and box.y < notice.y + notice.height
 }
 
+fn is_on_screen(tab: BrowserTab, label: Str, width: Int, height: Int) -> Bool {
+  box = tab.bounding_box(label)
+  0.0 <= box.x <= F64(width) - box.width and 0.0 <= box.y <= F64(height) - box.height
+}
+
+test "on a phone, she can reach each of seven places, and the button" {
+  set_time_limit(120s)
+  (width, height) = each((360, 700), (667, 375))
+  tab = begin_silently(["Lower back"])
+  tab.resize(width, height)
+  breathe_until(tab, "Banana, left: Breath 3 of 3")
+  for question in ["Leave out Cat and cow", "Something’s sore"] {
+    tab.click(question)
+    expect places(tab) == [
+      "In Upward reach", "In Mountain", "In Tall kneel", "In All fours", "In Lying face down",
+      "In Long stretch", "In Banana, left",
+    ]
+    if question == "Something’s sore" { tab.click("Neck") }
+    for label in places(tab) {
+      tab.click(label)
+      expect tab.is_checked(label) and is_on_screen(tab, label, width, height)
+    }
+
+    tab.focus("Find another way")
+    expect is_on_screen(tab, "Find another way", width, height)
+    expect not tab.overflows_horizontally(css("dialog"))
+    tab.click("Find another way")
+  }
+}
+
 test "on a phone that's on its side, she can read the new pose, and nothing runs off the edge" {
   set_time_limit(120s)
   tab = rerouted_on_screen(667, 375)
