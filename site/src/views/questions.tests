@@ -51,6 +51,39 @@ test "she can say that she stayed in the last stretch, and doesn't repeat it" {
   expect finish(tab).filter(line => line.starts_with("Forward fold")) == ["Forward fold: 5"]
 }
 
+fn leaving_out_bridge_from_pigeon() -> BrowserTab {
+  tab = begin_silently(["Tired legs"])
+  breathe_until(tab, "Pigeon, right: Breath 7 of 8")
+  for label in ["Leave out Bridge", "In All fours"] { tab.click(label) }
+  tab
+}
+
+fn next_breaths(tab: BrowserTab, count: Int) -> List<Text> {
+  var seen = List<Text>()
+  for _ in 0..count {
+    seen.push(now(tab))
+    breathe(1)
+  }
+
+  seen
+}
+
+fn pigeons(summary: [Text]) -> List<Text> { summary.filter(line => line.starts_with("Pigeon")) }
+
+test "a side that she came out of goes on from the breath that she was on" {
+  set_time_limit(120s)
+  tab = leaving_out_bridge_from_pigeon()
+  tab.click("Find another way")
+  wait(2s)
+  expect next_breaths(tab, 4) == [
+    "Pigeon, right: Moving",
+    "Pigeon, right: Breath 7 of 8",
+    "Pigeon, right: Breath 8 of 8",
+    "All fours: Moving",
+  ]
+  expect pigeons(finish(tab)) == ["Pigeon, left: 8", "Pigeon, right: 8"]
+}
+
 test "the summary shows a stretch that was cut short" {
   set_time_limit(120s)
   tab = tired_legs_after(33)
