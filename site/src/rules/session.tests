@@ -266,3 +266,35 @@ test "whatever happens, no promise is broken, and the session ends" (
 
   expect session.after(session.breaths_left()).is_over()
 }
+
+// Moves on, and notes her position for each breath that she finishes in a stretch.
+fn Session.lead(edit self, breaths: Int, edit breathed: List<Position>) {
+  for _ in 0..breaths {
+    if @is_holding() and @current() is some(step) and step.is_stretch() {
+      breathed.push(step.position)
+    }
+
+    @breathe()
+  }
+}
+
+test "however often she comes out, the summary has just the breaths that she was led through" (
+  sequence: sequences.Sequence,
+  own: List<Stretch>,
+  sore: Joint?,
+  reroutes: List<(u8, Pose, u8)>,
+) {
+  set_time_limit(120s)
+  var session = Session(sequence.stretches() + own, Joint.all.filter(joint => joint == sore))
+  var breathed = List<Position>()
+  for (breaths, declined, picked) in reroutes {
+    session.lead(breaths % 16, edit breathed)
+    place = session.pick(picked)
+    has_started = session.position_at(place) is not none
+    if has_started { session.rule_out(Limits { declined: [declined] }, place) }
+  }
+
+  session.lead(session.breaths_left(), edit breathed)
+  expect session.is_over() and session.held().all(((step, count)) => count <= step.breaths)
+  expect breathed == session.held().flat_map(((step, count)) => List.filled(count, step.position))
+}
