@@ -14,22 +14,22 @@ pub type Place = earlier(steps_back: Int) | current
 pub type Session {
   pub readonly limits: Limits,
   pub readonly steps: List<Step>,
-  // The breaths that were counted in each step that's over. The next step is the current one.
-  pub readonly counted: List<Int> = [],
+  // How many of the steps are over. The next is the current one.
+  pub readonly passed: Int = 0,
+  // The stretches that are over, each with the breaths that were counted in it, if any were.
+  pub readonly held: List<(Step, Int)> = [],
   // Which breath of the current step this is. It's 0 during the movement into it.
   pub readonly breath: Int = 0,
   // The sequence that she picked.
   pub readonly asked_for: List<Stretch>,
 }
-  claim @counted.size <= @steps.size and 0 <= @breath
-  claim if @breath > 0 {
-    @counted.size < @steps.size and @breath <= @steps[@counted.size].breaths
-  }
+  claim @passed <= @steps.size and 0 <= @breath
+  claim if @breath > 0 { @passed < @steps.size and @breath <= @steps[@passed].breaths }
   // Neither the current step nor any later one loads a sore joint, or has been declined.
-  claim every i in @counted.size..@steps.size { @limits.allows(@steps[i].pose()) }
+  claim every i in @passed..@steps.size { @limits.allows(@steps[i].pose()) }
   // Every movement that's still to be made is a listed transition, unless there's no route.
   claim every i in 1..@steps.size {
-    i < @counted.size + min(@breath, 1) or is_joined_if_possible(@steps[i - 1], @steps[i], @limits)
+    i < @passed + min(@breath, 1) or is_joined_if_possible(@steps[i - 1], @steps[i], @limits)
   }
   // The next stretch after a left side is its right side, with the same breaths.
   claim is_paired(stretches_in(@steps), @limits)
@@ -51,7 +51,7 @@ pub spec fn is_as_asked(step: Step, asked_for: [Stretch], limits: Limits) -> Boo
 pub fn Session.new(stretches: [Stretch], sore: [Joint]) -> Session {
   claim result.limits.sore == sore and result.limits.declined.is_empty()
   claim result.asked_for == stretches
-  claim result.counted.is_empty() and result.breath == 0
+  claim result.passed == 0 and result.held.is_empty() and result.breath == 0
   claim chosen_and_allowed(result.steps, result.limits)
     == chosen_and_allowed(steps_of(stretches), result.limits)
   claim repeats_nothing(none, stretches_in(result.steps))
@@ -67,7 +67,7 @@ pub fn Session.new(stretches: [Stretch], sore: [Joint]) -> Session {
 }
 
 // The index of the current step.
-pub fn Session.at(self) -> Int { @counted.size }
+pub fn Session.at(self) -> Int { @passed }
 
 pub fn Session.previous(self) -> Step? { @steps.get(@at() - 1) }
 
@@ -107,16 +107,18 @@ pub fn Session.breathe(edit self) {
   // No breath is skipped, and a step ends only once all of its breaths have been counted.
   claim match old @current() {
     none => identical(self, old self)
-    some(step) if old @breath == step.breaths =>
-      @counted == old @counted + [step.breaths] and @breath == 0
-    some(_) => @counted == old @counted and @breath == old @breath + 1
+    some(step) if old @breath == step.breaths => @passed == old @passed + 1
+      and @breath == 0
+      and @held == old @held + if step.is_stretch() { [(step, Int(step.breaths))] } else { [] }
+    some(_) => @passed == old @passed and @held == old @held and @breath == old @breath + 1
   }
 
   step = @current() else return
   if @breath < step.breaths {
     @breath += 1
   } else {
-    @counted.push(@breath)
+    if step.is_stretch() { @held.push((step, @breath)) }
+    @passed += 1
     @breath = 0
   }
 }
@@ -124,13 +126,6 @@ pub fn Session.breathe(edit self) {
 // The breaths to the end, with this one and those for the movements.
 pub fn Session.breaths_left(self) -> Int {
   @steps[@at()..].sum(step => Int(step.breaths) + 1) - @breath
-}
-
-// The stretches that she has held so far, each with the breaths that were counted in it.
-pub fn Session.held(self) -> List<(Step, Int)> {
-  List
-    .filled_by(@at(), i => (@steps[i], @counted[i]))
-    .filter(((step, counted)) => step.is_stretch() and counted > 0)
 }
 
 // Where she is if she has kept up. Until a movement is over, she's still in the step before it.
@@ -215,14 +210,13 @@ pub fn Session.rule_out(edit self, more: Limits, place: Place) {
   proof even_pairs_make_even_totals(steps, limits)
 
   // The breath during which she left doesn't count.
-  counted = if entered > at and not can_stay {
-    @counted + [max(@breath - 1, 0)]
-  } else {
-    @counted[..min(entered, at)].list()
+  var held = copy @held
+  if entered > at and not can_stay and @breath > 1 and @steps[at].is_stretch() {
+    held.push((@steps[at], @breath - 1))
   }
 
-  breath = if can_stay { max(@breath, 1) } else { 0 }
-  self = Session { limits, steps, counted, breath, asked_for: @asked_for }
+  (passed, breath) = if can_stay { (at, max(@breath, 1)) } else { (entered, 0) }
+  self = Session { limits, steps, passed, held, breath, asked_for: @asked_for }
 }
 
 // The new route goes on from the last step that she entered, and loses no stretch that it can keep.
@@ -236,16 +230,18 @@ pub spec fn is_rerouted(before: Session, after: Session, entered: Int) -> Bool {
 // If she may stay in the pose that she's in, the count goes on from where it was. If she has to
 // leave, it gets the breaths that she finished. The counts of earlier steps never change.
 pub spec fn keeps_count(before: Session, after: Session, place: Place) -> Bool {
-  at = before.counted.size
+  at = before.passed
   if place != :current or at == before.steps.size {
-    after.counted == before.counted[..before.entered(place)] and after.breath == 0
+    after.held == before.held and after.breath == 0
   } else if after.limits.allows(before.steps[at].pose()) {
-    after.counted == before.counted
+    after.held == before.held
       and after.current() == before.steps[at]
       and after.breath == if before.breath == 0 { 1 } else { before.breath }
   } else {
-    finished = if before.breath == 0 { 0 } else { before.breath - 1 }
-    after.counted == before.counted + [finished] and after.breath == 0
+    counts = before.breath > 1 and before.steps[at].is_stretch()
+    after.breath == 0
+      and after.held
+        == before.held + if counts { [(before.steps[at], before.breath - 1)] } else { [] }
   }
 }
 

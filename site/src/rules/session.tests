@@ -10,13 +10,15 @@ fn Session.after(self, breaths: Int) -> Session {
   later
 }
 
+fn Session.counts(self) -> List<Int> { @held.map(((_, count)) => count) }
+
 test "each step has a breath to move, and then its own" {
   session = session_of([:mountain, :forward_fold])
   expect session.breaths_left() == 8 and not session.is_holding()
   expect session.after(3).at() == 0 and session.after(3).breath == 3
   expect session.after(4).at() == 1 and not session.after(4).is_holding()
   expect session.after(7).breaths_left() == 1 and not session.after(7).is_over()
-  expect session.after(8).is_over() and session.after(8).counted == [3, 3]
+  expect session.after(8).is_over() and session.after(8).counts() == [3, 3]
   expect session.after(9) == session.after(8)
 }
 
@@ -37,19 +39,19 @@ test "declining the pose that she's in finds the way out of that pose" {
   var session = session_of([:all_fours, :cobra, :child]).after(6)
   session.decline(:cobra)
   expect session.ahead() == ["Lying face down 1", "Sphinx 3", "Puppy 1", "Child’s pose 3"]
-  expect session.counted == [3, 1] and not session.is_holding()
+  expect session.counts() == [3, 1] and not session.is_holding()
 }
 
 test "declining a pose on the way into it goes on from the pose before" {
   var session = session_of([:face_down, :cobra]).after(4)
   session.decline(:cobra)
-  expect session.ahead() == ["Sphinx 3"] and session.counted == [3]
+  expect session.ahead() == ["Sphinx 3"] and session.counts() == [3]
 }
 
 test "backing out goes on from the pose before, though the count had begun" {
   var session = session_of([:face_down, :cobra]).after(6)
   session.rule_out(Limits { declined: [:cobra] }, :earlier(1))
-  expect session.ahead() == ["Sphinx 3"] and session.counted == [3]
+  expect session.ahead() == ["Sphinx 3"] and session.counts() == [3]
 }
 
 fn Session.offered(self) -> List<Text> {
@@ -114,13 +116,14 @@ test "a sore knee leaves pigeon by the hands, and with a sore wrist too there's 
 test "ruling out all that's left ends the session" {
   var session = session_of([:lying_twist]).after(2)
   session.spare([:back])
-  expect session.is_over() and session.counted == [1]
+  expect session.is_over() and session.counts() == [1]
 }
 
 test "someone who got into a pose ahead of the figure goes on from that pose" {
   var session = session_of([:face_down, :cobra]).after(4)
   session.rule_out(Limits { declined: [:cobra] }, :current)
-  expect session.ahead() == ["Lying face down 1", "Sphinx 3"] and session.counted == [3, 0]
+  expect session.ahead() == ["Lying face down 1", "Sphinx 3"] and session.counts() == [3]
+  expect session.previous()?.pose() == :cobra
 }
 
 test "a stand-in doesn't repeat the stretch that she left by a connecting pose" {
@@ -295,6 +298,6 @@ test "however often she comes out, the summary has just the breaths that she was
   }
 
   session.lead(session.breaths_left(), edit breathed)
-  expect session.is_over() and session.held().all(((step, count)) => count <= step.breaths)
-  expect breathed == session.held().flat_map(((step, count)) => List.filled(count, step.position))
+  expect session.is_over() and session.held.all(((step, count)) => count <= step.breaths)
+  expect breathed == session.held.flat_map(((step, count)) => List.filled(count, step.position))
 }
