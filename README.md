@@ -11,7 +11,7 @@ To run it, use `stet run --watch`, and open the address that it prints. To check
 
 ## Open questions
 
-- **What if you come out of a pose before you reroute?** Saying that you're in the pose before is taken to mean that you never went in. Its breaths aren't counted, and if it's still allowed it starts over, so you may hold one side for longer than the other.
+- **What does "I never went in" mean once you've come out of that stretch?** Here it means that you never went back in. You keep the breaths from before you came out, so that your sides still match, and lose only those counted since. So on the way back, both answers do the same.
 
 ## The rules, and what's proved
 
@@ -45,11 +45,13 @@ Nothing checks how the chimes and the voice sound, or that the screen stays lit 
 - A pose loads a joint if it presses it into the floor, props the body on it, or hangs weight from it while it's bent. So standing on two straight legs counts for the ankles and not the knees, and lying flat or rolling over counts for nothing. "Soft knees" means unlocked, so Forward fold is offered for sore knees. Child’s pose loads the neck. Puppy doesn't, since the arms take the weight and the head stays off the floor.
 - A mark covers both sides of the body, since every one-sided pose is done on both. Marks stay until you clear them.
 - A movement takes one breath, and a connecting pose is held for one. A one-sided pose is never used to connect, even if that leaves a gap.
+- If a breath of the current stretch is finished and you pick an earlier position, you're asked what happened. With "I came out of it", you're led back, and go on from the breath that you were on. If the stretch is ruled out, then or on the way back, the summary has what you finished, and any stand-in has its full breaths. With "I never went in" or "I haven’t started", those breaths don't count.
+- Once you pick an earlier position, the poses after it are no longer offered as places, until the route passes through them again. A position that comes twice is listed where it came last.
 - A pose that's ruled out after its first side loses its second. Any stand-in is done on both sides, and the summary shows the breaths that were counted.
 - If no stand-in fits, the pose is left out and the page says so. A reroute's notice names the first two changes, and counts the rest.
 - A stand-in is never the next of your own stretches, even with other stand-ins between them. So Tired legs with sore hips leaves out Downward dog, rather than do Lying leg stretch twice.
 - If the session would otherwise end in a pose with no listed way to any restful one, such as Downward dog with a sore back and knees, a stand-in may follow it across a gap, since you have to get out of it anyway.
-- A reroute replaces or drops a stand-in that would now add a gap or a repeat, and says so. Once you've begun a stand-in, you finish it on both sides unless you rule it out, even across a gap.
+- A reroute replaces or drops a stand-in that would now add a gap or a repeat, and says so. Once you've begun a stand-in, you finish it on both sides unless you rule it out, even across a gap. One that you came out of counts as begun.
 - What you rule out during a session stays out until it ends. A mark that you make in another tab reroutes it at once, from where the figure is.
 - Hiding the page pauses a session, and reloading it ends one.
 - Removing a pose from your own sequence has no undo.

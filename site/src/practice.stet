@@ -5,7 +5,7 @@ import ./cues
 import ./notice
 import ./rules/limits { Limits }
 import ./rules/poses { Pose }
-import ./rules/session { Place, Session }
+import ./rules/session { Attempt, Place, Session }
 import ./speaker { Speaker }
 
 // A page that has stalled for longer than this picks up where it was, and doesn't skip ahead.
@@ -49,8 +49,8 @@ pub fn ask(asked: Question) { @question = asked }
 
 pub fn never_mind() { @question = none }
 
-pub fn rule_out(more: Limits, place: Place) {
-  reroute(more, place)
+pub fn rule_out(more: Limits, place: Place, attempt: Attempt) {
+  reroute(more, place, attempt)
   for joint in more.sore { choices.mark(joint, true) }
   @question = none
 }
@@ -62,14 +62,14 @@ task follow_marks {
 
   if @session is some(session) {
     sore = choices.sore.filter(joint => not session.limits.sore.has(joint))
-    if not sore.is_empty() { reroute(Limits { sore }, session.place()) }
+    if not sore.is_empty() { reroute(Limits { sore }, session.place(), :came_out) }
   }
 }
 
-fn reroute(more: Limits, place: Place) {
+fn reroute(more: Limits, place: Place, attempt: Attempt) {
   before = copy @session else return
   var after = copy before
-  after.rule_out(more, place)
+  after.rule_out(more, place, attempt)
   if after.at() != before.at()
       or after.breath != before.breath
       or after.current() != before.current() {

@@ -58,7 +58,7 @@ pub spec fn is_joined_if_possible(from: Step, to: Step, limits: Limits) -> Bool 
 }
 
 // The connecting steps that lead to a stretch, and then the stretch itself.
-fn approach(from: Step, stretch: Step, limits: Limits) -> List<Step> {
+pub fn approach(from: Step, stretch: Step, limits: Limits) -> List<Step> {
   proved require stretch.is_stretch() and limits.allows(stretch.pose())
   claim result.size > 0 and is_joined_if_possible(from, result[0], limits)
   claim every i in 1..result.size { is_joined_if_possible(result[i - 1], result[i], limits) }

@@ -1,7 +1,7 @@
 // A session that's under way. Its type carries the page's rules, so no handler can break them.
 import ./limits { Limits }
 import ./pairs { even_pairs_make_even_totals, is_paired }
-import ./plan { has_gap_before, is_joined_if_possible, plan }
+import ./plan { approach, has_gap_before, is_joined_if_possible, plan }
 import ./poses { Joint, Pose, Position, loads }
 import ./promises { adds_no_gap, chosen_and_allowed, repeats_nothing, takes_the_place_of }
 import ./sequences { Stretch, steps_of }
@@ -10,6 +10,12 @@ import ./transitions { leads_to }
 
 // Which step she is actually in. One back from the first step means that she hasn't started.
 pub type Place = earlier(steps_back: Int) | current
+
+// What she says of the current stretch, if she's in an earlier step.
+pub table Attempt | label: Str {
+  came_out        | "I came out of it"
+  never_went_in   | "I never went in"
+}
 
 pub type Session {
   pub readonly limits: Limits,
@@ -20,11 +26,33 @@ pub type Session {
   pub readonly held: List<(Step, Int)> = [],
   // Which breath of the current step this is. It's 0 during the movement into it.
   pub readonly breath: Int = 0,
+  // The breaths that she had finished when she last came out of the stretch that she's now in, or
+  // on her way back to.
+  pub readonly carried: Int = 0,
   // The sequence that she picked.
   pub readonly asked_for: List<Stretch>,
 }
-  claim @passed <= @steps.size and 0 <= @breath
+  claim 0 <= @passed <= @steps.size and 0 <= @breath and 0 <= @carried
   claim if @breath > 0 { @passed < @steps.size and @breath <= @steps[@passed].breaths }
+  claim if @breath > 0 and @steps[@passed].is_stretch() { @carried < @breath }
+  claim if @carried > 0 {
+    @passed > 0
+      and stretches_in(@steps[@passed..]).first() is some(step)
+      and @carried < step.breaths
+  }
+  // Unless it's ruled out, a stretch that's over is counted once, for exactly its planned breaths.
+  claim every step: Step {
+    if step.is_stretch() and @limits.allows(step.pose()) {
+      @held.count(line => line.0 == step) == @steps[..@passed].count(other => other == step)
+    }
+  }
+  claim every line in @held {
+    if @limits.allows(line.0.pose()) {
+      line.1 == line.0.breaths
+    } else {
+      0 < line.1 <= line.0.breaths
+    }
+  }
   // Neither the current step nor any later one loads a sore joint, or has been declined.
   claim every i in @passed..@steps.size { @limits.allows(@steps[i].pose()) }
   // Every movement that's still to be made is a listed transition, unless there's no route.
@@ -51,7 +79,7 @@ pub spec fn is_as_asked(step: Step, asked_for: [Stretch], limits: Limits) -> Boo
 pub fn Session.new(stretches: [Stretch], sore: [Joint]) -> Session {
   claim result.limits.sore == sore and result.limits.declined.is_empty()
   claim result.asked_for == stretches
-  claim result.passed == 0 and result.held.is_empty() and result.breath == 0
+  claim result.passed == 0 and result.held.is_empty() and result.breath == 0 and result.carried == 0
   claim chosen_and_allowed(result.steps, result.limits)
     == chosen_and_allowed(steps_of(stretches), result.limits)
   claim repeats_nothing(none, stretches_in(result.steps))
@@ -74,6 +102,18 @@ pub fn Session.previous(self) -> Step? { @steps.get(@at() - 1) }
 pub fn Session.current(self) -> Step? { @steps.get(@at()) }
 
 pub fn Session.is_holding(self) -> Bool { @breath > 0 }
+
+pub fn Session.is_at_stretch(self) -> Bool { @current()?.is_stretch() == true }
+
+// The breaths that she has finished in the stretch that she's in, or on her way to.
+pub fn Session.finished(self) -> Int {
+  if @is_holding() and @is_at_stretch() { @breath - 1 } else { @carried }
+}
+
+// The breath at which the current step's count begins.
+pub fn Session.first_breath(self) -> Int {
+  if @is_at_stretch() { @carried + 1 } else { 1 }
+}
 
 pub fn Session.is_over(self) -> Bool { @at() == @steps.size }
 
@@ -110,22 +150,38 @@ pub fn Session.breathe(edit self) {
     some(step) if old @breath == step.breaths => @passed == old @passed + 1
       and @breath == 0
       and @held == old @held + if step.is_stretch() { [(step, Int(step.breaths))] } else { [] }
-    some(_) => @passed == old @passed and @held == old @held and @breath == old @breath + 1
+    some(step) => @passed == old @passed
+      and @held == old @held
+      and @carried == old @carried
+      and @breath == 1 + if old @breath == 0 and step.is_stretch() { @carried } else { old @breath }
   }
 
+  claim tally(self)
+    == tally(old self) + if old @is_holding() and old @is_at_stretch() { 1 } else { 0 }
+
   step = @current() else return
-  if @breath < step.breaths {
+  if not @is_holding() {
+    @breath = @first_breath()
+  } else if @breath < step.breaths {
     @breath += 1
   } else {
-    if step.is_stretch() { @held.push((step, @breath)) }
+    if step.is_stretch() {
+      @held.push((step, @breath))
+      @carried = 0
+    }
+
     @passed += 1
     @breath = 0
   }
 }
 
+// All the breaths that have been counted toward stretches so far.
+pub spec fn tally(session: Session) -> Int { session.held.sum(line => line.1) + session.finished() }
+
 // The breaths to the end, with this one and those for the movements.
 pub fn Session.breaths_left(self) -> Int {
-  @steps[@at()..].sum(step => Int(step.breaths) + 1) - @breath
+  to_skip = if @is_holding() and @is_at_stretch() { 0 } else { @carried }
+  @steps[@at()..].sum(step => Int(step.breaths) + 1) - @breath - to_skip
 }
 
 // Where she is if she has kept up. Until a movement is over, she's still in the step before it.
@@ -187,36 +243,57 @@ pub spec fn only_connects(steps: [Step], from: Int, to: Int) -> Bool {
   every i, step in steps { not (from <= i < to and step.is_stretch()) }
 }
 
+// Whether she has to be asked what became of the breaths that were counted in the current stretch.
+pub fn Session.may_have_come_out(self, place: Place) -> Bool {
+  @is_at_stretch() and @finished() > 0 and 0 < @entered(place) <= @at()
+}
+
 // Rules out more joints or poses for the rest of the session, and goes on from where she is.
-pub fn Session.rule_out(edit self, more: Limits, place: Place) {
+pub fn Session.rule_out(edit self, more: Limits, place: Place, attempt: Attempt = :came_out) {
   require @places().has(place)
   claim @limits.sore == old @limits.sore + more.sore
   claim @limits.declined == old @limits.declined + more.declined
   claim @asked_for == old @asked_for
   claim is_rerouted(old self, self, old @entered(place))
-  claim keeps_count(old self, self, place)
+  claim keeps_count(old self, self, place, attempt)
   claim has_useful_stand_ins(old self, self, old @entered(place))
+
+  // She loses no breath and gains none, unless she says that she never went in or hasn't started.
+  claim if place == :current or (attempt == :came_out and old @passed > 0) {
+    tally(self) == tally(old self)
+  }
 
   limits = Limits { sore: @limits.sore + more.sore, declined: @limits.declined + more.declined }
   (at, entered) = (@at(), @entered(place))
   can_stay = entered > at and limits.allows(@steps[at].pose())
-
-  // A pose that she has to leave early is planned again, so that it gets a stand-in.
-  wanted = @steps[if can_stay { entered } else { at }..]
-  behind = @steps[..entered].list()
-  ahead = plan(behind, wanted, limits)
-  proof stand_ins_are_as_asked(ahead, wanted, @asked_for, limits)
-  steps = behind + ahead
-  proof even_pairs_make_even_totals(steps, limits)
-
-  // The breath during which she left doesn't count.
-  var held = copy @held
-  if entered > at and not can_stay and @breath > 1 and @steps[at].is_stretch() {
-    held.push((@steps[at], @breath - 1))
+  comes_out = if entered > at {
+    not can_stay
+  } else {
+    @may_have_come_out(place) and attempt == :came_out
   }
 
-  (passed, breath) = if can_stay { (at, max(@breath, 1)) } else { (entered, 0) }
-  self = Session { limits, steps, passed, held, breath, asked_for: @asked_for }
+  var carried = if comes_out { @finished() } else { @carried }, held = copy @held
+
+  // A pose that she has to leave early is planned again, so that it gets a stand-in.
+  var wanted = @steps[if can_stay { entered } else { at }..].filter(step => step.is_stretch())
+  var settled = @steps[..entered].list()
+  if carried > 0 and not (can_stay and @is_at_stretch()) {
+    // She has begun this stretch, so even a stand-in isn't weighed again.
+    if limits.allows(wanted[0].pose()) {
+      settled.extend(approach(@steps[entered - 1], wanted.remove(0), limits))
+    } else {
+      held.push((wanted[0], carried))
+      carried = 0
+    }
+  }
+
+  ahead = plan(settled, wanted, limits)
+  proof stand_ins_are_as_asked(ahead, wanted, @asked_for, limits)
+  steps = settled + ahead
+  proof even_pairs_make_even_totals(steps, limits)
+
+  (passed, breath) = if can_stay { (at, max(@breath, @first_breath())) } else { (entered, 0) }
+  self = Session { limits, steps, passed, held, breath, carried, asked_for: @asked_for }
 }
 
 // The new route goes on from the last step that she entered, and loses no stretch that it can keep.
@@ -227,29 +304,46 @@ pub spec fn is_rerouted(before: Session, after: Session, entered: Int) -> Bool {
       == chosen_and_allowed(before.steps[entered..], after.limits)
 }
 
-// If she may stay in the pose that she's in, the count goes on from where it was. If she has to
-// leave, it gets the breaths that she finished. The counts of earlier steps never change.
-pub spec fn keeps_count(before: Session, after: Session, place: Place) -> Bool {
-  at = before.passed
-  if place != :current or at == before.steps.size {
-    after.held == before.held and after.breath == 0
-  } else if after.limits.allows(before.steps[at].pose()) {
-    after.held == before.held
-      and after.current() == before.steps[at]
-      and after.breath == if before.breath == 0 { 1 } else { before.breath }
-  } else {
-    counts = before.breath > 1 and before.steps[at].is_stretch()
-    after.breath == 0
-      and after.held
-        == before.held + if counts { [(before.steps[at], before.breath - 1)] } else { [] }
+// If she may stay in the pose that she's in, the count goes on from where it was. The breaths that
+// she has finished in a stretch stay with it, or go to the summary if it's ruled out. To say that
+// she never went in takes back only those since she last came out. Earlier counts never change.
+pub spec fn keeps_count(before: Session, after: Session, place: Place, attempt: Attempt) -> Bool {
+  stays = place == :current and before.current() is some(step) and after.limits.allows(step.pose())
+  went_in = place == :current or (attempt == :came_out and before.passed > 0)
+  kept = if went_in { before.finished() } else { before.carried }
+  after.is_holding() == stays
+    and (not stays or after.current() == before.current())
+    and (not stays or not before.is_holding() or after.breath == before.breath)
+    and match next_stretch(before) {
+      some(stretch) if kept > 0 and after.limits.allows(stretch.pose()) =>
+        after.held == before.held and after.finished() == kept and next_stretch(after) == stretch
+      some(stretch) if kept > 0 =>
+        after.held == before.held + [(stretch, kept)] and after.finished() == 0
+      else => after.held == before.held and after.finished() == 0
+    }
+}
+
+pub spec fn next_stretch(session: Session) -> Step? {
+  stretches_in(session.steps[session.passed..]).first()
+}
+
+// The stand-ins ahead of her add no gap, and none repeats the stretch beside it. If she's on her
+// way back to a stretch, that's true of what comes after it.
+pub spec fn has_useful_stand_ins(before: Session, after: Session, entered: Int) -> Bool {
+  wanted = stretches_in(before.steps[if after.is_holding() { entered } else { before.at() }..])
+  if after.carried == 0 or (after.is_holding() and after.is_at_stretch()) {
+    return are_useful_from(entered, after.steps, wanted, after.limits)
+  }
+
+  any from in entered..=after.steps.size {
+    stretches_in(after.steps[entered..from]) == wanted[..1]
+      and are_useful_from(from, after.steps, wanted[1..], after.limits)
   }
 }
 
-// The stand-ins ahead of her add no gap, and none repeats the stretch beside it.
-pub spec fn has_useful_stand_ins(before: Session, after: Session, entered: Int) -> Bool {
-  (behind, ahead) = (after.steps[..entered], after.steps[entered..])
-  wanted = before.steps[if after.is_holding() { entered } else { before.at() }..]
-  adds_no_gap(behind, ahead, stretches_in(wanted), after.limits)
+pub spec fn are_useful_from(from: Int, steps: [Step], wanted: [Step], limits: Limits) -> Bool {
+  (behind, ahead) = (steps[..from], steps[from..])
+  adds_no_gap(behind, ahead, wanted, limits)
     and repeats_nothing(stretches_in(behind).last(), stretches_in(ahead))
 }
 

@@ -50,7 +50,7 @@ test "declining a pose on the way into it goes on from the pose before" {
 
 test "backing out goes on from the pose before, though the count had begun" {
   var session = session_of([:face_down, :cobra]).after(6)
-  session.rule_out(Limits { declined: [:cobra] }, :earlier(1))
+  session.rule_out(Limits { declined: [:cobra] }, :earlier(1), :never_went_in)
   expect session.ahead() == ["Sphinx 3"] and session.counts() == [3]
 }
 
@@ -156,7 +156,54 @@ test "a stand-in that's done on one side is done on the other, even across a gap
   expect session.after(2).is_at_gap()
 }
 
-type Event = breaths(u8) | decline(ahead: u8, place: u8) | sore(joint: Joint, place: u8)
+fn Session.come_out(edit self, declined: [Pose] = []) {
+  @rule_out(Limits { declined: declined.list() }, :earlier(1), :came_out)
+}
+
+test "a stretch has one count, however often she comes out, and the time left allows for it" {
+  var session = session_of([:face_down, :cobra]).after(6)
+  session.come_out()
+  expect session.breaths_left() == 3 and session.after(1).breath == 2
+  session = session.after(2)
+  session.come_out()
+  expect session.breaths_left() == 2 and session.after(1).breath == 3
+  expect session.after(2).is_over() and session.after(2).counts() == [3, 3]
+}
+
+test "never going back in doesn't undo the breaths from before she came out" {
+  var session = session_of([:face_down, :cobra]).after(6)
+  session.come_out()
+  session = session.after(each(0, 1, 2))
+  session.rule_out(Limits {}, :earlier(1), :never_went_in)
+  expect session.after(1).breath == 2
+}
+
+test "a stand-in that she came out of is finished on both sides, even across a gap" {
+  var session = session_of([:lie, :seated_fold], sore: [:hips]).after(6), skipped = copy session
+  session.come_out([:lie])
+  expect session.ahead() == ["Lying leg stretch, left 3", "Lying leg stretch, right 3"]
+  expect session.after(1).breath == 2 and session.after(3).is_at_gap()
+  skipped.rule_out(Limits { declined: [:lie] }, :earlier(1), :never_went_in)
+  expect skipped.is_over()
+}
+
+test "if the way back is ruled out, she goes on from her breath after a gap" {
+  var session = session_of([:forward_fold, :plank], sore: [:knees]).after(9)
+  session.rule_out(Limits { declined: [:down_dog, :squat] }, :earlier(2), :came_out)
+  expect session.is_at_gap() and session.after(1).breath == 3
+}
+
+test "if she hasn't started, the first stretch starts over" {
+  var session = session_of([:cobra]).after(3)
+  expect not session.may_have_come_out(:earlier(1))
+  session.come_out()
+  expect session == session_of([:cobra])
+}
+
+type Event =
+  | breaths(u8)
+  | decline(ahead: u8, place: u8, attempt: Attempt)
+  | sore(joint: Joint, place: u8, attempt: Attempt)
 
 fn Session.pick(self, place: u8) -> Place { @places()[Int(place) % @places().size] }
 
@@ -168,10 +215,17 @@ fn Session.has_even_pairs(self) -> Bool {
   })
 }
 
-// The stretches that she hasn't begun, and before them, any second side that she still has to do.
+// The stretches that she hasn't begun, and before them, what's left of one that she has: a second
+// side, or a stretch that she came out of.
 fn Session.stretches_to_come(self) -> (List<Step>, List<Step>) {
   stretches = @steps[@entered(@place())..].filter(step => step.is_stretch())
-  begun = if stretches.first()?.position.side == :right { 1 } else { 0 }
+  begun = match stretches.first()?.position.side {
+    some(:right) => 1
+    some(:left) if @carried > 0 => 2
+    some(:both) if @carried > 0 => 1
+    else => 0
+  }
+
   (stretches[..begun].list(), stretches[begun..].list())
 }
 
@@ -257,17 +311,19 @@ test "whatever happens, no promise is broken, and the session ends" (
   for event in events {
     match event {
       :breaths(count) => session = session.after(count % 16)
-      :decline(ahead, place) => {
+      :decline(ahead, place, attempt) => {
         step = session.steps.get(session.at() + ahead % 4) else continue
-        session.rule_out(Limits { declined: [step.pose()] }, session.pick(place))
+        session.rule_out(Limits { declined: [step.pose()] }, session.pick(place), attempt)
       }
-      :sore(joint, place) => session.rule_out(Limits { sore: [joint] }, session.pick(place))
+      :sore(joint, place, attempt) =>
+        session.rule_out(Limits { sore: [joint] }, session.pick(place), attempt)
     }
 
     expect session.faults() == []
   }
 
   expect session.after(session.breaths_left()).is_over()
+  expect session.is_over() or not session.after(session.breaths_left() - 1).is_over()
 }
 
 // Moves on, and notes her position for each breath that she finishes in a stretch.
@@ -294,7 +350,9 @@ test "however often she comes out, the summary has just the breaths that she was
     session.lead(breaths % 16, edit breathed)
     place = session.pick(picked)
     has_started = session.position_at(place) is not none
-    if has_started { session.rule_out(Limits { declined: [declined] }, place) }
+    if has_started {
+      session.rule_out(Limits { declined: [declined] }, place, :came_out)
+    }
   }
 
   session.lead(session.breaths_left(), edit breathed)

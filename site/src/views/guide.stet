@@ -59,7 +59,7 @@ view Scene(session: Session, step: Step) {
       angle = (F64(bead) - F64(step.breaths + 1) / 2.0) * tau / 52.0
       <circle
         class="bead"
-        class.lit={bead <= session.breath}
+        class.lit={bead <= session.breath or bead < session.first_breath()}
         cx={108.0 * angle.sin()}
         cy={-108.0 * angle.cos()}
         r="3"

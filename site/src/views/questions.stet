@@ -3,7 +3,7 @@ import widgets/dialog
 import ../practice
 import ../rules/limits { Limits }
 import ../rules/poses { Joint }
-import ../rules/session { Place, Session }
+import ../rules/session { Attempt, Place, Session }
 import ./body_map { BodyMap }
 
 pub view Questions(session: Session) {
@@ -41,19 +41,24 @@ view WhatIsSore(session: Session) {
 
 view Reroute(session: Session, title: Str, more: Limits, children: view()) {
   var place = session.place()
+  var attempt = Attempt.came_out
 
   // A mark from another tab can change which steps the places stand for.
   task ask_afresh {
     restart on session.at(), session.current()
 
     @place = session.place()
+    @attempt = :came_out
   }
 
   <dialog.Dialog aria-label={title} on.close={practice.never_mind()}>
-    <form on.submit={practice.rule_out(more, @place)}>
+    <form on.submit={practice.rule_out(more, @place, @attempt)}>
       <h2>{title}</h2>
       children()
       <Whereabouts session={session} place={edit @place}/>
+      if session.may_have_come_out(@place) and session.current() is some(step) {
+        <WhatHappened stretch={step.position.title()} attempt={edit @attempt}/>
+      }
       <footer>
         <button type="button" on.click={practice.never_mind()}>"Never mind"</button>
         <button class="primary" autofocus disabled={more == Limits {}}>"Find another way"</button>
@@ -74,6 +79,23 @@ view Whereabouts(session: Session, edit place: Place) {
         } else {
           "I haven’t started"
         }
+      </label>
+    }
+  </fieldset>
+}
+
+view WhatHappened(stretch: Str, edit attempt: Attempt) {
+  <fieldset>
+    <legend>"What about {stretch}?"</legend>
+    for option in Attempt.all {
+      <label>
+        <input
+          type="radio"
+          name="attempt"
+          checked={@attempt == option}
+          on.change={@attempt = option}
+        />
+        {option.label}
       </label>
     }
   </fieldset>

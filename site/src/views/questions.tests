@@ -29,6 +29,7 @@ test "she can say that she never went in, and the route starts from where she st
   tab = tired_legs_after(33)
   tab.click("Not this pose")
   tab.click("In Downward dog")
+  tab.click("I never went in")
   tab.click("Find another way")
   expect tab.has_text(css(".toast"), "Going on from Downward dog.")
   wait(10m)
@@ -73,6 +74,7 @@ fn pigeons(summary: [Text]) -> List<Text> { summary.filter(line => line.starts_w
 test "a side that she came out of goes on from the breath that she was on" {
   set_time_limit(120s)
   tab = leaving_out_bridge_from_pigeon()
+  expect tab.is_checked("I came out of it")
   tab.click("Find another way")
   wait(2s)
   expect next_breaths(tab, 4) == [
