@@ -45,7 +45,9 @@ test "she can say that she stayed in the last stretch, and doesn't repeat it" {
   tab.click("Something’s sore")
   expect places(tab) == ["In Forward fold", "In Downward dog", "In Plank"]
   expect tab.is_checked("In Plank")
-  for label in ["Wrists", "In Forward fold", "Find another way"] { tab.click(label) }
+  for label in ["Wrists", "In Forward fold"] { tab.click(label) }
+  expect not tab.is_visible("I came out of it")
+  tab.click("Find another way")
   expect tab.texts(css(".toast"))[0].starts_with("Going on from Forward fold.")
   wait(1m)
   expect tab.has_text(css(".count"), "no listed way here from Forward fold")
@@ -84,6 +86,77 @@ test "a side that she came out of goes on from the breath that she was on" {
     "All fours: Moving",
   ]
   expect pigeons(finish(tab)) == ["Pigeon, left: 8", "Pigeon, right: 8"]
+}
+
+test "a side that she never went into starts at its first breath" {
+  set_time_limit(120s)
+  tab = leaving_out_bridge_from_pigeon()
+  for label in ["I never went in", "Find another way"] { tab.click(label) }
+  wait(2s)
+  expect next_breaths(tab, 2) == ["Pigeon, right: Moving", "Pigeon, right: Breath 1 of 8"]
+}
+
+test "she keeps her breaths through another reroute on the way back, from either tab" {
+  set_time_limit(120s)
+  tab = leaving_out_bridge_from_pigeon()
+  for label in ["Find another way", "Leave out Butterfly"] { tab.click(label) }
+  expect places(tab) == ["In Pigeon, left", "In All fours", "In Pigeon, right"]
+  expect tab.is_checked("In All fours")
+  tab.click("Find another way")
+  open_tab("/").click("Neck")
+  wait(2s)
+  expect tab.is_visible("No weight on neck") and tab.count(css(".bead.lit")) == 6
+  expect next_breaths(tab, 2) == ["Pigeon, right: Moving", "Pigeon, right: Breath 7 of 8"]
+}
+
+test "a stretch that's ruled out on the way back has what she finished" {
+  set_time_limit(120s)
+  tab = leaving_out_bridge_from_pigeon()
+  for label in ["Find another way", "Not this pose", "Find another way"] { tab.click(label) }
+  expect pigeons(finish(tab)) == ["Pigeon, left: 8", "Pigeon, right: 6 of 8"]
+}
+
+test "a stretch that she came out of and declines has what she finished, and a whole stand-in" {
+  set_time_limit(120s)
+  tab = begin_silently(["Tired legs"])
+  breathe_until(tab, "Pigeon, left: Breath 3 of 8")
+  for label in ["Not this pose", "In Downward dog", "Find another way"] { tab.click(label) }
+  expect tab.texts(css(".toast"))[0].starts_with("Going on from Downward dog.")
+  expect finish(tab)[3..7]
+    == ["Downward dog: 5", "Pigeon, left: 2 of 8", "Figure four, left: 8", "Figure four, right: 8"]
+}
+
+test "she's led back through the connecting poses, and the second side has all its breaths" {
+  set_time_limit(120s)
+  tab = begin_silently(["Lower back"])
+  breathe_until(tab, "Banana, left: Breath 3 of 3")
+  for label in ["Leave out Cat and cow", "In All fours", "Find another way"] { tab.click(label) }
+  wait(2s)
+  expect next_breaths(tab, 10) == [
+    "Lying face down: Moving", "Lying face down: Breath 1 of 1",
+    "Long stretch: Moving", "Long stretch: Breath 1 of 1",
+    "Banana, left: Moving", "Banana, left: Breath 3 of 3",
+    "Banana, right: Moving", "Banana, right: Breath 1 of 3",
+    "Banana, right: Breath 2 of 3", "Banana, right: Breath 3 of 3",
+  ]
+}
+
+fn is_asked_what_happened(tab: BrowserTab, place: Str) -> Bool {
+  for label in ["Not this pose", place] { tab.click(label) }
+  is_asked = tab.is_visible("I came out of it")
+  tab.click("Never mind")
+  is_asked
+}
+
+test "she's asked what happened only after a finished breath, and from an earlier position" {
+  tab = begin_silently([])
+  breathe_until(tab, "Upward reach: Breath 2 of 3")
+  expect not is_asked_what_happened(tab, "I haven’t started")
+  breathe_until(tab, "Standing side bend, left: Breath 1 of 3")
+  expect not is_asked_what_happened(tab, "In Upward reach")
+  breathe(1)
+  expect is_asked_what_happened(tab, "In Upward reach")
+  expect not is_asked_what_happened(tab, "In Standing side bend, left")
 }
 
 test "the summary shows a stretch that was cut short" {
@@ -259,7 +332,8 @@ test "on a phone, she can reach each of seven places, and the button" {
       "In Long stretch", "In Banana, left",
     ]
     if question == "Something’s sore" { tab.click("Neck") }
-    for label in places(tab) {
+    for label in places(tab)
+        + ["In All fours", "I never went in", "I came out of it", "In Banana, left"] {
       tab.click(label)
       expect tab.is_checked(label) and is_on_screen(tab, label, width, height)
     }
