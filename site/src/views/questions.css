@@ -19,3 +19,10 @@ label {
 
 label:has(:checked) { border-color: var(--lamp) }
 button { min-height: 3rem }
+
+/* On a phone on its side, seven places, the question about coming out and the buttons fit together. */
+@media (max-height: 36rem) and (orientation: landscape) {
+  .reroute { width: 40rem }
+  fieldset { grid-template-columns: repeat(auto-fit, minmax(8rem, 1fr)) }
+  label { min-height: 2.75rem; padding-block: 0; font-size: .875rem }
+}

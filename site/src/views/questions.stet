@@ -51,7 +51,7 @@ view Reroute(session: Session, title: Str, more: Limits, children: view()) {
     @attempt = :came_out
   }
 
-  <dialog.Dialog aria-label={title} on.close={practice.never_mind()}>
+  <dialog.Dialog class="reroute" aria-label={title} on.close={practice.never_mind()}>
     <form on.submit={practice.rule_out(more, @place, @attempt)}>
       <h2>{title}</h2>
       children()
@@ -84,8 +84,9 @@ view Whereabouts(session: Session, edit place: Place) {
   </fieldset>
 }
 
+// It scrolls into view, or on a short screen it would take the place of "Find another way".
 view WhatHappened(stretch: Str, edit attempt: Attempt) {
-  <fieldset>
+  <fieldset id="what-happened" on.mount={Window.scroll_to("what-happened")}>
     <legend>"What about {stretch}?"</legend>
     for option in Attempt.all {
       <label>

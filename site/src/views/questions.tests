@@ -332,15 +332,20 @@ test "on a phone, she can reach each of seven places, and the button" {
       "In Long stretch", "In Banana, left",
     ]
     if question == "Something’s sore" { tab.click("Neck") }
-    for label in places(tab)
-        + ["In All fours", "I never went in", "I came out of it", "In Banana, left"] {
+    for label in places(tab) {
       tab.click(label)
       expect tab.is_checked(label) and is_on_screen(tab, label, width, height)
     }
 
     tab.focus("Find another way")
     expect is_on_screen(tab, "Find another way", width, height)
+    tab.click("In All fours")
+    for label in ["I came out of it", "I never went in", "Find another way"] {
+      expect is_on_screen(tab, label, width, height)
+    }
+
     expect not tab.overflows_horizontally(css("dialog"))
+    tab.click("In Banana, left")
     tab.click("Find another way")
   }
 }
