@@ -3,7 +3,9 @@ import ./gaps { gaps_add_up, gaps_along }
 import ./limits { Limits }
 import ./pairs { is_paired }
 import ./poses { Pose, Position }
-import ./promises { adds_no_gap, chosen_and_allowed, repeats_nothing, takes_the_place_of }
+import ./promises {
+  adds_no_gap, comes_back_to, chosen_and_allowed, repeats_nothing, takes_the_place_of,
+}
 import ./routes { find_route, is_cut_off, is_route }
 import ./stand_ins { substitute }
 import ./steps { Step, stretches_in }
@@ -12,18 +14,7 @@ import ./transitions { leads_to }
 // Plans the steps that come after `behind`, which is empty at the start of a session.
 pub fn plan(behind: [Step], wanted: [Step], limits: Limits) -> List<Step> {
   proved require is_paired(stretches_in(behind) + stretches_in(wanted), limits)
-  claim every step in result { limits.allows(step.pose()) }
-  claim every i in 1..result.size { is_joined_if_possible(result[i - 1], result[i], limits) }
-  claim if behind.size > 0 and result.size > 0 {
-    is_joined_if_possible(behind[behind.size - 1], result[0], limits)
-  }
-
-  claim every step in stretches_in(result) {
-    any other in stretches_in(wanted) { takes_the_place_of(step, other, limits) }
-  }
-
-  claim is_paired(stretches_in(behind) + stretches_in(result), limits)
-  claim chosen_and_allowed(result, limits) == chosen_and_allowed(wanted, limits)
+  claim is_plan_for(result, behind, wanted, limits)
   claim repeats_nothing(stretches_in(behind).last(), stretches_in(result))
   claim adds_no_gap(behind, result, stretches_in(wanted), limits)
 
@@ -34,6 +25,15 @@ pub fn plan(behind: [Step], wanted: [Step], limits: Limits) -> List<Step> {
   for at, stretch in stretches {
     invariant stretches_in(planned) == stretches[..at]
     invariant chosen_and_allowed(planned, limits) == chosen_and_allowed(stretches[..at], limits)
+    invariant every step in planned { limits.allows(step.pose()) }
+    invariant every i in 1..planned.size {
+      is_joined_if_possible(planned[i - 1], planned[i], limits)
+    }
+
+    invariant if behind.size > 0 and planned.size > 0 {
+      is_joined_if_possible(behind[behind.size - 1], planned[0], limits)
+    }
+
     invariant planned.last() == stretches[..at].last()
     invariant gaps_along(start, planned, none, limits)
       == gaps_along(start, stretches[..at], none, limits)
@@ -48,6 +48,49 @@ pub fn plan(behind: [Step], wanted: [Step], limits: Limits) -> List<Step> {
   planned
 }
 
+// Leads her back to the first stretch that's wanted, which she came out of, and plans on from
+// there. She has begun it, so even a stand-in isn't weighed again.
+pub fn plan_return(behind: [Step], wanted: [Step], limits: Limits) -> List<Step> {
+  proved require is_paired(stretches_in(behind) + stretches_in(wanted), limits)
+  proved require behind.size > 0
+  proved require stretches_in(wanted).size > 0 and limits.allows(stretches_in(wanted)[0].pose())
+  claim is_plan_for(result, behind, wanted, limits)
+  claim stretches_in(result).first() == stretches_in(wanted)[0]
+  claim comes_back_to(result, stretches_in(wanted), limits)
+
+  stretches = wanted.filter(step => step.is_stretch())
+  way_back = approach(behind[behind.size - 1], stretches[0], limits)
+  proof chosen_steps_are_stretches(wanted, limits)
+  prove stretches == [stretches[0]] + stretches[1..]
+  prove stretches_in(stretches[1..]) == stretches[1..]
+  prove stretches_in(behind + way_back) == stretches_in(behind) + [stretches[0]]
+  prove stretches_in(behind + way_back) + stretches[1..] == stretches_in(behind) + stretches
+  onward = plan(behind.list() + copy way_back, stretches[1..], limits)
+  prove stretches_in(behind) + stretches_in(way_back + onward)
+    == stretches_in(behind + way_back) + stretches_in(onward)
+  prove chosen_and_allowed(stretches, limits)
+    == chosen_and_allowed([stretches[0]], limits) + chosen_and_allowed(stretches[1..], limits)
+  prove chosen_and_allowed(way_back + onward, limits) == chosen_and_allowed(stretches, limits)
+  prove (way_back + onward)[..way_back.size] == way_back
+  prove (way_back + onward)[way_back.size..] == onward
+  way_back + onward
+}
+
+// The planned steps are allowed, joined and paired. They have each wanted stretch that she chose
+// and may do, and no stretch that isn't wanted or a stand-in for one.
+pub spec fn is_plan_for(planned: [Step], behind: [Step], wanted: [Step], limits: Limits) -> Bool {
+  (every step in planned { limits.allows(step.pose()) })
+    and (every i in 1..planned.size { is_joined_if_possible(planned[i - 1], planned[i], limits) })
+    and (behind.size == 0
+      or planned.size == 0
+      or is_joined_if_possible(behind[behind.size - 1], planned[0], limits))
+    and (every step in stretches_in(planned) {
+      any other in stretches_in(wanted) { takes_the_place_of(step, other, limits) }
+    })
+    and is_paired(stretches_in(behind) + stretches_in(planned), limits)
+    and chosen_and_allowed(planned, limits) == chosen_and_allowed(wanted, limits)
+}
+
 proof fn chosen_steps_are_stretches(steps: [Step], limits: Limits) {
   claim chosen_and_allowed(stretches_in(steps), limits) == chosen_and_allowed(steps, limits)
 }
@@ -58,7 +101,7 @@ pub spec fn is_joined_if_possible(from: Step, to: Step, limits: Limits) -> Bool 
 }
 
 // The connecting steps that lead to a stretch, and then the stretch itself.
-pub fn approach(from: Step, stretch: Step, limits: Limits) -> List<Step> {
+fn approach(from: Step, stretch: Step, limits: Limits) -> List<Step> {
   proved require stretch.is_stretch() and limits.allows(stretch.pose())
   claim result.size > 0 and is_joined_if_possible(from, result[0], limits)
   claim every i in 1..result.size { is_joined_if_possible(result[i - 1], result[i], limits) }

@@ -2,7 +2,7 @@
 // that a slip there can't change what's claimed.
 import ./gaps { gaps_along }
 import ./limits { Limits }
-import ./steps { Step }
+import ./steps { Step, stretches_in }
 
 pub spec fn chosen_and_allowed(steps: [Step], limits: Limits) -> [Step] {
   steps.filter(step => step.purpose == :chosen and limits.allows(step.pose()))
@@ -40,6 +40,16 @@ pub spec fn repeats_nothing(previous: Step?, stretches: [Step]) -> Bool {
       (step.position.side == :right or before?.pose() != step.pose())
         and (step.position.side == :left or stretches.get(i + 1)?.pose() != step.pose())
     }
+  }
+}
+
+// The first stretch that's planned is the first that's wanted. After it, the stand-ins add no gap
+// and repeat nothing.
+pub spec fn comes_back_to(planned: [Step], wanted: [Step], limits: Limits) -> Bool {
+  wanted.size > 0 and any back in 0..=planned.size {
+    stretches_in(planned[..back]) == [wanted[0]]
+      and adds_no_gap(planned[..back], planned[back..], wanted[1..], limits)
+      and repeats_nothing(wanted[0], stretches_in(planned[back..]))
   }
 }
 

@@ -1,15 +1,17 @@
 // A session that's under way. Its type carries the page's rules, so no handler can break them.
 import ./limits { Limits }
 import ./pairs { even_pairs_make_even_totals, is_paired }
-import ./plan { approach, has_gap_before, is_joined_if_possible, plan }
+import ./plan { has_gap_before, is_joined_if_possible, plan, plan_return }
 import ./poses { Joint, Pose, Position, loads }
-import ./promises { adds_no_gap, chosen_and_allowed, repeats_nothing, takes_the_place_of }
+import ./promises {
+  adds_no_gap, chosen_and_allowed, comes_back_to, repeats_nothing, takes_the_place_of,
+}
 import ./sequences { Stretch, steps_of }
 import ./steps { Step, imbalance, stretches_in }
 import ./transitions { leads_to }
 
 // Which step she is actually in. One back from the first step means that she hasn't started.
-pub type Place = earlier(steps_back: Int) | current
+pub type Place = earlier(steps_back: Size) | current
 
 // What she says of the current stretch, if she's in an earlier step.
 pub table Attempt | label: Str {
@@ -104,6 +106,14 @@ pub fn Session.current(self) -> Step? { @steps.get(@at()) }
 pub fn Session.is_holding(self) -> Bool { @breath > 0 }
 
 pub fn Session.is_at_stretch(self) -> Bool { @current()?.is_stretch() == true }
+
+// The stretch that she's in, or on her way to.
+pub fn Session.next_stretch(self) -> Step? {
+  claim result == stretches_in(@steps[@passed..]).first()
+  claim if @is_at_stretch() { result == @current() }
+
+  @steps[@at()..].filter(step => step.is_stretch()).first()
+}
 
 // The breaths that she has finished in the stretch that she's in, or on her way to.
 pub fn Session.finished(self) -> Int {
@@ -212,24 +222,40 @@ pub fn Session.places(self) -> List<Place> {
   }
 
   claim result.has(@place()) and every place in result { can_be_in(self, place) }
-  claim every later in 0..result.size {
-    every i in 0..later {
-      @entered(result[i]) < @entered(result[later])
-        and @position_at(result[i]) != @position_at(result[later])
-    }
-  }
+  claim are_in_order_and_distinct(self, result)
 
-  // A position that comes twice stands for its later step, unless the earlier is where she should
-  // be.
+  // A position that comes twice stands for its later step, unless the earlier is her usual place.
   var places: List<Place> = [@place()]
   if @position_at(:current) != @position_at(@place()) { places.push(:current) }
   for steps_back in 1..=max(@at(), 1) {
+    invariant places.has(@place()) and only_connects(@steps, @at() + 1 - steps_back, @at())
+    invariant every other in places {
+      can_be_in(self, other) and (other == @place() or @entered(other) > @at() + 1 - steps_back)
+    }
+
+    invariant every i, step in @steps {
+      if @at() - steps_back < i <= @at() {
+        any other in places { @position_at(other) == step.position }
+      }
+    }
+
+    invariant are_in_order_and_distinct(self, places)
+
     place = Place.earlier(steps_back)
     if places.all(other => @position_at(other) != @position_at(place)) { places.insert(0, place) }
     if @steps.get(@at() - steps_back)?.is_stretch() == true { break }
   }
 
   places
+}
+
+pub spec fn are_in_order_and_distinct(session: Session, places: [Place]) -> Bool {
+  every later in 0..places.size {
+    every i in 0..later {
+      session.entered(places[i]) < session.entered(places[later])
+        and session.position_at(places[i]) != session.position_at(places[later])
+    }
+  }
 }
 
 // She can't go back past a stretch.
@@ -254,6 +280,7 @@ pub fn Session.rule_out(edit self, more: Limits, place: Place, attempt: Attempt 
   claim @limits.sore == old @limits.sore + more.sore
   claim @limits.declined == old @limits.declined + more.declined
   claim @asked_for == old @asked_for
+  claim @position_at(@place()) == old @position_at(place)
   claim is_rerouted(old self, self, old @entered(place))
   claim keeps_count(old self, self, place, attempt)
   claim has_useful_stand_ins(old self, self, old @entered(place))
@@ -266,33 +293,42 @@ pub fn Session.rule_out(edit self, more: Limits, place: Place, attempt: Attempt 
   limits = Limits { sore: @limits.sore + more.sore, declined: @limits.declined + more.declined }
   (at, entered) = (@at(), @entered(place))
   can_stay = entered > at and limits.allows(@steps[at].pose())
-  comes_out = if entered > at {
-    not can_stay
-  } else {
-    @may_have_come_out(place) and attempt == :came_out
-  }
-
+  comes_out = if entered > at { not can_stay } else { entered > 0 and attempt == :came_out }
   var carried = if comes_out { @finished() } else { @carried }, held = copy @held
+  if carried > 0 and @next_stretch() is some(stretch) and not limits.allows(stretch.pose()) {
+    held.push((stretch, carried))
+    carried = 0
+  }
 
   // A pose that she has to leave early is planned again, so that it gets a stand-in.
-  var wanted = @steps[if can_stay { entered } else { at }..].filter(step => step.is_stretch())
-  var settled = @steps[..entered].list()
-  if carried > 0 and not (can_stay and @is_at_stretch()) {
-    // She has begun this stretch, so even a stand-in isn't weighed again.
-    if limits.allows(wanted[0].pose()) {
-      settled.extend(approach(@steps[entered - 1], wanted.remove(0), limits))
-    } else {
-      held.push((wanted[0], carried))
-      carried = 0
-    }
+  wanted = @steps[if can_stay { entered } else { at }..]
+  behind = @steps[..entered].list()
+  is_returning = carried > 0 and not (can_stay and @is_at_stretch())
+  prove can_be_in(self, place)
+  proof going_back_skips_no_stretch(@steps, min(entered, at), at, limits)
+  prove is_paired(stretches_in(@steps), limits)
+  proof pairs_survive_a_cut(@steps, entered, if can_stay { entered } else { at }, limits)
+  prove is_paired(stretches_in(behind) + stretches_in(wanted), limits)
+  ahead = if is_returning {
+    plan_return(behind, wanted, limits)
+  } else {
+    plan(behind, wanted, limits)
   }
 
-  ahead = plan(settled, wanted, limits)
   proof stand_ins_are_as_asked(ahead, wanted, @asked_for, limits)
-  steps = settled + ahead
+  spec planned = ahead
+  steps = behind + ahead
   proof even_pairs_make_even_totals(steps, limits)
 
   (passed, breath) = if can_stay { (at, max(@breath, @first_breath())) } else { (entered, 0) }
+  prove steps[passed..] == if can_stay { [@steps[at]] + planned } else { planned }
+  prove if can_stay { @steps[at..] == [@steps[at]] + wanted }
+  prove if is_returning { stretches_in(wanted).first() == @next_stretch() }
+  prove if is_returning { stretches_in(steps[passed..]) == stretches_in(planned) }
+  prove if carried > 0 or (can_stay and @is_at_stretch()) {
+    stretches_in(steps[passed..]).first() == @next_stretch()
+  }
+
   self = Session { limits, steps, passed, held, breath, carried, asked_for: @asked_for }
 }
 
@@ -314,37 +350,61 @@ pub spec fn keeps_count(before: Session, after: Session, place: Place, attempt: 
   after.is_holding() == stays
     and (not stays or after.current() == before.current())
     and (not stays or not before.is_holding() or after.breath == before.breath)
-    and match next_stretch(before) {
+    and match before.next_stretch() {
       some(stretch) if kept > 0 and after.limits.allows(stretch.pose()) =>
-        after.held == before.held and after.finished() == kept and next_stretch(after) == stretch
+        after.held == before.held and after.finished() == kept and after.next_stretch() == stretch
       some(stretch) if kept > 0 =>
         after.held == before.held + [(stretch, kept)] and after.finished() == 0
       else => after.held == before.held and after.finished() == 0
     }
 }
 
-pub spec fn next_stretch(session: Session) -> Step? {
-  stretches_in(session.steps[session.passed..]).first()
-}
-
 // The stand-ins ahead of her add no gap, and none repeats the stretch beside it. If she's on her
 // way back to a stretch, that's true of what comes after it.
 pub spec fn has_useful_stand_ins(before: Session, after: Session, entered: Int) -> Bool {
   wanted = stretches_in(before.steps[if after.is_holding() { entered } else { before.at() }..])
-  if after.carried == 0 or (after.is_holding() and after.is_at_stretch()) {
-    return are_useful_from(entered, after.steps, wanted, after.limits)
+  (behind, ahead) = (after.steps[..entered], after.steps[entered..])
+  if after.carried > 0 and not (after.is_holding() and after.is_at_stretch()) {
+    return comes_back_to(ahead, wanted, after.limits)
   }
 
-  any from in entered..=after.steps.size {
-    stretches_in(after.steps[entered..from]) == wanted[..1]
-      and are_useful_from(from, after.steps, wanted[1..], after.limits)
-  }
+  adds_no_gap(behind, ahead, wanted, after.limits)
+    and repeats_nothing(stretches_in(behind).last(), stretches_in(ahead))
 }
 
-pub spec fn are_useful_from(from: Int, steps: [Step], wanted: [Step], limits: Limits) -> Bool {
-  (behind, ahead) = (steps[..from], steps[from..])
-  adds_no_gap(behind, ahead, wanted, limits)
-    and repeats_nothing(stretches_in(behind).last(), stretches_in(ahead))
+proof fn going_back_skips_no_stretch(steps: [Step], to: Int, from: Int, limits: Limits) {
+  require 0 <= to <= from <= steps.size and only_connects(steps, to, from)
+  claim stretches_in(steps[..to]) == stretches_in(steps[..from])
+  claim stretches_in(steps[..to]) + stretches_in(steps[from..]) == stretches_in(steps)
+  claim chosen_and_allowed(steps[to..], limits) == chosen_and_allowed(steps[from..], limits)
+  claim every step: Step {
+    if step.is_stretch() {
+      steps[..to].count(other => other == step) == steps[..from].count(other => other == step)
+    }
+  }
+
+  if to < from { going_back_skips_no_stretch(steps, to + 1, from, limits) }
+}
+
+proof fn pairs_survive_a_cut(steps: [Step], entered: Int, from: Int, limits: Limits) {
+  require 0 <= entered <= steps.size and 0 <= from <= steps.size
+  require is_paired(stretches_in(steps), limits)
+  require if entered <= from {
+    only_connects(steps, entered, from)
+  } else {
+    entered == from + 1 and not limits.allows(steps[from].pose())
+  }
+
+  claim is_paired(stretches_in(steps[..entered]) + stretches_in(steps[from..]), limits)
+  claim chosen_and_allowed(steps[entered..], limits) == chosen_and_allowed(steps[from..], limits)
+
+  if entered <= from {
+    going_back_skips_no_stretch(steps, entered, from, limits)
+  } else {
+    prove steps[from..] == [steps[from]] + steps[entered..]
+    prove steps[..entered] == steps[..from] + [steps[from]]
+    prove stretches_in(steps) == stretches_in(steps[..entered]) + stretches_in(steps[entered..])
+  }
 }
 
 proof fn stand_ins_are_as_asked(
