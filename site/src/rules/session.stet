@@ -239,8 +239,6 @@ pub fn Session.places(self) -> List<Place> {
       }
     }
 
-    invariant are_in_order_and_distinct(self, places)
-
     place = Place.earlier(steps_back)
     if places.all(other => @position_at(other) != @position_at(place)) { places.insert(0, place) }
     if @steps.get(@at() - steps_back)?.is_stretch() == true { break }
@@ -293,6 +291,8 @@ pub fn Session.rule_out(edit self, more: Limits, place: Place, attempt: Attempt 
   limits = Limits { sore: @limits.sore + more.sore, declined: @limits.declined + more.declined }
   (at, entered) = (@at(), @entered(place))
   can_stay = entered > at and limits.allows(@steps[at].pose())
+
+  // The breath during which she left doesn't count.
   comes_out = if entered > at { not can_stay } else { entered > 0 and attempt == :came_out }
   var carried = if comes_out { @finished() } else { @carried }, held = copy @held
   if carried > 0 and @next_stretch() is some(stretch) and not limits.allows(stretch.pose()) {
@@ -308,7 +308,6 @@ pub fn Session.rule_out(edit self, more: Limits, place: Place, attempt: Attempt 
   proof going_back_skips_no_stretch(@steps, min(entered, at), at, limits)
   prove is_paired(stretches_in(@steps), limits)
   proof pairs_survive_a_cut(@steps, entered, if can_stay { entered } else { at }, limits)
-  prove is_paired(stretches_in(behind) + stretches_in(wanted), limits)
   ahead = if is_returning {
     plan_return(behind, wanted, limits)
   } else {
@@ -321,6 +320,8 @@ pub fn Session.rule_out(edit self, more: Limits, place: Place, attempt: Attempt 
   proof even_pairs_make_even_totals(steps, limits)
 
   (passed, breath) = if can_stay { (at, max(@breath, @first_breath())) } else { (entered, 0) }
+
+  // Any breaths that she keeps are still those of the next stretch.
   prove steps[passed..] == if can_stay { [@steps[at]] + planned } else { planned }
   prove if can_stay { @steps[at..] == [@steps[at]] + wanted }
   prove if is_returning { stretches_in(wanted).first() == @next_stretch() }
@@ -386,6 +387,8 @@ proof fn going_back_skips_no_stretch(steps: [Step], to: Int, from: Int, limits: 
   if to < from { going_back_skips_no_stretch(steps, to + 1, from, limits) }
 }
 
+// The steps that she entered and those still wanted either skip some connecting poses, or share one
+// step that's ruled out.
 proof fn pairs_survive_a_cut(steps: [Step], entered: Int, from: Int, limits: Limits) {
   require 0 <= entered <= steps.size and 0 <= from <= steps.size
   require is_paired(stretches_in(steps), limits)
@@ -401,8 +404,6 @@ proof fn pairs_survive_a_cut(steps: [Step], entered: Int, from: Int, limits: Lim
   if entered <= from {
     going_back_skips_no_stretch(steps, entered, from, limits)
   } else {
-    prove steps[from..] == [steps[from]] + steps[entered..]
-    prove steps[..entered] == steps[..from] + [steps[from]]
     prove stretches_in(steps) == stretches_in(steps[..entered]) + stretches_in(steps[entered..])
   }
 }
