@@ -5,7 +5,7 @@ A guided evening stretch that finds a way around whatever is sore today. It runs
 1. **Pick a sequence,** or build your own from the 42 poses under *Poses*.
 2. **Mark what to keep weight off.** The page swaps the poses that load it, finds the connecting poses and shows the route.
 3. **Begin.** A stick figure leads you through it, counted in breaths, with chimes or a voice.
-4. **Change your mind** with *Not this pose*, *Something's sore*, or the × on a later pose. Confirm which pose you're in, and the page finds another way from there.
+4. **Change your mind** with *Not this pose*, *Something's sore*, or the × on a later pose. Confirm which pose you're in, and the page finds another way from there. If you came out of a stretch, you keep its breaths.
 
 To run it, use `stet run --watch`, and open the address that it prints. To check it, use `stet prove --thorough` and `stet test --thorough --scripts`, which needs Chromium.
 
@@ -22,9 +22,11 @@ The rules are claims on the `Session` type and its methods, in site/src/rules/se
 - **Even sides.** Unless its pose is ruled out, each left side has its right as the next stretch, planned for the same breaths, and no right side comes without its left. So the totals are even too.
 - **Your stretches are kept.** Each one that's allowed stays in the plan, in order and with its breaths.
 - **A stand-in has the aim and the breaths of the stretch that you asked for,** even if it replaces another stand-in. Only a stretch that's ruled out gets one.
-- **Stand-ins add no gap and no repeat.** A plan or a reroute has no more gaps than it would without the stand-ins that you haven't begun, where ending with no way to a restful pose counts as a gap. None of those stand-ins is the same pose as the stretch before it or after it.
+- **Stand-ins add no gap and no repeat.** A plan or a reroute has no more gaps than it would without the stand-ins that you haven't begun, where ending with no way to a restful pose counts as a gap. On the way back to a stretch, that's counted from the stretch. None of those stand-ins is the same pose as the stretch before it or after it.
 - **You can say where you are.** The places on offer are the last stretch, each connecting pose since and the current step, in order, with each position once.
-- **A reroute starts where you say that you are.** It leaves the steps up to there alone, with their counts. If you can stay in your pose, its count goes on from where it was. If you can't, it gets the breaths that you finished.
+- **A reroute starts where you say that you are.** It leaves the steps up to there alone, and a stretch that's over keeps its count. If you can stay in your pose, its count goes on from where it was.
+- **You keep the breaths that you finished.** A reroute loses none and adds none, unless you say that you never went in or haven't started. A stretch that you came out of is the next one, and goes on from the breath that you were on. If it's ruled out, then or on the way back, it's counted once, with what you finished.
+- **Each stretch gets its planned breaths.** Unless its pose is ruled out, a stretch that's over has one count, of exactly those breaths, however often you came out. So your two sides match.
 - **No breath is skipped.** Each moves the count on by one, and only a reroute ends a pose early.
 
 It's also proved that a stretch that goes with no stand-in is on the list of changes that the page is given. Beyond that, the proofs stop at the session. They take the library's joints, aims and transitions as given, and say nothing about what the page passes to the session, when it counts a breath, or what it draws and says.
@@ -33,7 +35,7 @@ These are only tested:
 
 - **The library.** Each pose's joints match a second list, which is written a joint at a time and reflects the same judgment. No drawing of a pose or a transition plainly rests on a neck, shoulder, elbow, wrist, knee or ankle that isn't listed for it, where a head on the floor counts for the neck unless you're lying flat. The lower back and the hips have only the second list. The transitions that change posture or side match a second list too, but not the others, or the aims.
 - **Left and right.** Each right side's cue and drawing mirror the left's, and each left's cue names the left.
-- **The page.** It draws what the session holds, says so at each gap and waits there, and tells you which stretches were swapped or left out. A session under way has every marked joint, whichever tab marked it. The library hides the poses that load a marked joint. The pace, the totals and the times are right.
+- **The page.** It draws what the session holds, says so at each gap and waits there, and tells you which stretches were swapped or left out. It asks whether you came out when it should, and the places and buttons can be reached on a phone. A session under way has every marked joint, whichever tab marked it. The library hides the poses that load a marked joint. The pace, the totals and the times are right.
 - **The choice of stand-in and route.** The proofs would allow a plan with no stand-ins at all. That a stretch that's ruled out gets one, that it's a sensible one and that it's kept while it will still do is only tested, and so is that a route is short. Each built-in sequence is planned with all 256 sets of sore joints. With sore wrists, back or knees, it's also rerouted from every step, for each joint and each pose to come.
 - Editing your own sequence, saving your choices, and which sounds are asked for.
 
