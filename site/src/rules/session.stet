@@ -348,9 +348,9 @@ pub spec fn keeps_count(before: Session, after: Session, place: Place, attempt: 
   stays = place == :current and before.current() is some(step) and after.limits.allows(step.pose())
   went_in = place == :current or (attempt == :came_out and before.passed > 0)
   kept = if went_in { before.finished() } else { before.carried }
+  breath = max(before.breath, if before.is_at_stretch() { before.carried + 1 } else { 1 })
   after.is_holding() == stays
-    and (not stays or after.current() == before.current())
-    and (not stays or not before.is_holding() or after.breath == before.breath)
+    and (not stays or (after.current() == before.current() and after.breath == breath))
     and match before.next_stretch() {
       some(stretch) if kept > 0 and after.limits.allows(stretch.pose()) =>
         after.held == before.held and after.finished() == kept and after.next_stretch() == stretch
