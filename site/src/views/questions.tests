@@ -274,6 +274,15 @@ test "a question that's open keeps her marks and her place through another tab's
   expect other.is_checked("Wrists") and not other.is_checked("Knees")
 }
 
+test "if another tab rules a stretch out while she's saying that she came out, it keeps its count" {
+  set_time_limit(120s)
+  tab = leaving_out_bridge_from_pigeon()
+  open_tab("/").click("Lower back")
+  expect tab.is_checked("In Pigeon, right") and not tab.is_visible("I came out of it")
+  tab.click("Find another way")
+  expect pigeons(finish(tab)) == ["Pigeon, left: 8", "Pigeon, right: 6 of 8"]
+}
+
 test "marking joints that leave no way out says so at once" {
   tab = tired_legs_after(0)
   tab.click("Something’s sore")
