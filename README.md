@@ -2,16 +2,12 @@
 
 A guided evening stretch that finds a way around whatever is sore today. It runs in the browser, with no server. It's written in Stet, whose pages are experimental, and it has only been tried in Chromium.
 
-1. **Pick a sequence,** or build your own from the 42 poses under *Poses*.
+1. **Pick a sequence,** or build your own from the 42 poses under *Poses*. Do it as written, or say how long you've got.
 2. **Mark what to keep weight off.** The page swaps the poses that load it, finds the connecting poses and shows the route.
 3. **Begin.** A stick figure leads you through it, counted in breaths, with chimes or a voice.
 4. **Change your mind** with *Not this pose*, *Something's sore*, or the × on a later pose. Confirm which pose you're in, and the page finds another way from there. If you came out of a stretch, you keep its breaths.
 
 To run it, use `stet run --watch`, and open the address that it prints. To check it, use `stet prove --thorough` and `stet test --thorough --scripts`, which needs Chromium.
-
-## Open questions
-
-- **What does "I never went in" mean once you've come out of that stretch?** Here it means that you never went back in. You keep the breaths from before you came out, so that your sides still match, and lose only those counted since. So on the way back, both answers do the same.
 
 ## The rules, and what's proved
 
@@ -41,6 +37,17 @@ These are only tested:
 
 Nothing checks how the chimes and the voice sound, or that the screen stays lit during a session.
 
+## Fitting the time
+
+"How long have you got?" is "As written", or 3 to 30 minutes, and it's remembered.
+
+- **The allowance** is the whole breaths that fit in those minutes at your pace, and is fixed at Begin. Movements and connecting poses count. Each breath that's led to its end is spent, even if you take it back. Waiting spends nothing. So the movement across a gap is planned as one breath, as in the time left, but isn't spent.
+- **A hold** is at least 3 breaths, or as written if that's fewer. It's at most three times as written, and 30. A stand-in has the written breaths of the stretch that you asked for, and two sides are always treated together.
+- **Cuts come first.** With every hold at its shortest, stretches are left out one at a time until the plan fits. It's never the last, or one whose going would save nothing, add a gap or make a repeat of a stand-in that you haven't begun. One whose aim another stretch has, done or to come, goes first, then the one that saves the most, then the earliest. A stretch is done if the summary will have any of its breaths.
+- **What's spare is shared out** a breath at a time, to the hold that's the smallest fraction of its written breaths, or the earliest on a tie, until none can grow.
+- **A stretch that's left out for time** gets no stand-in and doesn't come back, though its pose may still connect or stand in. The page names the stretch that you asked for, after the other changes and in the sequence's order.
+- **A reroute** fits what's ahead into what's unspent. A stretch that you stay in, or that has a breath counted on either side, keeps its hold and isn't cut. If the rest can't fit, it stays at its shortest, and the notice says how many minutes it runs over, at your current pace.
+
 ## Other rules and limits
 
 - **No physiotherapist has checked the library:** its poses, their joints or the transitions.
@@ -48,6 +55,7 @@ Nothing checks how the chimes and the voice sound, or that the screen stays lit 
 - A mark covers both sides of the body, since every one-sided pose is done on both. Marks stay until you clear them.
 - A movement takes one breath, and a connecting pose is held for one. A one-sided pose is never used to connect, even if that leaves a gap.
 - If a breath of the current stretch is finished and you pick an earlier position, you're asked what happened. With "I came out of it", you're led back, and go on from the breath that you were on. If the stretch is ruled out, then or on the way back, the summary has what you finished, and any stand-in has its full breaths. With "I never went in" or "I haven’t started", those breaths don't count.
+- Once you've come out of a stretch, "I never went in" means that you never went back in, so you lose only the breaths since. You aren't asked when both answers would do the same.
 - Once you pick an earlier position, the poses after it are no longer offered as places, until the route passes through them again. A position that comes twice is listed where it came last.
 - A pose that's ruled out after its first side loses its second. Any stand-in is done on both sides, and the summary shows the breaths that were counted.
 - If no stand-in fits, the pose is left out and the page says so. A reroute's notice names the first two changes, and counts the rest.
