@@ -269,7 +269,12 @@ pub spec fn only_connects(steps: [Step], from: Int, to: Int) -> Bool {
 
 // Whether she has to be asked what became of the breaths that were counted in the current stretch.
 pub fn Session.may_have_come_out(self, place: Place) -> Bool {
-  @is_at_stretch() and @finished() > 0 and 0 < @entered(place) <= @at()
+  // She's asked just when her answer makes a difference.
+  claim if can_be_in(self, place) {
+    result == (breaths_kept(self, place, :came_out) != breaths_kept(self, place, :never_went_in))
+  }
+
+  @finished() > @carried and 0 < @entered(place) <= @at()
 }
 
 // Rules out more joints or poses for the rest of the session, and goes on from where she is.
@@ -346,8 +351,7 @@ pub spec fn is_rerouted(before: Session, after: Session, entered: Int) -> Bool {
 // she never went in takes back only those since she last came out. Earlier counts never change.
 pub spec fn keeps_count(before: Session, after: Session, place: Place, attempt: Attempt) -> Bool {
   stays = place == :current and before.current() is some(step) and after.limits.allows(step.pose())
-  went_in = place == :current or (attempt == :came_out and before.passed > 0)
-  kept = if went_in { before.finished() } else { before.carried }
+  kept = breaths_kept(before, place, attempt)
   breath = max(before.breath, if before.is_at_stretch() { before.carried + 1 } else { 1 })
   after.is_holding() == stays
     and (not stays or (after.current() == before.current() and after.breath == breath))
@@ -358,6 +362,11 @@ pub spec fn keeps_count(before: Session, after: Session, place: Place, attempt: 
         after.held == before.held + [(stretch, kept)] and after.finished() == 0
       else => after.held == before.held and after.finished() == 0
     }
+}
+
+pub spec fn breaths_kept(before: Session, place: Place, attempt: Attempt) -> Int {
+  went_in = place == :current or (attempt == :came_out and before.passed > 0)
+  if went_in { before.finished() } else { before.carried }
 }
 
 // The stand-ins ahead of her add no gap, and none repeats the stretch beside it. If she's on her

@@ -159,6 +159,17 @@ test "she's asked what happened only after a finished breath, and from an earlie
   expect not is_asked_what_happened(tab, "In Standing side bend, left")
 }
 
+test "once she has come out, she's asked again only after another finished breath" {
+  set_time_limit(120s)
+  tab = leaving_out_bridge_from_pigeon()
+  tab.click("Find another way")
+  expect now(tab) == "Pigeon, right: Moving" and not is_asked_what_happened(tab, "In All fours")
+  breathe_until(tab, "Pigeon, right: Breath 7 of 8")
+  expect not is_asked_what_happened(tab, "In All fours")
+  breathe_until(tab, "Pigeon, right: Breath 8 of 8")
+  expect is_asked_what_happened(tab, "In All fours")
+}
+
 test "the summary shows a stretch that was cut short" {
   set_time_limit(120s)
   tab = tired_legs_after(33)
