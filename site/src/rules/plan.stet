@@ -19,8 +19,17 @@ pub fn plan(behind: [Step], wanted: [Step], limits: Limits) -> List<Step> {
   claim adds_no_gap(behind, result, stretches_in(wanted), limits)
 
   proof chosen_steps_are_stretches(wanted, limits)
-  stretches = substitute(behind, wanted.filter(step => step.is_stretch()), limits)
+  join(behind, substitute(behind, wanted.filter(step => step.is_stretch()), limits), limits)
+}
+
+// Puts the connecting poses before each stretch.
+pub fn join(behind: [Step], stretches: [Step], limits: Limits) -> List<Step> {
+  proved require every step in stretches { step.is_stretch() and limits.allows(step.pose()) }
   spec start = behind.last()?.position
+  claim stretches_in(result) == stretches and can_follow(result, behind, limits)
+  claim chosen_and_allowed(result, limits) == chosen_and_allowed(stretches, limits)
+  claim gaps_along(start, result, none, limits) == gaps_along(start, stretches, none, limits)
+
   var planned = List<Step>()
   for at, stretch in stretches {
     invariant stretches_in(planned) == stretches[..at]
@@ -79,16 +88,20 @@ pub fn plan_return(behind: [Step], wanted: [Step], limits: Limits) -> List<Step>
 // The planned steps are allowed, joined and paired. They have each wanted stretch that she chose
 // and may do, and no stretch that isn't wanted or a stand-in for one.
 pub spec fn is_plan_for(planned: [Step], behind: [Step], wanted: [Step], limits: Limits) -> Bool {
-  (every step in planned { limits.allows(step.pose()) })
-    and (every i in 1..planned.size { is_joined_if_possible(planned[i - 1], planned[i], limits) })
-    and (behind.size == 0
-      or planned.size == 0
-      or is_joined_if_possible(behind[behind.size - 1], planned[0], limits))
+  can_follow(planned, behind, limits)
     and (every step in stretches_in(planned) {
       any other in stretches_in(wanted) { takes_the_place_of(step, other, limits) }
     })
     and is_paired(stretches_in(behind) + stretches_in(planned), limits)
     and chosen_and_allowed(planned, limits) == chosen_and_allowed(wanted, limits)
+}
+
+pub spec fn can_follow(planned: [Step], behind: [Step], limits: Limits) -> Bool {
+  (every step in planned { limits.allows(step.pose()) })
+    and (every i in 1..planned.size { is_joined_if_possible(planned[i - 1], planned[i], limits) })
+    and (behind.size == 0
+      or planned.size == 0
+      or is_joined_if_possible(behind[behind.size - 1], planned[0], limits))
 }
 
 proof fn chosen_steps_are_stretches(steps: [Step], limits: Limits) {
@@ -113,7 +126,7 @@ fn approach(from: Step, stretch: Step, limits: Limits) -> List<Step> {
     == gaps_along(from.position, [stretch], none, limits)
 
   via = find_route(from.position, stretch.position, limits) else return [stretch]
-  connecting = via.map(position => Step { position, breaths: 1, purpose: :connecting })
+  connecting = via.map(position => Step { position, breaths: 1, written: 1, purpose: :connecting })
   proof a_route_has_no_gaps(from.position, connecting, stretch.position, limits)
   connecting + [stretch]
 }

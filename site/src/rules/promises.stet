@@ -8,13 +8,14 @@ pub spec fn chosen_and_allowed(steps: [Step], limits: Limits) -> [Step] {
   steps.filter(step => step.purpose == :chosen and limits.allows(step.pose()))
 }
 
-// Whether `step` is `other` itself, or else a stand-in for it with the same aim and breaths. A
-// chosen stretch has a stand-in only if it's ruled out.
+// Whether `step` is `other` itself, or else a stand-in for it with the same aim and written
+// breaths. A chosen stretch has a stand-in only if it's ruled out.
 pub spec fn takes_the_place_of(step: Step, other: Step, limits: Limits) -> Bool {
   step == other
     or (step.purpose == :stand_in(other.original())
       and step.pose().aim == other.pose().aim
-      and step.breaths == other.breaths
+      and step.breaths == other.written
+      and step.written == other.written
       and (other.purpose != :chosen or not limits.allows(other.pose())))
 }
 

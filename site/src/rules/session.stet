@@ -7,7 +7,7 @@ import ./promises {
   adds_no_gap, chosen_and_allowed, comes_back_to, repeats_nothing, takes_the_place_of,
 }
 import ./sequences { Stretch, steps_of }
-import ./steps { Step, imbalance, stretches_in }
+import ./steps { Step, imbalance, length, stretches_in }
 import ./transitions { leads_to }
 
 // Which step she is actually in. One back from the first step means that she hasn't started.
@@ -73,7 +73,8 @@ pub type Session {
   }
 
 pub spec fn is_as_asked(step: Step, asked_for: [Stretch], limits: Limits) -> Bool {
-  asked_for.has(Stretch { pose: step.original(), breaths: step.breaths })
+  asked_for.has(Stretch { pose: step.original(), breaths: step.written })
+    and step.breaths == step.written
     and step.pose().aim == step.original().aim
     and (step.purpose == :chosen or not limits.allows(step.original()))
 }
@@ -191,7 +192,7 @@ pub spec fn tally(session: Session) -> Int { session.held.sum(line => line.1) + 
 // The breaths to the end, with this one and those for the movements.
 pub fn Session.breaths_left(self) -> Int {
   to_skip = if @is_holding() and @is_at_stretch() { 0 } else { @carried }
-  @steps[@at()..].sum(step => Int(step.breaths) + 1) - @breath - to_skip
+  length(@steps[@at()..]) - @breath - to_skip
 }
 
 // Where she is if she has kept up. Until a movement is over, she's still in the step before it.

@@ -83,14 +83,16 @@ spec fn owed(wanted: [Step], at: Int, limits: Limits) -> [Step] {
   }
 }
 
-// A stand-in gets the breaths of the step that it replaces, on both sides if it has two.
+// A stand-in gets the written breaths of the step that it replaces, on both sides if it has two.
 fn replacement(step: Step, before: [Step], after: [Step], limits: Limits) -> List<Step> {
   claim every other in result {
     other.purpose == :stand_in(step.original()) and limits.allows(other.pose())
   }
 
   claim every other in result {
-    other.pose().aim == step.pose().aim and other.breaths == step.breaths
+    other.pose().aim == step.pose().aim
+      and other.breaths == step.written
+      and other.written == step.written
   }
 
   claim is_paired(result, limits)
@@ -105,7 +107,7 @@ fn replacement(step: Step, before: [Step], after: [Step], limits: Limits) -> Lis
   claim gaps_along(from, result, to, limits) <= gaps_along(from, [], to, limits)
 
   best = best_stand_in(step.pose(), Slot(before, after, limits), limits) else return []
-  hold(best, step.breaths, :stand_in(step.original()))
+  hold(best, step.written, :stand_in(step.original()))
 }
 
 // The stand-ins that come later may yet be dropped, so only a chosen stretch can be counted on.

@@ -13,6 +13,12 @@ test "a stand-in takes over the breaths, and remembers what it replaced" {
     == hold(:cactus, 7, :stand_in(:cobra))
 }
 
+test "a stand-in starts from the written breaths, and not from a fitted hold" {
+  fitted = hold(:cobra, 7, :chosen).map(step => Step { ..step, breaths: 3 })
+  expect substitute([], fitted, Limits { sore: [:wrists, :ankles, :hips] })
+    == hold(:sphinx, 7, :stand_in(:cobra))
+}
+
 test "the stand-in that's nearest to its neighbors wins" {
   wrists = Limits { sore: [:wrists] }
   expect substituted([:puppy, :cobra], wrists) == ["Puppy", "Sphinx"]

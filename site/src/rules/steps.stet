@@ -11,7 +11,8 @@ pub type Purpose =
   | stand_in(Pose)  // It takes the place of a pose that's ruled out.
   | connecting      // It's on the way from one stretch to the next.
 
-pub data Step { position: Position, breaths: Breaths, purpose: Purpose }
+// `written` is what the sequence asks for. `breaths` differs once it has been fitted to her time.
+pub data Step { position: Position, breaths: Breaths, written: Breaths, purpose: Purpose }
   where purpose != :connecting or position.side == :both
 
 pub fn Step.pose(self) -> Pose { @position.pose }
@@ -22,6 +23,12 @@ pub fn Step.is_stretch(self) -> Bool { @purpose != :connecting }
 pub fn Step.original(self) -> Pose {
   if @purpose is :stand_in(pose) { pose } else { @pose() }
 }
+
+// It's the same however the hold has been fitted.
+pub fn Step.as_written(self) -> Step { Step { ..self, breaths: @written } }
+
+// The breaths that these steps take, with one for the movement into each.
+pub fn length(steps: [Step]) -> Int { steps.sum(step => Int(step.breaths) + 1) }
 
 pub spec fn stretches_in(steps: [Step]) -> [Step] { steps.filter(step => step.is_stretch()) }
 
@@ -38,7 +45,7 @@ pub spec fn breaths_on(step: Step, pose: Pose, side: Side) -> Int {
 pub fn hold(pose: Pose, breaths: Breaths, purpose: Purpose) -> List<Step> {
   require purpose != :connecting
   claim every step in result {
-    step.pose() == pose and step.breaths == breaths and step.purpose == purpose
+    step.pose() == pose and step.breaths == breaths and step.written == breaths and step.purpose == purpose
   }
 
   claim if pose.is_one_sided {
@@ -47,5 +54,5 @@ pub fn hold(pose: Pose, breaths: Breaths, purpose: Purpose) -> List<Step> {
     result.size == 1
   }
 
-  pose.positions().map(position => Step { position, breaths, purpose })
+  pose.positions().map(position => Step { position, breaths, written: breaths, purpose })
 }
