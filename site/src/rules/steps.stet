@@ -19,6 +19,8 @@ pub fn Step.pose(self) -> Pose { @position.pose }
 
 pub fn Step.is_stretch(self) -> Bool { @purpose != :connecting }
 
+pub fn Step.sides(self) -> Int { if @pose().is_one_sided { 2 } else { 1 } }
+
 // The pose that the sequence asked for, however many stand-ins there have been since.
 pub fn Step.original(self) -> Pose {
   if @purpose is :stand_in(pose) { pose } else { @pose() }
