@@ -111,7 +111,7 @@ fn replacement(step: Step, before: [Step], after: [Step], limits: Limits) -> Lis
 }
 
 // The stand-ins that come later may yet be dropped, so only a chosen stretch can be counted on.
-fn next_chosen(after: [Step], limits: Limits) -> Position? {
+pub fn next_chosen(after: [Step], limits: Limits) -> Position? {
   after.first_where(step => step.purpose == :chosen and limits.allows(step.pose()))?.position
 }
 
