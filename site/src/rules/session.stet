@@ -1,4 +1,5 @@
 // A session that's under way. Its type carries the page's rules, so no handler can break them.
+import ./fit { fit }
 import ./limits { Limits }
 import ./pairs { even_pairs_make_even_totals, is_paired }
 import ./plan { has_gap_before, is_joined_if_possible, plan, plan_return }
@@ -33,6 +34,12 @@ pub type Session {
   pub readonly carried: Int = 0,
   // The sequence that she picked.
   pub readonly asked_for: List<Stretch>,
+  // The breaths that she has time for. With none, the sequence is done as written.
+  pub readonly allowance: Int?,
+  // The breaths that were led to their end, even those that she has taken back.
+  pub readonly spent: Int = 0,
+  // The stretches that were left out for time, each by the pose that she asked for.
+  pub readonly cut: List<Pose> = [],
 }
   claim 0 <= @passed <= @steps.size and 0 <= @breath and 0 <= @carried
   claim if @breath > 0 { @passed < @steps.size and @breath <= @steps[@passed].breaths }
@@ -79,7 +86,13 @@ pub spec fn is_as_asked(step: Step, asked_for: [Stretch], limits: Limits) -> Boo
     and (step.purpose == :chosen or not limits.allows(step.original()))
 }
 
-pub fn Session.new(stretches: [Stretch], sore: [Joint]) -> Session {
+pub fn Session.new(stretches: [Stretch], sore: [Joint], allowance: Int? = none) -> Session {
+  var session = Session.unfitted(stretches, sore, allowance)
+  session.fit_to_time()
+  session
+}
+
+fn Session.unfitted(stretches: [Stretch], sore: [Joint], allowance: Int?) -> Session {
   claim result.limits.sore == sore and result.limits.declined.is_empty()
   claim result.asked_for == stretches
   claim result.passed == 0 and result.held.is_empty() and result.breath == 0 and result.carried == 0
@@ -94,7 +107,7 @@ pub fn Session.new(stretches: [Stretch], sore: [Joint]) -> Session {
   limits = Limits { sore: sore.list() }
   steps = plan([], steps_of(stretches), limits)
   proof even_pairs_make_even_totals(steps, limits)
-  Session { steps, limits, asked_for: stretches.list() }
+  Session { steps, limits, asked_for: stretches.list(), allowance }
 }
 
 // The index of the current step.
@@ -171,6 +184,9 @@ pub fn Session.breathe(edit self) {
     == tally(old self) + if old @is_holding() and old @is_at_stretch() { 1 } else { 0 }
 
   step = @current() else return
+
+  // She isn't led across a gap, but waited for.
+  if not @is_at_gap() { @spent += 1 }
   if not @is_holding() {
     @breath = @first_breath()
   } else if @breath < step.breaths {
@@ -193,6 +209,12 @@ pub spec fn tally(session: Session) -> Int { session.held.sum(line => line.1) + 
 pub fn Session.breaths_left(self) -> Int {
   to_skip = if @is_holding() and @is_at_stretch() { 0 } else { @carried }
   length(@steps[@at()..]) - @breath - to_skip
+}
+
+// By how many breaths the session will go past her allowance.
+pub fn Session.overrun(self) -> Int {
+  allowance = @allowance else return 0
+  max(@spent + @breaths_left() - allowance, 0)
 }
 
 // Where she is if she has kept up. Until a movement is over, she's still in the step before it.
@@ -281,6 +303,13 @@ pub fn Session.may_have_come_out(self, place: Place) -> Bool {
 // Rules out more joints or poses for the rest of the session, and goes on from where she is.
 pub fn Session.rule_out(edit self, more: Limits, place: Place, attempt: Attempt = :came_out) {
   require @places().has(place)
+
+  @replan(more, place, attempt)
+  @fit_to_time()
+}
+
+fn Session.replan(edit self, more: Limits, place: Place, attempt: Attempt) {
+  require @places().has(place)
   claim @limits.sore == old @limits.sore + more.sore
   claim @limits.declined == old @limits.declined + more.declined
   claim @asked_for == old @asked_for
@@ -336,7 +365,35 @@ pub fn Session.rule_out(edit self, more: Limits, place: Place, attempt: Attempt 
     stretches_in(steps[passed..]).first() == @next_stretch()
   }
 
-  self = Session { limits, steps, passed, held, breath, carried, asked_for: @asked_for }
+  self = Session { ..self, limits, steps, passed, held, breath, carried }
+}
+
+// Fits the stretches that she hasn't begun into what's unspent.
+fn Session.fit_to_time(edit self) {
+  allowance = @allowance else return
+  begun = @begun()
+  (behind, ahead) = (@steps[..begun].list(), @steps[begun..].list())
+  served = @held.map(line => line.0) + behind[@at()..].filter(step => step.is_stretch())
+  room = allowance - @spent - (@breaths_left() - length(ahead))
+  stretches = ahead.filter(step => step.is_stretch())
+  fitted = fit(behind, stretches, served.map(step => step.pose().aim), room, @limits)
+  @steps = behind + fitted.steps
+  @cut += fitted.cut
+}
+
+// How many steps there are to the end of the last stretch that she has begun, on both of its sides,
+// or to where she is, if that's further.
+fn Session.begun(self) -> Int {
+  entered = @entered(@place())
+  is_returning = @carried > 0 and not (@is_holding() and @is_at_stretch())
+  for at in entered..@steps.size {
+    step = @steps[at]
+    if not step.is_stretch() { continue }
+    if not is_returning and step.position.side != :right { break }
+    if step.position.side != :left { return at + 1 }
+  }
+
+  entered
 }
 
 // The new route goes on from the last step that she entered, and loses no stretch that it can keep.

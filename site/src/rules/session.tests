@@ -1,3 +1,4 @@
+import ./fit_model
 import ./routes { find_route }
 
 fn session_of(poses: [Pose], sore: [Joint] = []) -> Session {
@@ -197,7 +198,7 @@ test "if she hasn't started, the first stretch starts over" {
   var session = session_of([:cobra]).after(3)
   expect not session.may_have_come_out(:earlier(1))
   session.come_out()
-  expect session == session_of([:cobra])
+  expect session == Session { ..session_of([:cobra]), spent: 3 }
 }
 
 type Event =
@@ -358,4 +359,104 @@ test "however often she comes out, the summary has just the breaths that she was
   session.lead(session.breaths_left(), edit breathed)
   expect session.is_over() and session.held.all(((step, count)) => count <= step.breaths)
   expect breathed == session.held.flat_map(((step, count)) => List.filled(count, step.position))
+}
+
+test "each breath that's led to its end is spent, but not a gap or a movement that she skipped" {
+  var session = session_of([:mountain, :lie], sore: [:wrists, :knees])
+  expect [1, 4, 5, 6, 8, 9].map(breaths => session.after(breaths).spent) == [1, 4, 4, 5, 7, 7]
+  session.rule_out(Limits {}, :current)
+  expect session.breath == 1 and session.spent == 0
+}
+
+fn pigeon_and_child() -> Session {
+  Session([Stretch { pose: :pigeon, breaths: 8 }, Stretch { pose: :child, breaths: 8 }], [], 22)
+}
+
+test "a stretch that she stays in keeps its hold, and one that she hasn't started doesn't" {
+  var stayed = pigeon_and_child().after(3), restarted = copy stayed
+  expect stayed.ahead()[..3] == ["Pigeon, left 5", "All fours 1", "Pigeon, right 5"]
+  stayed.rule_out(Limits { declined: Pose.all.filter(pose => pose.aim == :spine) }, :current)
+  expect stayed.ahead() == ["Pigeon, left 5", "All fours 1", "Pigeon, right 5"]
+  restarted.come_out()
+  expect restarted.ahead()[..3] == ["Pigeon, left 4", "All fours 1", "Pigeon, right 4"]
+}
+
+test "any sequence fits the least allowance that she can set, which is 18 breaths" {
+  last = each(Pose.all)
+  stretches = sequences.Sequence.desk.stretches() + [Stretch { pose: last, breaths: 30 }]
+  expect 0 < Session(stretches, [], 18).breaths_left() <= 18
+}
+
+// What the model makes of a session that has been planned, but not yet fitted.
+fn Session.modeled(self, allowance: Int, spent: Int) -> Session {
+  var begun = @entered(@place())
+  for _ in @stretches_to_come().0 {
+    while not @steps[begun].is_stretch() { begun += 1 }
+    begun += 1
+  }
+
+  var ahead = copy self, owed = 0
+  while ahead.at() < begun {
+    ahead.breathe()
+    owed += 1
+  }
+
+  (steps, cut) = fit_model.fit(
+    @steps[..begun],
+    @steps[begun..],
+    ahead.held.map(line => line.0.pose()),
+    allowance - spent - owed,
+    @limits,
+  )
+  Session { ..self, steps: @steps[..begun].list() + steps, cut: @cut + cut, spent }
+}
+
+test "whatever happens, a session is fitted as the model says" (
+  sequence: sequences.Sequence,
+  own: List<Stretch>,
+  sore: (Joint?, Joint?),
+  allowance: u8,
+  reroutes: List<(u8, Joint?, u8, u8, Attempt)>,
+) {
+  set_time_limit(120s)
+  stretches = sequence.stretches() + own.first_items(6)
+  joints = Joint.all.filter(joint => joint == sore.0 or joint == sore.1)
+  var session = Session(stretches, joints, Int(allowance)), spent = 0
+  expect session == Session.unfitted(stretches, joints, Int(allowance)).modeled(allowance, 0)
+  for (breaths, joint, ahead, picked, attempt) in reroutes {
+    for _ in 0..breaths % 16 {
+      if not session.is_over() and not session.is_at_gap() { spent += 1 }
+      session.breathe()
+    }
+
+    step = session.steps.get(session.at() + ahead % 6) else continue
+    more = Limits { sore: Joint.all.filter(other => other == joint), declined: [step.pose()] }
+    var replanned = copy session
+    replanned.replan(more, session.pick(picked), attempt)
+    session.rule_out(more, session.pick(picked), attempt)
+    expect session == replanned.modeled(allowance, spent)
+    expect session.has_even_pairs() and not session.repeats_a_stretch()
+  }
+
+  finished = session.after(session.breaths_left())
+  expect finished.is_over() and finished.spent <= allowance + session.overrun()
+}
+
+test "from any breath and place of a short session, a reroute is fitted as the model says" {
+  set_time_limit(120s)
+  sequence = each(sequences.Sequence.all.filter(other => other != :own))
+  var session = Session(sequence.stretches(), [each(Joint.neck, :knees)], 60)
+  while not session.is_over() {
+    more = Limits { sore: [:wrists] }
+    for place in session.places() {
+      for attempt in Attempt.all {
+        var rerouted = copy session, replanned = copy session
+        rerouted.rule_out(more, place, attempt)
+        replanned.replan(more, place, attempt)
+        expect rerouted == replanned.modeled(60, session.spent)
+      }
+    }
+
+    session.breathe()
+  }
 }

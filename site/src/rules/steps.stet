@@ -19,7 +19,9 @@ pub fn Step.pose(self) -> Pose { @position.pose }
 
 pub fn Step.is_stretch(self) -> Bool { @purpose != :connecting }
 
-pub fn Step.sides(self) -> Int { if @pose().is_one_sided { 2 } else { 1 } }
+pub fn Step.sides(self) -> Int {
+  if @pose().is_one_sided { 2 } else { 1 }
+}
 
 // The pose that the sequence asked for, however many stand-ins there have been since.
 pub fn Step.original(self) -> Pose {
@@ -47,7 +49,10 @@ pub spec fn breaths_on(step: Step, pose: Pose, side: Side) -> Int {
 pub fn hold(pose: Pose, breaths: Breaths, purpose: Purpose) -> List<Step> {
   require purpose != :connecting
   claim every step in result {
-    step.pose() == pose and step.breaths == breaths and step.written == breaths and step.purpose == purpose
+    step.pose() == pose
+      and step.breaths == breaths
+      and step.written == breaths
+      and step.purpose == purpose
   }
 
   claim if pose.is_one_sided {
