@@ -3,12 +3,14 @@ import ./rules/plan { Change, changes }
 import ./rules/session { Place, Session }
 import ./words
 
-pub fn of_reroute(before: Session, after: Session, place: Place) -> Text {
+pub fn of_reroute(before: Session, after: Session, place: Place, minutes_over: Int = 0) -> Text {
   var sentences = List<Text>()
   if before.position_at(place) is some(from) { sentences.push("Going on from {from.title()}.") }
 
-  changed =
-    Set.of(changes(before.steps[before.at()..], after.steps[after.at()..]).map(describe)).keys()
+  cut = after.cut[before.cut.size..]
+  changed = Set.of(
+    changes(before.steps[before.at()..], after.steps[after.at()..], cut).map(describe)
+  ).keys()
 
   // More than this is too much to read from the floor, and the route shows the rest.
   told = changed.first_items(2)
@@ -18,12 +20,19 @@ pub fn of_reroute(before: Session, after: Session, place: Place) -> Text {
     sentences.push("{untold.with_noun("more change", "more changes")} further on.")
   }
 
-  if sentences.is_empty() { "Your stretches are the same." } else { sentences.join(" ") }
+  if sentences.is_empty() { sentences.push("Your stretches are the same.") }
+  if minutes_over > 0 {
+    sentences.push("This runs about {minutes_over.with_noun("minute", "minutes")} over.")
+  }
+
+  sentences.join(" ")
 }
 
 // When a stand-in goes, its pose may still be there for another stretch, so it isn't "left out".
 fn describe(change: Change) -> Text {
-  if not change.stand_ins.is_empty() {
+  if change.is_for_time {
+    words.cut(change.original)
+  } else if not change.stand_ins.is_empty() {
     "{words.poses(change.stand_ins)} in place of {change.pose.title}."
   } else if change.pose == change.original {
     "{change.pose.title} is left out."

@@ -49,3 +49,26 @@ test "a pose that's called left out is no stretch to come, and one that's called
     expect untrue.map(pose => (pose, said)) == []
   }
 }
+
+test "holds that change aren't mentioned, and nor is a cut from before" {
+  before = moving_into(2, Session(Sequence.legs.stretches(), [], 60))
+  after = rerouted(before, Limits {}, :earlier(2))
+  expect before.cut == [:flamingo]
+  expect (before.steps[3].breaths, after.steps[3].breaths) == (5, 4)
+  expect of_reroute(before, after, :earlier(2)) == "Going on from Deep squat."
+}
+
+test "a stand-in that's cut is named by the stretch that she asked for" {
+  before = Session(Sequence.legs.stretches(), [:knees], 53)
+  var started = copy before
+  for _ in 0..3 { started.breathe() }
+  expect started.current()?.pose() == :one_knee_hug
+  after = rerouted(started, Limits {}, :earlier(1))
+  expect of_reroute(started, after, :earlier(1)) == "Flamingo is left out, for time."
+}
+
+test "the overrun comes last, even if nothing else has changed" {
+  session = Session(Sequence.legs.stretches(), [])
+  expect of_reroute(session, session, :earlier(1), minutes_over: 2)
+    == "Your stretches are the same. This runs about 2 minutes over."
+}

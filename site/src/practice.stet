@@ -77,7 +77,8 @@ fn reroute(more: Limits, place: Place, attempt: Attempt) {
   }
 
   @session = after
-  toasts.show(notice.of_reroute(before, after, place), duration: 9s)
+  minutes_over = choices.minutes(after.overrun())
+  toasts.show(notice.of_reroute(before, after, place, minutes_over), duration: 9s)
 }
 
 pub fn toggle_pause() { @is_paused = not @is_paused }

@@ -10,5 +10,7 @@ pub fn joints(all: [Joint]) -> Text { joined(all.map(joint => joint.label.lower_
 
 pub fn poses(all: [Pose]) -> Text { joined(all.map(pose => "{pose.title}")) }
 
+pub fn cut(pose: Pose) -> Text { "{pose.title} is left out, for time." }
+
 expect joints([:knees]) == "knees"
 expect joints([:wrists, :back, :knees]) == "wrists, lower back and knees"

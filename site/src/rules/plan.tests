@@ -29,7 +29,7 @@ test "a stretch that can't be reached is kept, with a gap before it" {
 
 test "each pose that's ruled out is reported once, with what became of it" {
   (wanted, limits) = (wanting([:lie, :side_bend, :lying_twist]), Limits { sore: [:back] })
-  expect changes(wanted, plan([], wanted, limits)) == [
+  expect changes(wanted, plan([], wanted, limits), []) == [
     Change { original: :side_bend, pose: :side_bend, stand_ins: [:banana] },
     Change { original: :lying_twist, pose: :lying_twist, stand_ins: [] },
   ]

@@ -83,7 +83,11 @@ view Changes() {
   live limits = choices.planned.limits
 
   <ul class="changes" aria-live="polite">
-    for change in changes(steps_of(choices.stretches), @steps) {
+    for change in changes(steps_of(choices.stretches), @steps, choices.planned.cut) {
+      if change.is_for_time {
+        <li>{words.cut(change.original)}</li>
+        continue
+      }
       <li>
         if change.stand_ins.is_empty() {
           "{change.pose.title} is left out"
