@@ -7,7 +7,11 @@ import ./rules/sequences { Sequence, Stretch }
 import ./rules/session { Session }
 import ./rules/steps { Breaths }
 
+pub const fewest_minutes = 3
+pub const most_minutes = 30
+
 pub type Pace = Int where 4 <= it <= 10
+pub type Minutes = Int where fewest_minutes <= it <= most_minutes
 
 pub table Sound | label: Str {
   silent        | "Silent"
@@ -23,6 +27,8 @@ data Choices {
   seconds_a_breath: Pace = 5,
   sound: Sound = :chimes,
   own: List<Stretch> = [],
+  // With none, the sequence is done as written.
+  minutes_free: Minutes? = none,
 } where every stretch in own { own.count(other => other.pose == stretch.pose) == 1 }
 
 Choices is Json
@@ -34,14 +40,19 @@ pub live sore = Joint.all.filter(joint => @saved.value.sore.has(joint))
 pub live seconds_a_breath = @saved.value.seconds_a_breath
 pub live sound = @saved.value.sound
 pub live own = @saved.value.own
+pub live minutes_free = @saved.value.minutes_free
 pub live stretches = if @sequence == :own { @own } else { @sequence.stretches() }
 
+live allowance = @minutes_free.map(free => free * 60 / @seconds_a_breath)
+
 // The preview shows this very session, so it can't differ from the one that begins.
-pub live planned = Session(@stretches, @sore)
+pub live planned = Session(@stretches, @sore, @allowance)
 
 pub fn choose(chosen: Sequence) { @saved.change(it => it.sequence = chosen) }
 
 pub fn set_pace(seconds: Pace) { @saved.change(it => it.seconds_a_breath = seconds) }
+
+pub fn set_minutes_free(chosen: Minutes?) { @saved.change(it => it.minutes_free = chosen) }
 
 pub fn set_sound(chosen: Sound) { @saved.change(it => it.sound = chosen) }
 

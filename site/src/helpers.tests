@@ -7,6 +7,20 @@ pub fn stretches(tab: BrowserTab) -> List<Text> {
   List.filled_by(names.size, i => "{names[i]}: {breaths[i]}")
 }
 
+// The same, as in "Pigeon 5", where a pose's two sides are given once if they match.
+pub fn holds(tab: BrowserTab) -> List<Text> { sides_together(stretches(tab)) }
+
+pub fn sides_together(lines: [Text]) -> List<Text> {
+  var together = List<Text>()
+  for line in lines {
+    short =
+      line.replace(", left", "").replace(", right", "").replace(":", "").replace(" breaths", "")
+    if not line.contains(", right") or together.last() != short { together.push(short) }
+  }
+
+  together
+}
+
 // Every step on the route, and every gap.
 pub fn route(tab: BrowserTab) -> List<Text> { tab.texts(css(".stop .name, .route .gap")) }
 
@@ -23,6 +37,17 @@ pub fn begin_silently(choices: [Str]) -> BrowserTab {
   tab.type("Sound", "Silent")
   for label in choices { tab.click(label) }
   begin(tab)
+  tab
+}
+
+pub const how_long = "How long have you got?"
+
+// Sets her time in a new tab, with no sound, and then makes these choices.
+pub fn with_minutes(minutes: Int, choices: [Str]) -> BrowserTab {
+  tab = open_tab("/")
+  tab.type("Sound", "Silent")
+  tab.type(how_long, "{minutes} minutes")
+  for label in choices { tab.click(label) }
   tab
 }
 

@@ -5,6 +5,9 @@ fieldset { display: grid; gap: .4rem; min-width: 0; margin: 0; padding: 0; borde
 legend { margin-bottom: .6rem; padding: 0; font: 500 1.3rem var(--font-heading) }
 fieldset > small { font-size: .8rem }
 
+.how-long { gap: .6rem }
+.how-long span { font: 500 1.3rem var(--font-heading) }
+
 .sequence {
   display: flex;
   align-items: center;

@@ -24,6 +24,7 @@ pub view Tonight(on.pick_poses) {
           "A mark covers both sides. Standing on straight legs counts as ankles."
         </small>
       </fieldset>
+      <HowLong/>
       <Settings/>
     </div>
     <section class="plan" aria-label="Tonight’s plan">
@@ -50,6 +51,18 @@ view SequenceOption(sequence: Sequence) {
       on.change={choices.choose(sequence)}
     />
     <span><strong>{sequence.title}</strong><small>{sequence.summary}</small></span>
+  </label>
+}
+
+view HowLong() {
+  <label class="how-long">
+    <span>"How long have you got?"</span>
+    <select value={choices.minutes_free} on.change={choices.set_minutes_free(value)}>
+      <option value="">"As written"</option>
+      for minutes in choices.fewest_minutes..=choices.most_minutes {
+        <option value={minutes}>"{minutes} minutes"</option>
+      }
+    </select>
   </label>
 }
 
@@ -81,6 +94,7 @@ view Overview() {
 view Changes() {
   live steps = choices.planned.steps
   live limits = choices.planned.limits
+  live minutes = choices.minutes(choices.planned.breaths_left())
 
   <ul class="changes" aria-live="polite">
     for change in changes(steps_of(choices.stretches), @steps, choices.planned.cut) {
@@ -98,6 +112,9 @@ view Changes() {
           ", to spare your {words.joints(@limits.strained_by(change.pose))}."
         </span>
       </li>
+    }
+    if choices.minutes_free is some(free) and @minutes < free {
+      <li>"This sequence fills {@minutes} of your {free} minutes."</li>
     }
     for at, step in @steps key at {
       if not has_gap_before(@steps, at) { continue }
