@@ -1,5 +1,5 @@
 import test_tabs { BrowserTab, css, open_tab, wait }
-import ../helpers { begin, breathe, now, route }
+import ../helpers { begin, breathe, holds, how_long, now, route, with_minutes }
 
 with test_tabs
 
@@ -56,6 +56,17 @@ test "a slower pace makes a longer breath" {
   begin(tab)
   wait(20s)
   expect now(tab) == "Upward reach: Breath 2 of 3"
+}
+
+test "the allowance is fixed at Begin, whatever pace or time is set afterward" {
+  tab = with_minutes(5, ["Tired legs"])
+  planned = holds(tab)
+  tab.click("Begin")
+  tab.type("Seconds a breath", "10")
+  expect holds(tab) == planned and tab.is_visible("10 min left")
+  open_tab("/").type(how_long, "20 minutes")
+  for label in ["Leave out Deep rest", "Find another way"] { tab.click(label) }
+  expect not route(tab).has("Deep rest") and tab.is_visible("10 min left")
 }
 
 test "the figure moves through the transition that the words describe" {

@@ -1,5 +1,8 @@
 import test_tabs { BrowserTab, css, open_tab, wait }
-import ../helpers { begin, begin_silently, breathe, breathe_until, finish, now, route, stretches }
+import ../helpers {
+  begin, begin_silently, breathe, breathe_until, finish, holds, now, route, sides_together,
+  stretches, with_minutes,
+}
 
 with test_tabs
 
@@ -311,6 +314,93 @@ test "after a reroute, the space bar pauses again" {
   tab.press("enter")
   tab.press("space")
   expect now(tab) == "Mountain: Moving" and tab.is_visible("Paused")
+}
+
+fn five_minutes_of_tired_legs_after(spent: Int) -> BrowserTab {
+  tab = with_minutes(5, ["Tired legs"])
+  begin(tab)
+  breathe(spent)
+  tab
+}
+
+fn notice_is(tab: BrowserTab, said: Str) -> Bool {
+  tab.is_visible(said) and tab.has_text(css(".toasts"), said)
+}
+
+// Whether the session ends after just this many more breaths.
+fn ends_after(tab: BrowserTab, breaths: Int) -> Bool {
+  breathe(breaths - 1)
+  was_over = tab.is_visible("Done")
+  breathe(1)
+  not was_over and tab.is_visible("Done")
+}
+
+test "a reroute fits what's ahead into what's unspent, around the stretch that she stays in" {
+  set_time_limit(120s)
+  tab = five_minutes_of_tired_legs_after(12)
+  expect now(tab) == "Pigeon, left: Breath 2 of 5"
+  for label in ["Leave out Bridge", "Find another way"] { tab.click(label) }
+  expect notice_is(
+    tab,
+    "Going on from Pigeon, left. One-knee hug in place of Bridge. Lying leg stretch is left out, for time.",
+  )
+  expect ends_after(tab, 48)
+  expect sides_together(finish(tab)) == [
+    "Deep squat 3", "Downward dog 3", "Pigeon 5", "Butterfly 7", "One-knee hug 4", "Deep rest 7",
+  ]
+}
+
+test "breaths that she takes back stay spent, and the second side keeps its hold" {
+  set_time_limit(120s)
+  tab = five_minutes_of_tired_legs_after(21)
+  expect now(tab) == "Pigeon, right: Breath 3 of 5"
+  for label in ["Leave out Bridge", "In All fours", "I never went in", "Find another way"] {
+    tab.click(label)
+  }
+
+  expect tab.has_text(css(".toast"), "Lying leg stretch is left out, for time.")
+  expect holds(tab) == ["Pigeon 5", "Butterfly 7", "One-knee hug 3", "Deep rest 6"]
+  wait(2s)
+  expect next_breaths(tab, 2) == ["Pigeon, right: Moving", "Pigeon, right: Breath 1 of 5"]
+  expect ends_after(tab, 60 - 21 - 2)
+}
+
+test "if nothing more can be cut, she's told that it runs over" {
+  set_time_limit(120s)
+  tab = five_minutes_of_tired_legs_after(57)
+  expect now(tab) == "Deep rest: Breath 2 of 4"
+  for label in ["Something’s sore", "Wrists", "In Bridge", "I came out of it", "Find another way"] {
+    tab.click(label)
+  }
+
+  expect notice_is(tab, "Going on from Bridge. This runs about 1 minute over.")
+  wait(2s)
+  expect next_breaths(tab, 2) == ["Lying, knees up: Moving", "Lying, knees up: Breath 1 of 1"]
+  tab.click("Something’s sore")
+  expect places(tab) == ["In Bridge", "In Lying, knees up", "In Deep rest"]
+  for label in places(tab) {
+    tab.click(label)
+    expect not tab.is_visible("I came out of it")
+  }
+
+  tab.click("Never mind")
+  expect next_breaths(tab, 2) == ["Deep rest: Moving", "Deep rest: Breath 2 of 4"]
+}
+
+test "the minutes over are at the pace that she has now" {
+  set_time_limit(120s)
+  tab = five_minutes_of_tired_legs_after(59)
+  for label in ["Something’s sore", "Wrists", "In Bridge", "I never went in", "Find another way"] {
+    tab.click(label)
+  }
+
+  wait(2s)
+  breathe(2)
+  tab.type("Seconds a breath", "10")
+
+  // It's seven breaths over, which would be 35 seconds at the pace that she began with.
+  for label in ["Something’s sore", "Elbows", "In Bridge", "Find another way"] { tab.click(label) }
+  expect notice_is(tab, "Going on from Bridge. This runs about 2 minutes over.")
 }
 
 // The longest notice, at a gap, which has the longest instruction.
