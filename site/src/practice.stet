@@ -72,7 +72,7 @@ fn reroute(more: Limits, place: Place, attempt: Attempt) {
   after.rule_out(more, place, attempt)
   if after.at() != before.at()
       or after.breath != before.breath
-      or after.current() != before.current() {
+      or after.current()?.as_written() != before.current()?.as_written() {
     @progress = 0.0
   }
 
@@ -114,7 +114,7 @@ task pause_when_hidden {
 }
 
 // It differs for every breath of a session, and after a reroute that changes the pose.
-live beat = @session.map(session => (session.at(), session.breath, session.current()))
+live beat = @session.map(session => (session.at(), session.breath, session.current()?.as_written()))
 
 task sound_each_breath {
   restart on @beat

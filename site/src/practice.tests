@@ -1,4 +1,4 @@
-import test_tabs { open_tab }
+import test_tabs { open_tab, wait }
 import ./helpers
 
 type FakeSpeaker {}
@@ -35,4 +35,19 @@ test "the voice gives each pose once, and the new one after a reroute"
     "Ease into: Standing side bend, left. Reach your right arm overhead, and lean to the left.",
     "Ease into: Mountain.",
   ]
+}
+
+test "a reroute that changes only the hold doesn't begin the movement into it again"
+    with test_tabs, Speaker = FakeSpeaker {} {
+  tab = helpers.with_minutes(15, ["Tired legs"])
+  tab.type("Sound", "Voice")
+  helpers.begin(tab)
+  before = helpers.holds(tab)[0]
+  for label in ["Something’s sore", "In Flamingo, left"] { tab.click(label) }
+  open_tab("/").click("Shoulders")
+  expect helpers.holds(tab)[0] != before
+  expect (Speaker.say.calls.size, tab.is_checked("In Flamingo, left")) == (1, true)
+  tab.click("Never mind")
+  wait(4s)
+  expect helpers.now(tab).starts_with("Flamingo, left: Breath 1 ")
 }
