@@ -1,5 +1,6 @@
 import test_tabs { BrowserTab, css, open_tab }
 import ../helpers { holds, how_long, route, with_minutes }
+import ../rules/poses { Pose }
 
 with test_tabs
 
@@ -111,4 +112,16 @@ test "she can set her time on a phone" {
   box = tab.bounding_box(how_long)
   expect 0.0 <= box.x <= 360.0 - box.width and not notes(tab).is_empty()
   expect not tab.overflows_horizontally(css("html"))
+}
+
+test "the longest sequence fits the least time, and each stretch is either kept or reported" {
+  set_time_limit(120s)
+  tab = open_tab("/")
+
+  // In this order, most neighbors are far apart.
+  own = List.filled_by(42, i => "\{\"pose\":\"{Pose.all[i * 17 % 42].name}\",\"breaths\":30\}")
+  tab.store(:local, "choices", "\{\"sequence\":\"own\",\"own\":[{own.join(",")}]\}")
+  tab.type("Seconds a breath", "10")
+  tab.type(how_long, "3 minutes")
+  expect total_breaths(tab) == 18 and holds(tab).size + notes(tab).size == 42
 }
