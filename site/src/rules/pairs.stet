@@ -8,6 +8,7 @@ pub spec fn is_pair(left: Step, right: Step) -> Bool {
     and right.position.side == :right
     and left.pose() == right.pose()
     and left.breaths == right.breaths
+    and left.written == right.written
     and left.purpose == right.purpose
 }
 

@@ -1,5 +1,6 @@
 // Turns the stretches that someone wants into steps that they can follow today.
-import ./gaps { gaps_add_up, gaps_along }
+import ./fit_promises { breaths_along }
+import ./gaps { distance, gaps_add_up, gaps_along }
 import ./limits { Limits }
 import ./pairs { is_paired }
 import ./poses { Pose, Position }
@@ -8,7 +9,7 @@ import ./promises {
 }
 import ./routes { find_route, is_cut_off, is_route }
 import ./stand_ins { substitute }
-import ./steps { Step, stretches_in }
+import ./steps { Step, length, stretches_in }
 import ./transitions { leads_to }
 
 // Plans the steps that come after `behind`, which is empty at the start of a session.
@@ -29,6 +30,7 @@ pub fn join(behind: [Step], stretches: [Step], limits: Limits) -> List<Step> {
   claim stretches_in(result) == stretches and can_follow(result, behind, limits)
   claim chosen_and_allowed(result, limits) == chosen_and_allowed(stretches, limits)
   claim gaps_along(start, result, none, limits) == gaps_along(start, stretches, none, limits)
+  claim length(result) == breaths_along(start, stretches, limits)
 
   var planned = List<Step>()
   for at, stretch in stretches {
@@ -43,6 +45,7 @@ pub fn join(behind: [Step], stretches: [Step], limits: Limits) -> List<Step> {
       is_joined_if_possible(behind[behind.size - 1], planned[0], limits)
     }
 
+    invariant length(planned) == breaths_along(start, stretches[..at], limits)
     invariant planned.last() == stretches[..at].last()
     invariant gaps_along(start, planned, none, limits)
       == gaps_along(start, stretches[..at], none, limits)
@@ -122,12 +125,19 @@ fn approach(from: Step, stretch: Step, limits: Limits) -> List<Step> {
   claim stretches_in(result) == [stretch]
   claim chosen_and_allowed(result, limits) == chosen_and_allowed([stretch], limits)
   claim result.last() == stretch
+  claim length(result)
+    == 2 * (distance(from.position, stretch.position, limits) else 0) + 1 + stretch.breaths
   claim gaps_along(from.position, result, none, limits)
     == gaps_along(from.position, [stretch], none, limits)
 
   via = find_route(from.position, stretch.position, limits) else return [stretch]
   connecting = via.map(position => Step { position, breaths: 1, written: 1, purpose: :connecting })
   proof a_route_has_no_gaps(from.position, connecting, stretch.position, limits)
+  prove every step in connecting { step.breaths == 1 }
+  prove length(connecting) == 2 * connecting.size
+  prove distance(from.position, stretch.position, limits) == via.size
+  prove (connecting + [stretch])[..connecting.size] == connecting
+  prove not is_cut_off(from.position, stretch.position, limits)
   connecting + [stretch]
 }
 

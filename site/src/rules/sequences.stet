@@ -48,7 +48,9 @@ pub fn Sequence.stretches(self) -> List<Stretch> {
 pub fn steps_of(stretches: [Stretch]) -> List<Step> {
   claim result == stretches.flat_map(stretch => hold(stretch.pose, stretch.breaths, :chosen))
   claim every step in result {
-    step.purpose == :chosen and stretches.has(Stretch { pose: step.pose(), breaths: step.breaths })
+    step.purpose == :chosen
+      and step.written == step.breaths
+      and stretches.has(Stretch { pose: step.pose(), breaths: step.breaths })
   }
 
   claim is_paired(result, Limits {})

@@ -1,5 +1,6 @@
 // A session that's under way. Its type carries the page's rules, so no handler can break them.
 import ./fit { fit }
+import ./fit_promises { cannot_be_shorter, has_fair_hold, is_cut_from, is_full, is_same_stretch }
 import ./limits { Limits }
 import ./pairs { even_pairs_make_even_totals, is_paired }
 import ./plan { has_gap_before, is_joined_if_possible, plan, plan_return }
@@ -74,40 +75,58 @@ pub type Session {
   claim every pose: Pose {
     if @limits.allows(pose) { imbalance(@steps, pose) == 0 }
   }
-  // However many stand-ins there have been, a stretch has the aim and breaths that she asked for.
+  // However many stand-ins there have been, a stretch has the aim that she asked for. It has the
+  // breaths too, unless she has set a time.
   claim every step in @steps {
-    not step.is_stretch() or is_as_asked(step, @asked_for, @limits)
+    not step.is_stretch() or is_as_asked(step, @asked_for, @allowance, @limits)
   }
 
-pub spec fn is_as_asked(step: Step, asked_for: [Stretch], limits: Limits) -> Bool {
+pub spec fn is_as_asked(step: Step, asked_for: [Stretch], allowance: Int?, limits: Limits) -> Bool {
   asked_for.has(Stretch { pose: step.original(), breaths: step.written })
-    and step.breaths == step.written
+    and (if allowance is none { step.breaths == step.written } else { has_fair_hold(step) })
     and step.pose().aim == step.original().aim
     and (step.purpose == :chosen or not limits.allows(step.original()))
 }
 
 pub fn Session.new(stretches: [Stretch], sore: [Joint], allowance: Int? = none) -> Session {
+  claim result.limits.sore == sore and result.limits.declined.is_empty()
+  claim every step in result.steps {
+    every joint in sore { not loads(step.pose()).has(joint) }
+  }
+
+  claim any planned: Session {
+    is_start(planned, stretches, allowance) and is_fitted(planned, result)
+  }
+
   var session = Session.unfitted(stretches, sore, allowance)
+  spec unfitted = session
   session.fit_to_time()
+  prove is_start(unfitted, stretches, allowance) and is_fitted(unfitted, session)
   session
 }
 
 fn Session.unfitted(stretches: [Stretch], sore: [Joint], allowance: Int?) -> Session {
   claim result.limits.sore == sore and result.limits.declined.is_empty()
-  claim result.asked_for == stretches
-  claim result.passed == 0 and result.held.is_empty() and result.breath == 0 and result.carried == 0
-  claim chosen_and_allowed(result.steps, result.limits)
-    == chosen_and_allowed(steps_of(stretches), result.limits)
-  claim repeats_nothing(none, stretches_in(result.steps))
-  claim adds_no_gap([], result.steps, stretches_in(steps_of(stretches)), result.limits)
-  claim every step in result.steps {
-    every joint in sore { not loads(step.pose()).has(joint) }
-  }
+  claim is_start(result, stretches, allowance)
 
   limits = Limits { sore: sore.list() }
   steps = plan([], steps_of(stretches), limits)
+  proof stand_ins_are_as_asked(steps, steps_of(stretches), stretches, allowance, limits)
   proof even_pairs_make_even_totals(steps, limits)
   Session { steps, limits, asked_for: stretches.list(), allowance }
+}
+
+// Nothing has been done or cut, and the plan has each of her stretches that's allowed.
+pub spec fn is_start(planned: Session, stretches: [Stretch], allowance: Int?) -> Bool {
+  planned.asked_for == stretches
+    and planned.allowance == allowance
+    and (planned.passed, planned.breath, planned.carried, planned.spent) == (0, 0, 0, 0)
+    and planned.held.is_empty()
+    and planned.cut.is_empty()
+    and chosen_and_allowed(planned.steps, planned.limits)
+      == chosen_and_allowed(steps_of(stretches), planned.limits)
+    and repeats_nothing(none, stretches_in(planned.steps))
+    and adds_no_gap([], planned.steps, stretches_in(steps_of(stretches)), planned.limits)
 }
 
 // The index of the current step.
@@ -167,6 +186,13 @@ pub fn Session.shown_leaving(self) -> Position? {
 // Moves on by one breath. The movement into a pose takes one, which isn't counted toward the pose.
 pub fn Session.breathe(edit self) {
   claim @steps == old @steps and @limits == old @limits and @asked_for == old @asked_for
+  claim @allowance == old @allowance and @cut == old @cut
+
+  // What's spent comes out of what's left, so only a reroute can make a session run over.
+  claim if not old @is_over() {
+    @breaths_left() == old @breaths_left() - 1
+      and @spent == old @spent + if old @is_at_gap() { 0 } else { 1 }
+  }
 
   // No breath is skipped, and a step ends only once all of its breaths have been counted.
   claim match old @current() {
@@ -213,6 +239,8 @@ pub fn Session.breaths_left(self) -> Int {
 
 // By how many breaths the session will go past her allowance.
 pub fn Session.overrun(self) -> Int {
+  claim (result > 0) == (@allowance is some(most) and @spent + @breaths_left() > most)
+
   allowance = @allowance else return 0
   max(@spent + @breaths_left() - allowance, 0)
 }
@@ -303,25 +331,40 @@ pub fn Session.may_have_come_out(self, place: Place) -> Bool {
 // Rules out more joints or poses for the rest of the session, and goes on from where she is.
 pub fn Session.rule_out(edit self, more: Limits, place: Place, attempt: Attempt = :came_out) {
   require @places().has(place)
+  claim @limits.sore == old @limits.sore + more.sore
+  claim @limits.declined == old @limits.declined + more.declined
+  claim @asked_for == old @asked_for and @allowance == old @allowance and @spent == old @spent
+  claim @position_at(@place()) == old @position_at(place)
+  claim keeps_count(old self, self, place, attempt)
+  claim any planned: Session {
+    is_rerouted(old self, planned, old @entered(place))
+      and has_useful_stand_ins(old self, planned, old @entered(place))
+      and is_fitted(planned, self)
+  }
+
+  // A side that she has done keeps its hold, and so its other side does too.
+  claim @steps[..old @entered(place)] == (old @steps)[..old @entered(place)]
+
+  // She loses no breath and gains none, unless she says that she never went in or hasn't started.
+  claim if place == :current or (attempt == :came_out and old @passed > 0) {
+    tally(self) == tally(old self)
+  }
 
   @replan(more, place, attempt)
+  spec replanned = self
   @fit_to_time()
+  prove is_fitted(replanned, self)
 }
 
 fn Session.replan(edit self, more: Limits, place: Place, attempt: Attempt) {
   require @places().has(place)
   claim @limits.sore == old @limits.sore + more.sore
   claim @limits.declined == old @limits.declined + more.declined
-  claim @asked_for == old @asked_for
+  claim @asked_for == old @asked_for and @allowance == old @allowance and @spent == old @spent
   claim @position_at(@place()) == old @position_at(place)
   claim is_rerouted(old self, self, old @entered(place))
   claim keeps_count(old self, self, place, attempt)
   claim has_useful_stand_ins(old self, self, old @entered(place))
-
-  // She loses no breath and gains none, unless she says that she never went in or hasn't started.
-  claim if place == :current or (attempt == :came_out and old @passed > 0) {
-    tally(self) == tally(old self)
-  }
 
   limits = Limits { sore: @limits.sore + more.sore, declined: @limits.declined + more.declined }
   (at, entered) = (@at(), @entered(place))
@@ -349,7 +392,7 @@ fn Session.replan(edit self, more: Limits, place: Place, attempt: Attempt) {
     plan(behind, wanted, limits)
   }
 
-  proof stand_ins_are_as_asked(ahead, wanted, @asked_for, limits)
+  proof stand_ins_are_as_asked(ahead, wanted, @asked_for, @allowance, limits)
   spec planned = ahead
   steps = behind + ahead
   proof even_pairs_make_even_totals(steps, limits)
@@ -370,6 +413,10 @@ fn Session.replan(edit self, more: Limits, place: Place, attempt: Attempt) {
 
 // Fits the stretches that she hasn't begun into what's unspent.
 fn Session.fit_to_time(edit self) {
+  claim is_fitted(old self, self)
+  claim @finished() == old @finished()
+    and (@finished() == 0 or @next_stretch() == old @next_stretch())
+
   allowance = @allowance else return
   begun = @begun()
   (behind, ahead) = (@steps[..begun].list(), @steps[begun..].list())
@@ -377,17 +424,89 @@ fn Session.fit_to_time(edit self) {
   room = allowance - @spent - (@breaths_left() - length(ahead))
   stretches = ahead.filter(step => step.is_stretch())
   fitted = fit(behind, stretches, served.map(step => step.pose().aim), room, @limits)
-  @steps = behind + fitted.steps
-  @cut += fitted.cut
+  prove stretches == stretches_in(@steps[begun..])
+  prove every step in stretches { is_as_asked(step, @asked_for, @allowance, @limits) }
+  prove every step in stretches_in(fitted.steps) {
+    is_as_asked(step, @asked_for, @allowance, @limits)
+  }
+
+  spec kept = behind
+  spec onward = fitted.steps
+  spec cut = fitted.cut
+  steps = behind + fitted.steps
+  prove steps[..begun] == kept and steps[begun..] == onward
+  prove steps[..@passed] == @steps[..@passed]
+  prove steps[@passed..] == @steps[@passed..begun] + onward
+  prove @steps[@passed..] == @steps[@passed..begun] + ahead
+  prove stretches_in(steps) == stretches_in(kept) + stretches_in(onward)
+  prove is_paired(stretches_in(steps), @limits)
+  proof even_pairs_make_even_totals(steps, @limits)
+  prove length(steps[@passed..]) == length(@steps[@passed..]) - length(ahead) + length(onward)
+  prove if @finished() > 0 { stretches_in(@steps[@passed..begun]).size > 0 }
+  prove if @finished() > 0 {
+    stretches_in(steps[@passed..]).first() == stretches_in(@steps[@passed..]).first()
+  }
+
+  spec planned = self
+  self = Session { ..self, steps, cut: @cut + fitted.cut }
+  prove allowance - @spent - @breaths_left() == room - length(onward)
+  prove @cut[planned.cut.size..] == cut
+}
+
+// With no allowance, nothing changes. Otherwise only the stretches that she hasn't begun do. They
+// use the breaths that they can, and run over only if they can't be shorter.
+pub spec fn is_fitted(planned: Session, fitted: Session) -> Bool {
+  allowance = planned.allowance else return identical(fitted, planned)
+  begun = planned.begun()
+  if fitted.steps.size < begun or fitted.cut.size < planned.cut.size { return false }
+
+  (behind, ahead) = (fitted.steps[..begun], fitted.steps[begun..])
+  unused = allowance - fitted.spent - fitted.breaths_left()
+  (fitted.passed, fitted.breath, fitted.carried, fitted.spent)
+      == (planned.passed, planned.breath, planned.carried, planned.spent)
+    and fitted.held == planned.held
+    and fitted.limits == planned.limits
+    and fitted.asked_for == planned.asked_for
+    and fitted.allowance == allowance
+    and behind == planned.steps[..begun]
+    and fitted.cut[..planned.cut.size] == planned.cut
+    and is_cut_from(
+      ahead,
+      stretches_in(planned.steps[begun..]),
+      fitted.cut[planned.cut.size..],
+      behind,
+      planned.limits,
+    )
+    and is_full(stretches_in(ahead), unused)
+    and (unused >= 0 or cannot_be_shorter(stretches_in(ahead), behind, planned.limits))
 }
 
 // How many steps there are to the end of the last stretch that she has begun, on both of its sides,
 // or to where she is, if that's further.
-fn Session.begun(self) -> Int {
+pub fn Session.begun(self) -> Int {
+  spec here = @entered(@place())
+  claim here <= result <= @steps.size and (result == here or @steps[result - 1].is_stretch())
+  claim stretches_in(@steps[here..result]).size == sides_owed(self)
+  claim is_paired(stretches_in(@steps[..result]), @limits)
+  claim is_paired(stretches_in(@steps[result..]), @limits)
+
   entered = @entered(@place())
   is_returning = @carried > 0 and not (@is_holding() and @is_at_stretch())
+  spec done = stretches_in(@steps[..entered])
+  spec rest = stretches_in(@steps[entered..])
+  prove stretches_in(@steps) == done + rest
+  prove every step in rest { @limits.allows(step.pose()) }
   for at in entered..@steps.size {
+    invariant stretches_in(@steps[entered..at]).size == 0
+      or (is_returning
+        and stretches_in(@steps[entered..at]).size == 1
+        and stretches_in(@steps[entered..at])[0].position.side == :left)
+
     step = @steps[at]
+    prove stretches_in(@steps[entered..at + 1])
+      == stretches_in(@steps[entered..at]) + if step.is_stretch() { [step] } else { [] }
+    prove rest == stretches_in(@steps[entered..at + 1]) + stretches_in(@steps[at + 1..])
+    prove stretches_in(@steps[..at + 1]) == done + stretches_in(@steps[entered..at + 1])
     if not step.is_stretch() { continue }
     if not is_returning and step.position.side != :right { break }
     if step.position.side != :left { return at + 1 }
@@ -396,9 +515,23 @@ fn Session.begun(self) -> Int {
   entered
 }
 
+// How many sides she has yet to finish, other than one that she's in, of a stretch that has a
+// breath counted or that she's in.
+pub spec fn sides_owed(session: Session) -> Int {
+  next = stretches_in(session.steps[session.entered(session.place())..]).first() else return 0
+  is_returning = session.carried > 0 and not (session.is_holding() and session.is_at_stretch())
+  match next.position.side {
+    :right => 1
+    :left if is_returning => 2
+    :both if is_returning => 1
+    else => 0
+  }
+}
+
 // The new route goes on from the last step that she entered, and loses no stretch that it can keep.
 pub spec fn is_rerouted(before: Session, after: Session, entered: Int) -> Bool {
   after.entered(after.place()) == entered
+    and after.cut == before.cut
     and after.steps[..entered] == before.steps[..entered]
     and chosen_and_allowed(after.steps[entered..], after.limits)
       == chosen_and_allowed(before.steps[entered..], after.limits)
@@ -479,10 +612,11 @@ proof fn stand_ins_are_as_asked(
   planned: [Step],
   wanted: [Step],
   asked_for: [Stretch],
+  allowance: Int?,
   limits: Limits,
 ) {
   require every step in wanted {
-    not step.is_stretch() or is_as_asked(step, asked_for, limits)
+    not step.is_stretch() or is_as_asked(step, asked_for, allowance, limits)
   }
 
   require every step in stretches_in(planned) {
@@ -490,8 +624,8 @@ proof fn stand_ins_are_as_asked(
   }
 
   claim every step in planned {
-    not step.is_stretch() or is_as_asked(step, asked_for, limits)
+    not step.is_stretch() or is_as_asked(step, asked_for, allowance, limits)
   }
 
-  prove every step in stretches_in(wanted) { is_as_asked(step, asked_for, limits) }
+  prove every step in stretches_in(wanted) { is_as_asked(step, asked_for, allowance, limits) }
 }
