@@ -33,18 +33,13 @@ pub fn fit(behind: [Step], stretches: [Step], served: [Aim], room: Int, limits: 
   spec previous = stretches_in(behind).last()
   from = behind.last()?.position
   var kept = at_shortest(stretches), cut = List<Pose>()
-  spec shortest = kept
   proof holds_change_only_the_length(from, kept, stretches, none, limits)
   proof holds_change_no_stretch(kept, stretches, cut, previous)
   while measure(from, kept, limits).breaths > room {
     invariant are_whole(kept, limits)
       and every step in kept { step.breaths == min(3, step.written) }
-    invariant if cut.is_empty() {
-      kept == shortest
-    } else {
-      breaths_along(from, shortest, limits) > room
-    }
 
+    // However many cuts there have been, the rest are in order and no worse joined.
     invariant lacks_only(kept, stretches, cut)
     invariant gaps_along(from, kept, none, limits) <= gaps_along(from, stretches, none, limits)
     invariant repeats_nothing(previous, kept) or not repeats_nothing(previous, stretches)
@@ -61,7 +56,6 @@ pub fn fit(behind: [Step], stretches: [Step], served: [Aim], room: Int, limits: 
   proof holds_change_only_the_length(from, shared, kept, none, limits)
   proof holds_change_no_stretch(shared, kept, cut, previous)
   prove lacks_only(shared, stretches, cut)
-  prove stretches_in(stretches) == stretches
   Fitted { steps: join(behind, shared, limits), cut }
 }
 
@@ -151,7 +145,6 @@ fn measure(from: Position?, stretches: [Step], limits: Limits) -> Measure {
   var breaths = 0, gaps = 0, here = from
   for at, step in stretches {
     invariant here == if at == 0 { from } else { some(stretches[at - 1].position) }
-    invariant breaths == breaths_along(from, stretches[..at], limits)
     invariant gaps + gaps_between(here, none, limits)
       == gaps_along(from, stretches[..at], none, limits)
 
@@ -204,10 +197,6 @@ proof fn a_cut_adds_no_gap(behind: [Step], stretches: [Step], at: Int, next: Int
 
   (before, after) = (stretches[..at], stretches[next + 1..])
   (through, past) = (stretches[at..next + 1], stretches[next..next + 1])
-  prove stretches == before + through + after
-  prove stretches[..at] + stretches[next..] == before + past + after
-  gaps_add_up(from, before, through, none, limits)
-  gaps_add_up(from, before, past, none, limits)
   gaps_add_up(from, before + through, after, none, limits)
   gaps_add_up(from, before + past, after, none, limits)
 }

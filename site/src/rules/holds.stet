@@ -26,10 +26,7 @@ pub fn share_out(stretches: [Step], spare: Int) -> List<Step> {
 
   var shared = stretches.list(), unused = spare
   while next_to_grow(shared, unused) is some(at) {
-    invariant is_paired(shared, Limits {}) and every step in shared { has_fair_hold(step) }
-    invariant differ_only_in_holds(shared, stretches)
     invariant length(shared) + unused == length(stretches) + spare
-    invariant if spare < 0 { shared == stretches } else { unused >= 0 }
 
     unused -= shared[at].sides()
     shared[at].breaths += 1
@@ -48,11 +45,6 @@ fn next_to_grow(stretches: [Step], spare: Int) -> Int? {
 
   var best: Int? = none
   for at, step in stretches {
-    invariant match best {
-      some(i) => 0 <= i < at and can_grow(stretches[i], spare)
-      none => every i in 0..at { not can_grow(stretches[i], spare) }
-    }
-
     if not can_grow(step, spare) { continue }
     if best is some(other) and not is_further_behind(step, stretches[other]) { continue }
     best = at

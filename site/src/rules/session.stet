@@ -99,9 +99,7 @@ pub fn Session.new(stretches: [Stretch], sore: [Joint], allowance: Int? = none) 
   }
 
   var session = Session.unfitted(stretches, sore, allowance)
-  spec unfitted = session
   session.fit_to_time()
-  prove is_start(unfitted, stretches, allowance) and is_fitted(unfitted, session)
   session
 }
 
@@ -351,11 +349,10 @@ pub fn Session.rule_out(edit self, more: Limits, place: Place, attempt: Attempt 
   }
 
   @replan(more, place, attempt)
-  spec replanned = self
   @fit_to_time()
-  prove is_fitted(replanned, self)
 }
 
+// Finds the stand-ins and the route, with no regard to the time.
 fn Session.replan(edit self, more: Limits, place: Place, attempt: Attempt) {
   require @places().has(place)
   claim @limits.sore == old @limits.sore + more.sore
@@ -424,33 +421,25 @@ fn Session.fit_to_time(edit self) {
   room = allowance - @spent - (@breaths_left() - length(ahead))
   stretches = ahead.filter(step => step.is_stretch())
   fitted = fit(behind, stretches, served.map(step => step.pose().aim), room, @limits)
-  prove stretches == stretches_in(@steps[begun..])
-  prove every step in stretches { is_as_asked(step, @asked_for, @allowance, @limits) }
   prove every step in stretches_in(fitted.steps) {
     is_as_asked(step, @asked_for, @allowance, @limits)
   }
 
   spec kept = behind
   spec onward = fitted.steps
-  spec cut = fitted.cut
   steps = behind + fitted.steps
+
+  // The steps that she has begun are as they were, so her count still belongs to the same stretch.
   prove steps[..begun] == kept and steps[begun..] == onward
-  prove steps[..@passed] == @steps[..@passed]
   prove steps[@passed..] == @steps[@passed..begun] + onward
   prove @steps[@passed..] == @steps[@passed..begun] + ahead
-  prove stretches_in(steps) == stretches_in(kept) + stretches_in(onward)
-  prove is_paired(stretches_in(steps), @limits)
   proof even_pairs_make_even_totals(steps, @limits)
-  prove length(steps[@passed..]) == length(@steps[@passed..]) - length(ahead) + length(onward)
-  prove if @finished() > 0 { stretches_in(@steps[@passed..begun]).size > 0 }
   prove if @finished() > 0 {
     stretches_in(steps[@passed..]).first() == stretches_in(@steps[@passed..]).first()
   }
 
-  spec planned = self
   self = Session { ..self, steps, cut: @cut + fitted.cut }
   prove allowance - @spent - @breaths_left() == room - length(onward)
-  prove @cut[planned.cut.size..] == cut
 }
 
 // With no allowance, nothing changes. Otherwise only the stretches that she hasn't begun do. They
@@ -492,10 +481,11 @@ pub fn Session.begun(self) -> Int {
 
   entered = @entered(@place())
   is_returning = @carried > 0 and not (@is_holding() and @is_at_stretch())
+
+  // Wherever the steps are split, so are their stretches, which are known to be in pairs.
   spec done = stretches_in(@steps[..entered])
   spec rest = stretches_in(@steps[entered..])
   prove stretches_in(@steps) == done + rest
-  prove every step in rest { @limits.allows(step.pose()) }
   for at in entered..@steps.size {
     invariant stretches_in(@steps[entered..at]).size == 0
       or (is_returning
@@ -601,11 +591,7 @@ proof fn pairs_survive_a_cut(steps: [Step], entered: Int, from: Int, limits: Lim
   claim is_paired(stretches_in(steps[..entered]) + stretches_in(steps[from..]), limits)
   claim chosen_and_allowed(steps[entered..], limits) == chosen_and_allowed(steps[from..], limits)
 
-  if entered <= from {
-    going_back_skips_no_stretch(steps, entered, from, limits)
-  } else {
-    prove stretches_in(steps) == stretches_in(steps[..entered]) + stretches_in(steps[entered..])
-  }
+  if entered <= from { going_back_skips_no_stretch(steps, entered, from, limits) }
 }
 
 proof fn stand_ins_are_as_asked(
