@@ -11,21 +11,25 @@ To run it, use `stet run --watch`, and open the address that it prints. To check
 
 ## The rules, and what's proved
 
-The rules are claims on the `Session` type and its methods, in site/src/rules/session.stet. They hold for any sequence and any sore joints, and after any number of reroutes.
+The rules are claims on the `Session` type and its methods, in site/src/rules/session.stet. They hold for any sequence, sore joints and time, and after any number of reroutes.
 
 - **No weight on a sore joint.** Neither the current pose nor any later one loads a marked joint, or has been declined. A pose that the session gives the figure to move out of doesn't load one either.
 - **No made-up transitions.** Each movement that's still to come is a listed transition, or else the session reports a gap when it gets there. It leaves a gap only if no chain of allowed, symmetrical poses joins the two.
 - **Even sides.** Unless its pose is ruled out, each left side has its right as the next stretch, planned for the same breaths, and no right side comes without its left. So the totals are even too.
-- **Your stretches are kept.** Each one that's allowed stays in the plan, in order and with its breaths.
-- **A stand-in has the aim and the breaths of the stretch that you asked for,** even if it replaces another stand-in. Only a stretch that's ruled out gets one.
-- **Stand-ins add no gap and no repeat.** A plan or a reroute has no more gaps than it would without the stand-ins that you haven't begun, where ending with no way to a restful pose counts as a gap. On the way back to a stretch, that's counted from the stretch. None of those stand-ins is the same pose as the stretch before it or after it.
+- **Your stretches are kept.** Each one that's allowed stays in the plan, in order, unless it's on the session's list of cuts for time. With "As written", nothing is cut, and each has its written breaths.
+- **A stand-in has the aim and the written breaths of the stretch that you asked for,** even if it replaces another stand-in. Only a stretch that's ruled out gets one.
+- **Stand-ins add no gap and no repeat.** Before it's fitted to your time, a plan or a reroute has no more gaps than it would without the stand-ins that you haven't begun, where ending with no way to a restful pose counts as a gap. On the way back to a stretch, that's counted from the stretch. None of those stand-ins is the same pose as the stretch before it or after it.
 - **You can say where you are.** The places on offer are the last stretch, each connecting pose since and the current step, in order, with each position once.
 - **A reroute starts where you say that you are.** It leaves the steps up to there alone, and a stretch that's over keeps its count. If you can stay in your pose, its count goes on from where it was.
 - **You keep the breaths that you finished.** A reroute loses none and adds none, unless you say that you never went in or haven't started. A stretch that you came out of is the next one, and goes on from the breath that you were on. If it's ruled out, then or on the way back, it's counted once, with what you finished.
 - **Each stretch gets its planned breaths.** Unless its pose is ruled out, a stretch that's over has one count, of exactly those breaths, however often you came out. So your two sides match.
 - **No breath is skipped.** Each moves the count on by one, and only a reroute ends a pose early.
+- **A session keeps to your allowance.** The breaths spent and those still planned exceed it only if every stretch that you haven't begun was put at its shortest, and none of them could be cut. Each breath that's led is spent, and nothing takes one back or changes the allowance.
+- **Fitting leaves alone what you've begun.** A stretch that you stay in, or that has a breath counted on either side, keeps its hold on both, and isn't cut.
+- **Fitting adds no gap,** and puts no stand-in that you haven't begun beside the same pose. It keeps the last stretch, and cuts nothing if shorter holds are enough.
+- **A fitted hold is between its shortest and its longest,** and fitting leaves no breath over that one of its holds could take.
 
-It's also proved that a stretch that goes with no stand-in is on the list of changes that the page is given. Beyond that, the proofs stop at the session. They take the library's joints, aims and transitions as given, and say nothing about what the page passes to the session, when it counts a breath, or what it draws and says.
+It's also proved that a stretch that goes with no stand-in is on the list of changes that the page is given, and that one that was cut is marked there as for time. Beyond that, the proofs stop at the session. They take the library's joints, aims and transitions as given, and say nothing about what the page passes to the session, when it counts a breath, or what it draws and says.
 
 These are only tested:
 
@@ -33,6 +37,8 @@ These are only tested:
 - **Left and right.** Each right side's cue and drawing mirror the left's, and each left's cue names the left.
 - **The page.** It draws what the session holds, says so at each gap and waits there, and tells you which stretches were swapped or left out. It asks whether you came out when it should, and the places and buttons can be reached on a phone. A session under way has every marked joint, whichever tab marked it. The library hides the poses that load a marked joint. The pace, the totals and the times are right.
 - **The choice of stand-in and route.** The proofs would allow a plan with no stand-ins at all. That a stretch that's ruled out gets one, that it's a sensible one and that it's kept while it will still do is only tested, and so is that a route is short. Each built-in sequence is planned with all 256 sets of sore joints. With sore wrists, back or knees, it's also rerouted from every step, for each joint and each pose to come.
+- **The choice of cuts and holds.** Which stretches go, that the cutting stops as soon as the rest fit, and which hold gets each spare breath are compared with a slow model, on generated sessions and reroutes. That a session fits at Begin is tried with each pose as the last, in the least time that you can set.
+- **What the page does with your time.** It works out the allowance, names the cuts, and says when a session runs over or can't fill your minutes.
 - Editing your own sequence, saving your choices, and which sounds are asked for.
 
 Nothing checks how the chimes and the voice sound, or that the screen stays lit during a session.
@@ -54,7 +60,7 @@ Nothing checks how the chimes and the voice sound, or that the screen stays lit 
 - A pose loads a joint if it presses it into the floor, props the body on it, or hangs weight from it while it's bent. So standing on two straight legs counts for the ankles and not the knees, and lying flat or rolling over counts for nothing. "Soft knees" means unlocked, so Forward fold is offered for sore knees. Child’s pose loads the neck. Puppy doesn't, since the arms take the weight and the head stays off the floor.
 - A mark covers both sides of the body, since every one-sided pose is done on both. Marks stay until you clear them.
 - A movement takes one breath, and a connecting pose is held for one. A one-sided pose is never used to connect, even if that leaves a gap.
-- If a breath of the current stretch is finished and you pick an earlier position, you're asked what happened. With "I came out of it", you're led back, and go on from the breath that you were on. If the stretch is ruled out, then or on the way back, the summary has what you finished, and any stand-in has its full breaths. With "I never went in" or "I haven’t started", those breaths don't count.
+- If a breath of the current stretch is finished and you pick an earlier position, you're asked what happened. With "I came out of it", you're led back, and go on from the breath that you were on. If the stretch is ruled out, then or on the way back, the summary has what you finished, and any stand-in has a whole hold of its own. With "I never went in" or "I haven’t started", those breaths don't count.
 - Once you've come out of a stretch, "I never went in" means that you never went back in, so you lose only the breaths since. You aren't asked when both answers would do the same.
 - Once you pick an earlier position, the poses after it are no longer offered as places, until the route passes through them again. A position that comes twice is listed where it came last.
 - A pose that's ruled out after its first side loses its second. Any stand-in is done on both sides, and the summary shows the breaths that were counted.
@@ -71,9 +77,9 @@ Nothing checks how the chimes and the voice sound, or that the screen stays lit 
 
 | In site/src | What it has |
 |-|-|
-| rules/ | The library, the route search, the planner and the session, with no vars or views. pairs.stet, gaps.stet and promises.stet define the words that the claims use |
+| rules/ | The library, the route search, the planner, the fitting and the session, with no vars or views. pairs.stet, gaps.stet, promises.stet and fit_promises.stet define the words that the claims use |
 | figure/ | The figure's geometry, which is worked out in three dimensions and then flattened |
 | choices.stet, practice.stet, notice.stet | The saved choices, the session's clock, and what's said about a reroute |
 | views/ | The screens, each with its own styles |
 
-It uses Stet's look, icons, tabs, dialog, toasts and sortable list. It leaves out MultiSelect, since all eight joints fit on the screen, and tooltips, since nobody can hover from a mat. It also leaves out the shortcuts widget: the main button has the focus, so the space bar already pauses.
+It uses Stet's look, icons, tabs, dialog, toasts and sortable list. It leaves out MultiSelect, since all eight joints fit on the screen, and tooltips, since nobody can hover from a mat. The time is a plain select, like the sound. It also leaves out the shortcuts widget: the main button has the focus, so the space bar already pauses.
