@@ -1,6 +1,6 @@
 // A session that's under way. Its type carries the page's rules, so no handler can break them.
 import ./fit { fit }
-import ./fit_promises { cannot_be_shorter, has_fair_hold, is_cut_from, is_full, is_same_stretch }
+import ./fit_promises { cannot_be_shorter, has_fair_hold, is_cut_from, is_full }
 import ./limits { Limits }
 import ./pairs { even_pairs_make_even_totals, is_paired }
 import ./plan { has_gap_before, is_joined_if_possible, plan, plan_return }
@@ -90,6 +90,10 @@ pub spec fn is_as_asked(step: Step, asked_for: [Stretch], allowance: Int?, limit
 
 pub fn Session.new(stretches: [Stretch], sore: [Joint], allowance: Int? = none) -> Session {
   claim result.limits.sore == sore and result.limits.declined.is_empty()
+  claim result.asked_for == stretches
+  claim result.passed == 0 and result.held.is_empty() and result.breath == 0 and result.carried == 0
+  claim repeats_nothing(none, stretches_in(result.steps))
+  claim adds_no_gap([], result.steps, stretches_in(steps_of(stretches)), result.limits)
   claim every step in result.steps {
     every joint in sore { not loads(step.pose()).has(joint) }
   }
@@ -105,7 +109,13 @@ pub fn Session.new(stretches: [Stretch], sore: [Joint], allowance: Int? = none) 
 
 fn Session.unfitted(stretches: [Stretch], sore: [Joint], allowance: Int?) -> Session {
   claim result.limits.sore == sore and result.limits.declined.is_empty()
-  claim is_start(result, stretches, allowance)
+  claim is_start(result, stretches, allowance) and result.begun() == 0
+  claim adds_no_gap(
+    [],
+    stretches_in(result.steps),
+    stretches_in(steps_of(stretches)),
+    result.limits,
+  )
 
   limits = Limits { sore: sore.list() }
   steps = plan([], steps_of(stretches), limits)
