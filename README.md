@@ -9,6 +9,10 @@ A guided evening stretch that finds a way around whatever is sore today. It runs
 
 To run it, use `stet run --watch`, and open the address that it prints. To check it, use `stet prove --thorough` and `stet test --thorough --scripts`, which needs Chromium.
 
+## Open questions
+
+- **Should a stand-in stay if cuts leave it as the only reason to cross a gap?** After the desk, with Wrists and Knees in 3 minutes, opens with Forward fold, a stand-in, and then has a gap. The sequence has that gap as written too, with or without stand-ins, so here it isn't counted as added, and the stand-in stays. A reroute weighs it again, if you haven't begun it.
+
 ## The rules, and what's proved
 
 The rules are claims on the `Session` type and its methods, in site/src/rules/session.stet. They hold for any sequence, sore joints and time, and after any number of reroutes.

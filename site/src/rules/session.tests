@@ -381,6 +381,15 @@ test "a stretch that she stays in keeps its hold, and one that she hasn't starte
   expect restarted.ahead()[..3] == ["Pigeon, left 4", "All fours 1", "Pigeon, right 4"]
 }
 
+test "cuts can leave only a stand-in before a gap that was already there" {
+  (stretches, sore) = (sequences.Sequence.desk.stretches(), [Joint.wrists, :knees])
+  var written = Session(stretches, sore)
+  while not written.is_at_gap() and not written.is_over() { written.breathe() }
+  expect written.previous()?.pose() == :forward_fold
+  fitted = Session(stretches, sore, 36)
+  expect fitted.ahead()[..2] == ["Forward fold 5", "Long stretch 4"] and fitted.after(6).is_at_gap()
+}
+
 test "any sequence fits the least allowance that she can set, which is 18 breaths" {
   last = each(Pose.all)
   stretches = sequences.Sequence.desk.stretches() + [Stretch { pose: last, breaths: 30 }]
