@@ -220,10 +220,11 @@ fn Session.has_even_pairs(self) -> Bool {
 // side, or a stretch that she came out of.
 fn Session.stretches_to_come(self) -> (List<Step>, List<Step>) {
   stretches = @steps[@entered(@place())..].filter(step => step.is_stretch())
+  is_on_the_way_back = @carried > 0 and not (@is_holding() and @is_at_stretch())
   begun = match stretches.first()?.position.side {
     some(:right) => 1
-    some(:left) if @carried > 0 => 2
-    some(:both) if @carried > 0 => 1
+    some(:left) if is_on_the_way_back => 2
+    some(:both) if is_on_the_way_back => 1
     else => 0
   }
 
@@ -379,6 +380,16 @@ test "a stretch that she stays in keeps its hold, and one that she hasn't starte
   expect stayed.ahead() == ["Pigeon, left 5", "All fours 1", "Pigeon, right 5"]
   restarted.come_out()
   expect restarted.ahead()[..3] == ["Pigeon, left 4", "All fours 1", "Pigeon, right 4"]
+}
+
+test "once she's back in a stretch that she came out of, the next one is fitted afresh" {
+  var session = Session(sequences.Sequence.sleep.stretches(), [:hips], 14)
+  session.rule_out(Limits { declined: [:knee_hug] }, :current)
+  session = session.after(2)
+  session.come_out([:lie])
+  session.rule_out(Limits { declined: [:deep_rest] }, :current)
+  expect session.ahead() == ["Happy baby 3", "Mountain 9"] and session.breaths_left() == 12
+  expect session.stretches_to_come().0 == []
 }
 
 test "cuts can leave only a stand-in before a gap that was already there" {
