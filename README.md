@@ -4,14 +4,14 @@ A guided evening stretch that finds a way around whatever is sore today. It runs
 
 1. **Pick a sequence,** or build your own from the 42 poses under *Poses*. Do it as written, or say how long you've got.
 2. **Mark what to keep weight off.** The page swaps the poses that load it, finds the connecting poses and shows the route.
-3. **Begin.** A stick figure leads you through it, counted in breaths, with chimes or a voice.
+3. **Begin.** A stick figure leads you through it, counted in breaths, with chimes or a voice. Press *Stay longer* for two more breaths in a stretch.
 4. **Change your mind** with *Not this pose*, *Something's sore*, or the × on a later pose. Confirm which pose you're in, and the page finds another way from there. If you came out of a stretch, you keep its breaths.
 
 To run it, use `stet run --watch`, and open the address that it prints. To check it, use `stet prove --thorough` and `stet test --thorough --scripts`, which needs Chromium.
 
 ## Open questions
 
-- **Should a stand-in stay if cuts leave it as the only reason to cross a gap?** After the desk, with Wrists and Knees in 3 minutes, opens with Forward fold, a stand-in, and then has a gap. The sequence has that gap as written too, with or without stand-ins, so here it isn't counted as added, and the stand-in stays. A reroute weighs it again, if you haven't begun it.
+- **Should *Stay longer* work on a second side?** The ticket doesn't mention sides, and SPEC.md says that both are planned for exactly the same breaths. So a press on the left side lengthens the right too, and on the right side the button is disabled, since the left is over. To allow it there, you'd have to accept uneven sides, or lead her back to the left.
 
 ## The rules, and what's proved
 
@@ -52,11 +52,22 @@ Nothing checks how the chimes and the voice sound, or that the screen stays lit 
 "How long have you got?" is "As written", or 3 to 30 minutes, and it's remembered.
 
 - **The allowance** is the whole breaths that fit in those minutes at your pace, and is fixed at Begin. Movements and connecting poses count. Each breath that's led to its end is spent, even if you take it back. Waiting spends nothing. So the movement across a gap is planned as one breath, as in the time left, but isn't spent.
-- **A hold** is at least 3 breaths, or as written if that's fewer. It's at most three times as written, and 30. A stand-in has the written breaths of the stretch that you asked for, and two sides are always treated together.
+- **A hold** is at least 3 breaths, or as written if that's fewer. It's at most 30, and unless you stay longer, three times as written. A stand-in has the written breaths of the stretch that you asked for, and two sides are always treated together.
 - **Cuts come first.** With every hold at its shortest, stretches are left out one at a time until the plan fits. It's never the last, or one whose going would save nothing, add a gap or make a repeat of a stand-in that you haven't begun. One whose aim another stretch has, done or to come, goes first, then the one that saves the most, then the earliest. A stretch is done if the summary will have any of its breaths.
+- **A stand-in that cuts leave before a gap stays,** if the sequence has that gap as written too. So After the desk, with Wrists and Knees in 3 minutes, opens with Forward fold and then a gap. A reroute weighs it again, if you haven't begun it.
 - **What's spare is shared out** a breath at a time, to the hold that's the smallest fraction of its written breaths, or the earliest on a tie, until none can grow.
 - **A stretch that's left out for time** gets no stand-in and doesn't come back, though its pose may still connect or stand in. The page names the stretch that you asked for, after the other changes and in the sequence's order.
-- **A reroute** fits what's ahead into what's unspent. A stretch that you stay in, or that has a breath counted on either side, keeps its hold and isn't cut. If the rest can't fit, it stays at its shortest, and the notice says how many minutes it runs over, at your current pace.
+- **A reroute** fits what's ahead into what's unspent. A stretch that you stay in, that you've lengthened, or that has a breath counted on either side, keeps its hold and isn't cut. If the rest can't fit, it stays at its shortest, and the notice says how many minutes it runs over, at your current pace.
+
+## Staying longer
+
+- **Each press adds two breaths** to the hold of the stretch that you're in, up to 30. The breath that's under way carries on, with no further chime, and a paused session stays paused. The space bar still pauses afterward.
+- **On a left side, it lengthens both sides.**
+- **The button is disabled** during a movement, in a connecting pose, on a right side and at a hold of 30.
+- **With "As written",** other poses keep their holds. With a time set, the allowance stays the same, and what you haven't begun is fitted again. Stand-ins aren't weighed again, as they are in a reroute.
+- **A notice** names each new cut and then any overrun. With neither, there's no notice.
+- **A stretch that you've lengthened counts as begun,** even if no breath of it is finished, or you then say "I never went in" or "I haven’t started". So it keeps its longer hold through any reroute, and isn't cut or swapped, unless its pose is ruled out. A stand-in for it doesn't get the extra breaths.
+- **Nothing is saved,** so the next session is planned as before.
 
 ## Other rules and limits
 
@@ -71,7 +82,7 @@ Nothing checks how the chimes and the voice sound, or that the screen stays lit 
 - If no stand-in fits, the pose is left out and the page says so. A reroute's notice names the first two changes, and counts the rest.
 - A stand-in is never the next of your own stretches, even with other stand-ins between them. So Tired legs with sore hips leaves out Downward dog, rather than do Lying leg stretch twice.
 - If the session would otherwise end in a pose with no listed way to any restful one, such as Downward dog with a sore back and knees, a stand-in may follow it across a gap, since you have to get out of it anyway.
-- A reroute replaces or drops a stand-in that would now add a gap or a repeat, and says so. Once you've begun a stand-in, you finish it on both sides unless you rule it out, even across a gap. One that you came out of counts as begun.
+- A reroute replaces or drops a stand-in that would now add a gap or a repeat, and says so. Once you've begun a stand-in, you finish it on both sides unless you rule it out, even across a gap. One that you came out of, or lengthened, counts as begun.
 - What you rule out during a session stays out until it ends. A mark that you make in another tab reroutes it at once, from where the figure is.
 - Hiding the page pauses a session, and reloading it ends one.
 - Removing a pose from your own sequence has no undo.
