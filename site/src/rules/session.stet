@@ -9,7 +9,7 @@ import ./promises {
   adds_no_gap, chosen_and_allowed, comes_back_to, repeats_nothing, takes_the_place_of,
 }
 import ./sequences { Stretch, steps_of }
-import ./steps { Step, imbalance, length, stretches_in }
+import ./steps { Step, imbalance, length, most_breaths, stretches_in }
 import ./transitions { leads_to }
 
 // Which step she is actually in. One back from the first step means that she hasn't started.
@@ -76,16 +76,24 @@ pub type Session {
     if @limits.allows(pose) { imbalance(@steps, pose) == 0 }
   }
   // However many stand-ins there have been, a stretch has the aim that she asked for. It has the
-  // breaths too, unless she has set a time.
+  // breaths too, unless she has set a time or lengthened it.
   claim every step in @steps {
     not step.is_stretch() or is_as_asked(step, @asked_for, @allowance, @limits)
   }
 
 pub spec fn is_as_asked(step: Step, asked_for: [Stretch], allowance: Int?, limits: Limits) -> Bool {
   asked_for.has(Stretch { pose: step.original(), breaths: step.written })
-    and (if allowance is none { step.breaths == step.written } else { has_fair_hold(step) })
+    and has_hold_as_asked(step, allowance)
     and step.pose().aim == step.original().aim
     and (step.purpose == :chosen or not limits.allows(step.original()))
+}
+
+pub spec fn has_hold_as_asked(step: Step, allowance: Int?) -> Bool {
+  if allowance is none {
+    if step.is_lengthened { step.breaths > step.written } else { step.breaths == step.written }
+  } else {
+    has_fair_hold(step) or (step.is_lengthened and step.breaths > 3 * step.written)
+  }
 }
 
 pub fn Session.new(stretches: [Stretch], sore: [Joint], allowance: Int? = none) -> Session {
@@ -416,6 +424,33 @@ fn Session.replan(edit self, more: Limits, place: Place, attempt: Attempt) {
   }
 
   self = Session { ..self, limits, steps, passed, held, breath, carried }
+}
+
+// A right side can't be lengthened, since its left is over and the two have to match.
+pub fn Session.can_stay_longer(self) -> Bool {
+  step = @current() else return false
+  @is_holding()
+    and step.is_stretch()
+    and step.position.side != :right
+    and step.breaths < most_breaths
+}
+
+// Lengthens the stretch that she's in, if it can be, and fits the rest around it.
+pub fn Session.stay_longer(edit self) {
+  if not @can_stay_longer() { return }
+  @lengthen()
+  @fit_to_time()
+}
+
+fn Session.lengthen(edit self) {
+  require @can_stay_longer()
+
+  // The last step that she has begun is the right side, or this very step if the pose has no sides.
+  (at, last) = (@at(), @begun() - 1)
+  var steps = copy @steps
+  steps[at] = @steps[at].lengthened()
+  steps[last] = @steps[last].lengthened()
+  self = Session { ..self, steps }
 }
 
 // Fits the stretches that she hasn't begun into what's unspent.

@@ -480,3 +480,43 @@ test "from any breath and place of a short session, a reroute is fitted as the m
     session.breathe()
   }
 }
+
+fn Session.pressed(self, times: Int = 1) -> Session {
+  var longer = copy self
+  for _ in 0..times { longer.stay_longer() }
+  longer
+}
+
+test "a press adds two breaths to the stretch that she's in, and the count goes on" {
+  session = session_of([:face_down, :cobra]).after(3).pressed()
+  expect session.ahead() == ["Lying face down 5", "Cobra 3"] and session.breath == 3
+  expect session.breaths_left() == 7 and session.after(7).counts() == [5, 3]
+}
+
+test "presses stop at a hold of 30" {
+  session = session_of([:cobra]).after(1)
+  expect [13, 14, 15].map(times => session.pressed(times: times).ahead()[0])
+    == ["Cobra 29", "Cobra 30", "Cobra 30"]
+  expect session.pressed(times: 13).can_stay_longer()
+  expect not session.pressed(times: 14).can_stay_longer()
+}
+
+test "a press on the left lengthens both sides, and no other stretch of the same pose" {
+  session = session_of([:pigeon, :pigeon]).after(1).pressed()
+  expect session.after(session.breaths_left()).counts() == [5, 5, 3, 3]
+}
+
+test "a press does nothing in a movement, a connecting pose or a right side, or at the end" {
+  start = session_of([:pigeon])
+  expect start.ahead() == ["Pigeon, left 3", "All fours 1", "Pigeon, right 3"]
+  session = start.after(each(0, 4, 5, 6, 7, 9, 10))
+  expect not session.can_stay_longer() and session.pressed() == session
+}
+
+test "with a time set, both sides' extra breaths come out of what she hasn't begun" {
+  session = pigeon_and_child().after(1)
+  expect session.ahead().last() == "Child’s pose 5"
+  longer = session.pressed()
+  expect longer.ahead()[..3] == ["Pigeon, left 7", "All fours 1", "Pigeon, right 7"]
+  expect longer.ahead().last() == "Child’s pose 3" and longer.overrun() == 2
+}

@@ -3,6 +3,7 @@ import ./pairs { is_pair }
 import ./poses { Pose, Position, Side }
 
 pub const most_breaths = 30
+const breaths_a_press = 2
 
 pub type Breaths = Int where 1 <= it <= most_breaths
 
@@ -11,9 +12,15 @@ pub type Purpose =
   | stand_in(Pose)  // It takes the place of a pose that's ruled out.
   | connecting      // It's on the way from one stretch to the next.
 
-// `written` is what the sequence asks for. `breaths` differs once it has been fitted to her time.
-pub data Step { position: Position, breaths: Breaths, written: Breaths, purpose: Purpose }
-  where purpose != :connecting or position.side == :both
+// `written` is what the sequence asks for. `breaths` differs once it has been fitted to her time,
+// or she has lengthened it with "Stay longer".
+pub data Step {
+  position: Position,
+  breaths: Breaths,
+  written: Breaths,
+  purpose: Purpose,
+  is_lengthened: Bool = false,
+} where purpose != :connecting or position.side == :both
 
 pub fn Step.pose(self) -> Pose { @position.pose }
 
@@ -28,8 +35,12 @@ pub fn Step.original(self) -> Pose {
   if @purpose is :stand_in(pose) { pose } else { @pose() }
 }
 
-// It's the same however the hold has been fitted.
-pub fn Step.as_written(self) -> Step { Step { ..self, breaths: @written } }
+// It's the same however the hold has been fitted or lengthened.
+pub fn Step.as_written(self) -> Step { Step { ..self, breaths: @written, is_lengthened: false } }
+
+pub fn Step.lengthened(self) -> Step {
+  Step { ..self, breaths: min(@breaths + breaths_a_press, most_breaths), is_lengthened: true }
+}
 
 // The breaths that these steps take, with one for the movement into each.
 pub fn length(steps: [Step]) -> Int { steps.sum(step => Int(step.breaths) + 1) }
