@@ -60,18 +60,22 @@ pub fn join(behind: [Step], stretches: [Step], limits: Limits) -> List<Step> {
   planned
 }
 
-// Leads her back to the first stretch that's wanted, which she came out of, and plans on from
-// there. She has begun it, so even a stand-in isn't weighed again.
+// Leads her back to the first stretch that's wanted, which she came out of or lengthened, and plans
+// on from there. She has begun it, so even a stand-in isn't weighed again.
 pub fn plan_return(behind: [Step], wanted: [Step], limits: Limits) -> List<Step> {
   proved require is_paired(stretches_in(behind) + stretches_in(wanted), limits)
-  proved require behind.size > 0
   proved require stretches_in(wanted).size > 0 and limits.allows(stretches_in(wanted)[0].pose())
   claim is_plan_for(result, behind, wanted, limits)
   claim stretches_in(result).first() == stretches_in(wanted)[0]
   claim comes_back_to(result, stretches_in(wanted), limits)
 
   stretches = wanted.filter(step => step.is_stretch())
-  way_back = approach(behind[behind.size - 1], stretches[0], limits)
+  way_back = if behind.last() is some(from) {
+    approach(from, stretches[0], limits)
+  } else {
+    [stretches[0]]
+  }
+
   proof chosen_steps_are_stretches(wanted, limits)
   prove stretches == [stretches[0]] + stretches[1..]
   prove stretches_in(stretches[1..]) == stretches[1..]

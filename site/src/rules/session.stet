@@ -396,7 +396,9 @@ fn Session.replan(edit self, more: Limits, place: Place, attempt: Attempt) {
   // A pose that she has to leave early is planned again, so that it gets a stand-in.
   wanted = @steps[if can_stay { entered } else { at }..]
   behind = @steps[..entered].list()
-  is_returning = carried > 0 and not (can_stay and @is_at_stretch())
+  keeps_longer_hold =
+    @next_stretch() is some(next) and next.is_lengthened and limits.allows(next.pose())
+  is_returning = (carried > 0 or keeps_longer_hold) and not (can_stay and @is_at_stretch())
   prove can_be_in(self, place)
   proof going_back_skips_no_stretch(@steps, min(entered, at), at, limits)
   prove is_paired(stretches_in(@steps), limits)
@@ -419,7 +421,7 @@ fn Session.replan(edit self, more: Limits, place: Place, attempt: Attempt) {
   prove if can_stay { @steps[at..] == [@steps[at]] + wanted }
   prove if is_returning { stretches_in(wanted).first() == @next_stretch() }
   prove if is_returning { stretches_in(steps[passed..]) == stretches_in(planned) }
-  prove if carried > 0 or (can_stay and @is_at_stretch()) {
+  prove if is_returning or (can_stay and @is_at_stretch()) {
     stretches_in(steps[passed..]).first() == @next_stretch()
   }
 
@@ -525,7 +527,8 @@ pub fn Session.begun(self) -> Int {
   claim is_paired(stretches_in(@steps[result..]), @limits)
 
   entered = @entered(@place())
-  is_returning = @carried > 0 and not (@is_holding() and @is_at_stretch())
+  is_lengthened = @next_stretch()?.is_lengthened == true
+  is_returning = (@carried > 0 or is_lengthened) and not (@is_holding() and @is_at_stretch())
 
   // Wherever the steps are split, so are their stretches, which are known to be in pairs.
   spec done = stretches_in(@steps[..entered])
@@ -551,16 +554,21 @@ pub fn Session.begun(self) -> Int {
 }
 
 // How many sides she has yet to finish, other than one that she's in, of a stretch that has a
-// breath counted or that she's in.
+// breath counted, that she has lengthened or that she's in.
 pub spec fn sides_owed(session: Session) -> Int {
   next = stretches_in(session.steps[session.entered(session.place())..]).first() else return 0
-  is_returning = session.carried > 0 and not (session.is_holding() and session.is_at_stretch())
   match next.position.side {
     :right => 1
-    :left if is_returning => 2
-    :both if is_returning => 1
+    :left if is_on_the_way_back(session) => 2
+    :both if is_on_the_way_back(session) => 1
     else => 0
   }
+}
+
+// She isn't in her next stretch, but has a breath counted in it or has lengthened it.
+pub spec fn is_on_the_way_back(session: Session) -> Bool {
+  (session.carried > 0 or session.next_stretch()?.is_lengthened == true)
+    and not (session.is_holding() and session.is_at_stretch())
 }
 
 // The new route goes on from the last step that she entered, and loses no stretch that it can keep.
@@ -600,9 +608,7 @@ pub spec fn breaths_kept(before: Session, place: Place, attempt: Attempt) -> Int
 pub spec fn has_useful_stand_ins(before: Session, after: Session, entered: Int) -> Bool {
   wanted = stretches_in(before.steps[if after.is_holding() { entered } else { before.at() }..])
   (behind, ahead) = (after.steps[..entered], after.steps[entered..])
-  if after.carried > 0 and not (after.is_holding() and after.is_at_stretch()) {
-    return comes_back_to(ahead, wanted, after.limits)
-  }
+  if is_on_the_way_back(after) { return comes_back_to(ahead, wanted, after.limits) }
 
   adds_no_gap(behind, ahead, wanted, after.limits)
     and repeats_nothing(stretches_in(behind).last(), stretches_in(ahead))
