@@ -76,3 +76,15 @@ pub fn finish(tab: BrowserTab) -> List<Text> {
   (names, counts) = (tab.texts(css(".summary li span")), tab.texts(css(".summary li b")))
   List.filled_by(names.size, i => "{names[i]}: {counts[i]}")
 }
+
+pub fn notice_is(tab: BrowserTab, said: Str) -> Bool {
+  tab.is_visible(said) and tab.has_text(css(".toasts"), said)
+}
+
+// Whether the session ends after just this many more breaths.
+pub fn ends_after(tab: BrowserTab, breaths: Int) -> Bool {
+  breathe(breaths - 1)
+  was_over = tab.is_visible("Done")
+  breathe(1)
+  not was_over and tab.is_visible("Done")
+}

@@ -1,4 +1,4 @@
-// What she's told about a reroute.
+// What she's told about a reroute, or about staying longer.
 import ./rules/plan { Change, changes }
 import ./rules/session { Place, Session }
 import ./words
@@ -7,12 +7,8 @@ pub fn of_reroute(before: Session, after: Session, place: Place, minutes_over: I
   var sentences = List<Text>()
   if before.position_at(place) is some(from) { sentences.push("Going on from {from.title()}.") }
 
-  cut = after.cut[before.cut.size..]
-  changed = Set.of(
-    changes(before.steps[before.at()..], after.steps[after.at()..], cut).map(describe)
-  ).keys()
-
   // More than this is too much to read from the floor, and the route shows the rest.
+  changed = what_changed(before, after)
   told = changed.first_items(2)
   sentences.extend(told)
   untold = changed.size - told.size
@@ -21,11 +17,24 @@ pub fn of_reroute(before: Session, after: Session, place: Place, minutes_over: I
   }
 
   if sentences.is_empty() { sentences.push("Your stretches are the same.") }
-  if minutes_over > 0 {
-    sentences.push("This runs about {minutes_over.with_noun("minute", "minutes")} over.")
-  }
-
+  if minutes_over > 0 { sentences.push(runs_over(minutes_over)) }
   sentences.join(" ")
+}
+
+// The count shows the longer hold, so there's only something to say if it has a cost.
+pub fn of_longer_stay(before: Session, after: Session, minutes_over: Int) -> Text? {
+  var sentences = what_changed(before, after)
+  if minutes_over > 0 { sentences.push(runs_over(minutes_over)) }
+  if sentences.is_empty() { none } else { sentences.join(" ") }
+}
+
+fn what_changed(before: Session, after: Session) -> List<Text> {
+  cut = after.cut[before.cut.size..]
+  Set.of(changes(before.steps[before.at()..], after.steps[after.at()..], cut).map(describe)).keys()
+}
+
+fn runs_over(minutes: Int) -> Text {
+  "This runs about {minutes.with_noun("minute", "minutes")} over."
 }
 
 // When a stand-in goes, its pose may still be there for another stretch, so it isn't "left out".

@@ -1,6 +1,6 @@
 import ./rules/limits { Limits }
 import ./rules/poses { Joint, Pose }
-import ./rules/sequences { Sequence }
+import ./rules/sequences { Sequence, Stretch }
 
 fn moving_into(at: Int, planned: Session) -> Session {
   var session = copy planned
@@ -71,4 +71,16 @@ test "the overrun comes last, even if nothing else has changed" {
   session = Session(Sequence.legs.stretches(), [])
   expect of_reroute(session, session, :earlier(1), minutes_over: 2)
     == "Your stretches are the same. This runs about 2 minutes over."
+}
+
+test "after a press, each new cut is named, and then the overrun" {
+  poses = [Pose.side_bend, :upward_reach, :chest_opener, :mountain]
+  var before = Session(poses.map(pose => Stretch { pose, breaths: 1 }), [], 10)
+  before.breathe()
+  var after = copy before
+  after.stay_longer()
+  cuts = "Upward reach is left out, for time. Chest opener is left out, for time."
+  expect of_longer_stay(before, after, 0) == cuts
+  expect of_longer_stay(before, after, 1) == "{cuts} This runs about 1 minute over."
+  expect of_longer_stay(after, after, 0) is none
 }

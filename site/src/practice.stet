@@ -11,6 +11,8 @@ import ./speaker { Speaker }
 // A page that has stalled for longer than this picks up where it was, and doesn't skip ahead.
 const longest_frame_ms = 1000.0
 
+const notice_time = 9s
+
 // What she has been asked to confirm. The clock waits for her answer.
 pub type Question = decline(Pose) | sore | end
 
@@ -78,7 +80,18 @@ fn reroute(more: Limits, place: Place, attempt: Attempt) {
 
   @session = after
   minutes_over = choices.minutes(after.overrun())
-  toasts.show(notice.of_reroute(before, after, place, minutes_over), duration: 9s)
+  toasts.show(notice.of_reroute(before, after, place, minutes_over), duration: notice_time)
+}
+
+pub fn stay_longer() {
+  before = copy @session else return
+  var after = copy before
+  after.stay_longer()
+  @session = after
+  minutes_over = choices.minutes(after.overrun())
+  if notice.of_longer_stay(before, after, minutes_over) is some(said) {
+    toasts.show(said, duration: notice_time)
+  }
 }
 
 pub fn toggle_pause() { @is_paused = not @is_paused }

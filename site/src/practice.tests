@@ -51,3 +51,17 @@ test "a reroute that changes only the hold doesn't begin the movement into it ag
   wait(4s)
   expect helpers.now(tab).starts_with("Flamingo, left: Breath 1 ")
 }
+
+test "a press doesn't sound or restart the breath that's under way, and each extra one is sounded"
+    with test_tabs, Speaker = FakeSpeaker {} {
+  tab = open_tab("/")
+  helpers.begin(tab)
+  wait(17s)
+  tab.click("Stay longer")
+  expect helpers.now(tab) == "Upward reach: Breath 3 of 5" and tab.is_visible("Breathe out")
+  expect Speaker.ring.calls.size == 4
+  wait(3s)
+  expect helpers.now(tab) == "Upward reach: Breath 4 of 5"
+  helpers.breathe(2)
+  expect Speaker.ring.calls[4..].map(call => call.args.frequency) == [220.0, 220.0, 440.0]
+}

@@ -117,6 +117,9 @@ view Controls(session: Session, step: Step) {
         <Icon name={icons.pause}/>"Pause"
       }
     </button>
+    <button disabled={not session.can_stay_longer()} on.click={practice.stay_longer()}>
+      <Icon name={icons.plus}/>"Stay longer"
+    </button>
     <button on.click={practice.ask(:decline(step.pose()))}>
       <Icon name={icons.route}/>"Not this pose"
     </button>

@@ -1,5 +1,8 @@
 import test_tabs { BrowserTab, css, open_tab, wait }
-import ../helpers { begin, breathe, holds, how_long, now, route, with_minutes }
+import ../helpers {
+  begin, begin_silently, breathe, breathe_until, ends_after, finish, holds, how_long, notice_is,
+  now, route, sides_together, stretches, with_minutes,
+}
 
 with test_tabs
 
@@ -161,4 +164,141 @@ test "the figure faces her, so it leans to its left on the right of the picture"
   expect head(tab, ".stop:nth-child(1)").0 > 15.0 and head(tab, ".stop:nth-child(2)").0 < -15.0
   breathe(4)
   expect head(tab, ".stage").0 < -15.0
+}
+
+// "Evening unwind" reaches breath 2 of 5 in Forward fold after 16 breaths.
+fn after_a_press_in_forward_fold() -> BrowserTab {
+  tab = begin_silently([])
+  breathe(16)
+  expect now(tab) == "Forward fold: Breath 2 of 5"
+  tab.click("Stay longer")
+  tab
+}
+
+test "each press adds two breaths, for this session only" {
+  set_time_limit(120s)
+  tab = after_a_press_in_forward_fold()
+  expect now(tab) == "Forward fold: Breath 2 of 7" and tab.count(css(".toast")) == 0
+  expect tab.count(css(".bead")) == 7 and stretches(tab)[0] == "Forward fold: 7 breaths"
+  breathe(5)
+  expect now(tab) == "Forward fold: Breath 7 of 7" and tab.is_visible("7 min left")
+  tab.click("Stay longer")
+  expect now(tab) == "Forward fold: Breath 7 of 9"
+  expect ends_after(tab, 105 - 21)
+  expect sides_together(finish(tab)) == [
+    "Upward reach 3", "Standing side bend 3", "Forward fold 9", "Low lunge 5", "Cat and cow 6",
+    "Cobra 4", "Child’s pose 6", "Seated fold 6", "Lying twist 6", "Deep rest 10",
+  ]
+  tab.click("Done")
+  expect holds(tab).has("Forward fold 5")
+}
+
+test "she can stay longer while paused, but not in a movement or a connecting pose" {
+  tab = begin_silently([])
+  expect now(tab) == "Upward reach: Moving" and tab.is_disabled("Stay longer")
+  breathe(1)
+  for label in ["Pause", "Stay longer"] { tab.click(label) }
+  wait(1m)
+  expect now(tab) == "Upward reach: Breath 1 of 5" and tab.is_visible("Paused")
+  tab.click("Resume")
+  breathe_until(tab, "Mountain: Breath 1 of 1")
+  expect tab.is_visible("Passing through") and tab.is_disabled("Stay longer")
+}
+
+test "a press on the left side lengthens the right too, where the button is disabled" {
+  tab = begin_silently([])
+  breathe_until(tab, "Standing side bend, left: Breath 3 of 3")
+  tab.click("Stay longer")
+  expect holds(tab)[..2] == ["Standing side bend 5", "Forward fold 5"]
+  breathe(4)
+  expect now(tab) == "Standing side bend, right: Breath 1 of 5" and tab.is_disabled("Stay longer")
+}
+
+fn in_butterfly_alone(written: Int, length: Str) -> BrowserTab {
+  tab = open_tab("/")
+  tab.type("Sound", "Silent")
+  for label in ["Poses", "Add Butterfly"] { tab.click(label) }
+  for _ in 5..written { tab.click("More breaths in Butterfly") }
+  for _ in written..5 { tab.click("Fewer breaths in Butterfly") }
+  tab.click("Use it tonight")
+  tab.type(how_long, length)
+  begin(tab)
+  breathe(1)
+  tab
+}
+
+test "a hold grows to 30, and then the button is disabled" {
+  tab = in_butterfly_alone(27, "As written")
+  tab.click("Stay longer")
+  expect now(tab) == "Butterfly: Breath 1 of 29" and tab.is_visible("3 min left")
+  tab.click("Stay longer")
+  expect now(tab) == "Butterfly: Breath 1 of 30" and tab.is_disabled("Stay longer")
+}
+
+test "a hold may pass three times as written" {
+  tab = in_butterfly_alone(1, "3 minutes")
+  expect now(tab) == "Butterfly: Breath 1 of 3"
+  tab.click("Stay longer")
+  expect now(tab) == "Butterfly: Breath 1 of 5"
+}
+
+test "the time left allows for the longer hold" {
+  tab = in_butterfly_alone(12, "As written")
+  expect tab.is_visible("1 min left")
+  tab.click("Stay longer")
+  expect tab.is_visible("2 min left")
+}
+
+test "with a time set, later holds make room, and there's no notice" {
+  set_time_limit(120s)
+  tab = with_minutes(15, [])
+  begin(tab)
+  breathe(95)
+  expect now(tab) == "Child’s pose: Breath 1 of 13"
+  tab.click("Stay longer")
+  expect tab.count(css(".toast")) == 0
+  expect ends_after(tab, 180 - 95)
+  expect sides_together(finish(tab)).last_items(4)
+    == ["Child’s pose 15", "Seated fold 12", "Lying twist 12", "Deep rest 20"]
+}
+
+test "she's told what a press cuts, and when it runs over" {
+  set_time_limit(120s)
+  tab = with_minutes(5, ["Tired legs"])
+  begin(tab)
+  breathe(29)
+  expect now(tab) == "Butterfly: Breath 1 of 4"
+  tab.click("Stay longer")
+  expect notice_is(tab, "Lying leg stretch is left out, for time.")
+  expect holds(tab) == ["Butterfly 6", "Bridge 6", "Deep rest 11"]
+
+  // The last ten of her 60 breaths are left.
+  breathe(50 - 29)
+  expect now(tab) == "Deep rest: Breath 2 of 11"
+  tab.click("Stay longer")
+  expect now(tab) == "Deep rest: Breath 2 of 13"
+    and notice_is(tab, "This runs about 1 minute over.")
+}
+
+test "she's led back to the longer hold if she came out" {
+  tab = after_a_press_in_forward_fold()
+  breathe_until(tab, "Forward fold: Breath 6 of 7")
+  for label in [
+    "Something’s sore", "Wrists", "In Mountain", "I came out of it", "Find another way",
+  ] {
+    tab.click(label)
+  }
+
+  expect now(tab) == "Forward fold: Moving"
+  wait(7s)
+  expect now(tab) == "Forward fold: Breath 6 of 7"
+}
+
+test "a stand-in doesn't inherit the extra breaths" {
+  set_time_limit(120s)
+  tab = after_a_press_in_forward_fold()
+  breathe_until(tab, "Forward fold: Breath 6 of 7")
+  for label in ["Not this pose", "In Forward fold", "Find another way"] { tab.click(label) }
+  expect holds(tab)[0] == "Downward dog 5" and tab.is_visible("for Forward fold")
+  expect finish(tab)[3..5] == ["Forward fold: 5 of 7", "Downward dog: 5"]
 }

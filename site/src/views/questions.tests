@@ -1,6 +1,6 @@
 import test_tabs { BrowserTab, css, open_tab, wait }
 import ../helpers {
-  begin, begin_silently, breathe, breathe_until, finish, holds, now, route, sides_together,
+  begin, begin_silently, breathe, breathe_until, ends_after, finish, holds, notice_is, now, route, sides_together,
   stretches, with_minutes,
 }
 
@@ -321,18 +321,6 @@ fn five_minutes_of_tired_legs_after(spent: Int) -> BrowserTab {
   begin(tab)
   breathe(spent)
   tab
-}
-
-fn notice_is(tab: BrowserTab, said: Str) -> Bool {
-  tab.is_visible(said) and tab.has_text(css(".toasts"), said)
-}
-
-// Whether the session ends after just this many more breaths.
-fn ends_after(tab: BrowserTab, breaths: Int) -> Bool {
-  breathe(breaths - 1)
-  was_over = tab.is_visible("Done")
-  breathe(1)
-  not was_over and tab.is_visible("Done")
 }
 
 test "a reroute fits what's ahead into what's unspent, around the stretch that she stays in" {
