@@ -88,3 +88,8 @@ pub fn ends_after(tab: BrowserTab, breaths: Int) -> Bool {
   breathe(1)
   not was_over and tab.is_visible("Done")
 }
+
+pub fn is_on_screen(tab: BrowserTab, label: Str, width: Int, height: Int) -> Bool {
+  box = tab.bounding_box(label)
+  0.0 <= box.x <= F64(width) - box.width and 0.0 <= box.y <= F64(height) - box.height
+}

@@ -33,9 +33,11 @@ h1 { font-size: clamp(1.75rem, 3.6vw, 3.25rem); line-height: 1.05 }
 .count strong { font: italic 500 1.7rem var(--font-heading) }
 .count span { font-size: 1.25rem; font-variant-numeric: tabular-nums }
 
-.controls { display: flex; flex-wrap: wrap; gap: .5rem }
-.controls button { flex: 1 1 auto; min-height: 3.25rem }
-.controls .primary { flex-basis: 8rem }
+/* The second row has the longest words, so no button moves when the main one's change. */
+.controls { display: grid; grid-template-columns: auto auto; gap: .5rem }
+.controls button { min-height: 3.25rem; padding-inline: .25rem; white-space: normal }
+.stay { display: grid }
+.stay :disabled { pointer-events: none }
 
 .ahead { grid-area: ahead }
 .settings { grid-area: settings; max-width: 32rem }
@@ -43,14 +45,19 @@ h1 { font-size: clamp(1.75rem, 3.6vw, 3.25rem); line-height: 1.05 }
 @media (max-width: 48rem) and (orientation: portrait) {
   .guide { grid-template: "bar" auto "scene" 1fr "lead" auto "ahead" auto "settings" auto / minmax(0, 1fr) }
   .scene { min-height: 36dvh }
-  .controls .primary { flex-basis: 100% }
+}
+
+/* On a short screen, the second row of buttons would push the route off it. */
+@media (max-width: 48rem), (max-height: 41rem) {
+  .lead { gap: .5rem }
+  .count { min-height: 3rem }
+  .controls button { min-height: 2.75rem }
 }
 
 @media (max-width: 48rem), (max-height: 36rem) {
-  .lead { gap: .5rem; max-width: none }
+  .lead { max-width: none }
   .instruction { gap: .15rem; min-height: 7.5rem }
   .movement, .cue, .count span { font-size: 1rem }
-  .count { min-height: 3rem; font-size: .85rem }
+  .count { font-size: .85rem }
   .count strong { font-size: 1.35rem }
-  .controls button { min-height: 2.75rem }
 }

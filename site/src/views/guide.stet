@@ -105,6 +105,7 @@ view Controls(session: Session, step: Step) {
   <div class="controls">
     // It's one button, so that it keeps the focus as its job changes.
     <button
+      id="main-button"
       class="primary"
       autofocus={practice.question is none}
       on.click={if session.is_at_gap() { practice.cross_gap() } else { practice.toggle_pause() }}
@@ -117,9 +118,12 @@ view Controls(session: Session, step: Step) {
         <Icon name={icons.pause}/>"Pause"
       }
     </button>
-    <button disabled={not session.can_stay_longer()} on.click={practice.stay_longer()}>
-      <Icon name={icons.plus}/>"Stay longer"
-    </button>
+    // A click takes the focus even if the button is disabled, and the space bar must still pause.
+    <div class="stay" on.click={Window.focus("main-button")}>
+      <button disabled={not session.can_stay_longer()} on.click={practice.stay_longer()}>
+        <Icon name={icons.plus}/>"Stay longer"
+      </button>
+    </div>
     <button on.click={practice.ask(:decline(step.pose()))}>
       <Icon name={icons.route}/>"Not this pose"
     </button>

@@ -1,7 +1,7 @@
 import test_tabs { BrowserTab, css, open_tab, wait }
 import ../helpers {
-  begin, begin_silently, breathe, breathe_until, ends_after, finish, holds, how_long, notice_is,
-  now, route, sides_together, stretches, with_minutes,
+  begin, begin_silently, breathe, breathe_until, ends_after, finish, holds, how_long, is_on_screen,
+  notice_is, now, route, sides_together, stretches, with_minutes,
 }
 
 with test_tabs
@@ -228,14 +228,18 @@ fn in_butterfly_alone(written: Int, length: Str) -> BrowserTab {
 }
 
 test "a hold grows to 30, and then the button is disabled" {
+  set_time_limit(120s)
   tab = in_butterfly_alone(27, "As written")
   tab.click("Stay longer")
   expect now(tab) == "Butterfly: Breath 1 of 29" and tab.is_visible("3 min left")
   tab.click("Stay longer")
   expect now(tab) == "Butterfly: Breath 1 of 30" and tab.is_disabled("Stay longer")
+  tab.press("space")
+  expect tab.is_visible("Paused")
 }
 
 test "a hold may pass three times as written" {
+  set_time_limit(120s)
   tab = in_butterfly_alone(1, "3 minutes")
   expect now(tab) == "Butterfly: Breath 1 of 3"
   tab.click("Stay longer")
@@ -243,6 +247,7 @@ test "a hold may pass three times as written" {
 }
 
 test "the time left allows for the longer hold" {
+  set_time_limit(120s)
   tab = in_butterfly_alone(12, "As written")
   expect tab.is_visible("1 min left")
   tab.click("Stay longer")
@@ -301,4 +306,46 @@ test "a stand-in doesn't inherit the extra breaths" {
   for label in ["Not this pose", "In Forward fold", "Find another way"] { tab.click(label) }
   expect holds(tab)[0] == "Downward dog 5" and tab.is_visible("for Forward fold")
   expect finish(tab)[3..5] == ["Forward fold: 5 of 7", "Downward dog: 5"]
+}
+
+test "on a phone, all four buttons show, and the space bar pauses after a press" {
+  set_time_limit(120s)
+  (width, height) = each((360, 700), (667, 375))
+  tab = begin_silently([])
+  tab.resize(width, height)
+  breathe(16)
+  for label in ["Pause", "Stay longer", "Not this pose", "Something’s sore"] {
+    expect is_on_screen(tab, label, width, height)
+  }
+
+  tab.click("Stay longer")
+  tab.press("space")
+  expect tab.is_visible("Paused") and now(tab) == "Forward fold: Breath 2 of 7"
+}
+
+test "the space bar still pauses if she clicks the button while it's disabled" {
+  set_time_limit(120s)
+  tab = begin_silently([])
+  expect tab.is_disabled("Stay longer")
+  tab.point_at(css(".stay"), 20.0, 20.0)
+  tab.pointer_down()
+  tab.pointer_up()
+  tab.press("space")
+  expect tab.is_visible("Paused") and stretches(tab)[0] == "Upward reach: 3 breaths"
+}
+
+test "the button stays beside the main one, whatever that says" {
+  set_time_limit(120s)
+  tab = begin_silently(["Wrists", "Knees"])
+  tab.resize(each(360, 1280), 700)
+  (main, box) = (tab.bounding_box("Pause"), tab.bounding_box("Stay longer"))
+  expect box.y == main.y and box.x > main.x
+  breathe(1)
+  tab.click("Pause")
+  expect tab.bounding_box("Stay longer") == box
+  tab.click("Resume")
+  wait(2m)
+  at_gap = tab.bounding_box("Stay longer")
+  expect (at_gap.x, at_gap.y) == (box.x, tab.bounding_box("I’m there").y)
+  expect tab.is_disabled("Stay longer")
 }

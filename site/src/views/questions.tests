@@ -1,7 +1,7 @@
 import test_tabs { BrowserTab, css, open_tab, wait }
 import ../helpers {
-  begin, begin_silently, breathe, breathe_until, ends_after, finish, holds, notice_is, now, route, sides_together,
-  stretches, with_minutes,
+  begin, begin_silently, breathe, breathe_until, ends_after, finish, holds, is_on_screen, notice_is, now, route,
+  sides_together, stretches, with_minutes,
 }
 
 with test_tabs
@@ -410,11 +410,6 @@ fn is_under_notice(tab: BrowserTab, part: Str) -> Bool {
     and box.x < notice.x + notice.width
     and notice.y < box.y + box.height
     and box.y < notice.y + notice.height
-}
-
-fn is_on_screen(tab: BrowserTab, label: Str, width: Int, height: Int) -> Bool {
-  box = tab.bounding_box(label)
-  0.0 <= box.x <= F64(width) - box.width and 0.0 <= box.y <= F64(height) - box.height
 }
 
 test "on a phone, she can reach each of seven places, and the button" {
