@@ -10,6 +10,7 @@ pub spec fn is_same_stretch(step: Step, other: Step) -> Bool {
   step.position == other.position
     and step.written == other.written
     and step.purpose == other.purpose
+    and step.is_lengthened == other.is_lengthened
 }
 
 pub spec fn differ_only_in_holds(steps: [Step], others: [Step]) -> Bool {

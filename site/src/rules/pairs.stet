@@ -10,6 +10,7 @@ pub spec fn is_pair(left: Step, right: Step) -> Bool {
     and left.breaths == right.breaths
     and left.written == right.written
     and left.purpose == right.purpose
+    and left.is_lengthened == right.is_lengthened
 }
 
 // Unless it's ruled out, each left side is followed by its right, and each right follows its left.

@@ -16,6 +16,7 @@ pub spec fn takes_the_place_of(step: Step, other: Step, limits: Limits) -> Bool 
       and step.pose().aim == other.pose().aim
       and step.breaths == other.written
       and step.written == other.written
+      and not step.is_lengthened
       and (other.purpose != :chosen or not limits.allows(other.pose())))
 }
 

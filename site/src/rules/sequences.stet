@@ -50,6 +50,7 @@ pub fn steps_of(stretches: [Stretch]) -> List<Step> {
   claim every step in result {
     step.purpose == :chosen
       and step.written == step.breaths
+      and not step.is_lengthened
       and stretches.has(Stretch { pose: step.pose(), breaths: step.breaths })
   }
 

@@ -1,8 +1,8 @@
 // A session that's under way. Its type carries the page's rules, so no handler can break them.
 import ./fit { fit }
-import ./fit_promises { cannot_be_shorter, has_fair_hold, is_cut_from, is_full }
+import ./fit_promises { cannot_be_shorter, has_fair_hold, is_cut_from, is_full, is_same_stretch }
 import ./limits { Limits }
-import ./pairs { even_pairs_make_even_totals, is_paired }
+import ./pairs { even_pairs_make_even_totals, is_pair, is_paired }
 import ./plan { has_gap_before, is_joined_if_possible, plan, plan_return }
 import ./poses { Joint, Pose, Position, loads }
 import ./promises {
@@ -100,6 +100,7 @@ pub fn Session.new(stretches: [Stretch], sore: [Joint], allowance: Int? = none) 
   claim result.limits.sore == sore and result.limits.declined.is_empty()
   claim result.asked_for == stretches
   claim result.passed == 0 and result.held.is_empty() and result.breath == 0 and result.carried == 0
+  claim every step in stretches_in(result.steps) { not step.is_lengthened }
   claim repeats_nothing(none, stretches_in(result.steps))
   claim adds_no_gap([], result.steps, stretches_in(steps_of(stretches)), result.limits)
   claim every step in result.steps {
@@ -118,6 +119,7 @@ pub fn Session.new(stretches: [Stretch], sore: [Joint], allowance: Int? = none) 
 fn Session.unfitted(stretches: [Stretch], sore: [Joint], allowance: Int?) -> Session {
   claim result.limits.sore == sore and result.limits.declined.is_empty()
   claim is_start(result, stretches, allowance) and result.begun() == 0
+  claim every step in stretches_in(result.steps) { not step.is_lengthened }
   claim adds_no_gap(
     [],
     stretches_in(result.steps),
@@ -352,6 +354,7 @@ pub fn Session.rule_out(edit self, more: Limits, place: Place, attempt: Attempt 
   claim @asked_for == old @asked_for and @allowance == old @allowance and @spent == old @spent
   claim @position_at(@place()) == old @position_at(place)
   claim keeps_count(old self, self, place, attempt)
+  claim keeps_longer_hold(old self, self) and lengthens_nothing(old @steps, @steps)
   claim any planned: Session {
     is_rerouted(old self, planned, old @entered(place))
       and has_useful_stand_ins(old self, planned, old @entered(place))
@@ -379,6 +382,7 @@ fn Session.replan(edit self, more: Limits, place: Place, attempt: Attempt) {
   claim @position_at(@place()) == old @position_at(place)
   claim is_rerouted(old self, self, old @entered(place))
   claim keeps_count(old self, self, place, attempt)
+  claim keeps_longer_hold(old self, self) and lengthens_nothing(old @steps, @steps)
   claim has_useful_stand_ins(old self, self, old @entered(place))
 
   limits = Limits { sore: @limits.sore + more.sore, declined: @limits.declined + more.declined }
@@ -396,9 +400,9 @@ fn Session.replan(edit self, more: Limits, place: Place, attempt: Attempt) {
   // A pose that she has to leave early is planned again, so that it gets a stand-in.
   wanted = @steps[if can_stay { entered } else { at }..]
   behind = @steps[..entered].list()
-  keeps_longer_hold =
+  has_longer_hold =
     @next_stretch() is some(next) and next.is_lengthened and limits.allows(next.pose())
-  is_returning = (carried > 0 or keeps_longer_hold) and not (can_stay and @is_at_stretch())
+  is_returning = (carried > 0 or has_longer_hold) and not (can_stay and @is_at_stretch())
   prove can_be_in(self, place)
   proof going_back_skips_no_stretch(@steps, min(entered, at), at, limits)
   prove is_paired(stretches_in(@steps), limits)
@@ -411,6 +415,7 @@ fn Session.replan(edit self, more: Limits, place: Place, attempt: Attempt) {
 
   proof stand_ins_are_as_asked(ahead, wanted, @asked_for, @allowance, limits)
   spec planned = ahead
+  proof no_plan_lengthens(@steps, entered, if can_stay { entered } else { at }, ahead, limits)
   steps = behind + ahead
   proof even_pairs_make_even_totals(steps, limits)
 
@@ -430,6 +435,8 @@ fn Session.replan(edit self, more: Limits, place: Place, attempt: Attempt) {
 
 // A right side can't be lengthened, since its left is over and the two have to match.
 pub fn Session.can_stay_longer(self) -> Bool {
+  claim result == has_room_to_stay(self)
+
   step = @current() else return false
   @is_holding()
     and step.is_stretch()
@@ -439,25 +446,99 @@ pub fn Session.can_stay_longer(self) -> Bool {
 
 // Lengthens the stretch that she's in, if it can be, and fits the rest around it.
 pub fn Session.stay_longer(edit self) {
+  claim if has_room_to_stay(old self) {
+    any planned: Session {
+      is_two_breaths_longer(old self, planned) and is_fitted(planned, self)
+    }
+  } else {
+    identical(self, old self)
+  }
+
+  // No breath is skipped, repeated or restarted, and she stays in her pose.
+  claim (@passed, @breath, @carried, @spent) == old (@passed, @breath, @carried, @spent)
+  claim @held == old @held and @current()?.position == old @current()?.position
+
+  // Fitting takes none of the extra breaths back.
+  claim if has_room_to_stay(old self) and old @current() is some(step) {
+    @next_stretch() == with_two_more(step)
+  }
+
   if not @can_stay_longer() { return }
   @lengthen()
   @fit_to_time()
 }
 
 fn Session.lengthen(edit self) {
-  require @can_stay_longer()
+  proved require has_room_to_stay(self)
+  claim is_two_breaths_longer(old self, self)
 
   // The last step that she has begun is the right side, or this very step if the pose has no sides.
   (at, last) = (@at(), @begun() - 1)
   var steps = copy @steps
   steps[at] = @steps[at].lengthened()
   steps[last] = @steps[last].lengthened()
+  proof the_next_stretch_is_the_other_side(@steps, at, @limits)
+  prove sides_owed(self) == if @steps[at].position.side == :left { 1 } else { 0 }
+  proof ends_at_the_other_side(@steps, at, last)
+  proof longer_pairs_are_even(@steps, steps, at, last, @limits)
+  proof even_pairs_make_even_totals(steps, @limits)
   self = Session { ..self, steps }
+}
+
+pub spec fn has_room_to_stay(session: Session) -> Bool {
+  session.breath > 0
+    and session.current() is some(step)
+    and step.purpose != :connecting
+    and step.position.side != :right
+    and step.breaths < 30
+}
+
+pub spec fn with_two_more(step: Step) -> Step {
+  Step { ..step, breaths: min(step.breaths + 2, 30), is_lengthened: true }
+}
+
+// The stretch that she's in has two more breaths, and so has the next if she's on a left side.
+// Nothing else has changed.
+pub spec fn is_two_breaths_longer(before: Session, after: Session) -> Bool {
+  at = before.at()
+  is_on_the_left = before.current()?.position.side == :left
+  (after.passed, after.breath, after.carried, after.spent)
+      == (before.passed, before.breath, before.carried, before.spent)
+    and after.held == before.held
+    and after.limits == before.limits
+    and after.asked_for == before.asked_for
+    and after.allowance == before.allowance
+    and after.cut == before.cut
+    and after.steps.size == before.steps.size
+    and every i, step in before.steps {
+      is_next = i > at and step.is_stretch() and only_connects(before.steps, at + 1, i)
+      after.steps[i]
+        == if i == at or (is_on_the_left and is_next) { with_two_more(step) } else { step }
+    }
+}
+
+// Unless its pose is ruled out, a stretch that she has lengthened is still the next, with its hold.
+pub spec fn keeps_longer_hold(before: Session, after: Session) -> Bool {
+  not is_owed_longer_hold(before, after.limits) or after.next_stretch() == before.next_stretch()
+}
+
+pub spec fn is_owed_longer_hold(session: Session, limits: Limits) -> Bool {
+  session.next_stretch() is some(stretch)
+    and stretch.is_lengthened
+    and limits.allows(stretch.pose())
+}
+
+// Each stretch that's lengthened already was, so no stand-in inherits extra breaths.
+pub spec fn lengthens_nothing(before: [Step], after: [Step]) -> Bool {
+  every step in stretches_in(after) {
+    not step.is_lengthened or any other in stretches_in(before) { is_same_stretch(step, other) }
+  }
 }
 
 // Fits the stretches that she hasn't begun into what's unspent.
 fn Session.fit_to_time(edit self) {
   claim is_fitted(old self, self)
+  claim keeps_longer_hold(old self, self) and lengthens_nothing(old @steps, @steps)
   claim @finished() == old @finished()
     and (@finished() == 0 or @next_stretch() == old @next_stretch())
 
@@ -474,6 +555,7 @@ fn Session.fit_to_time(edit self) {
 
   spec kept = behind
   spec onward = fitted.steps
+  proof no_fit_lengthens(@steps, begun, onward)
   steps = behind + fitted.steps
 
   // The steps that she has begun are as they were, so her count still belongs to the same stretch.
@@ -557,18 +639,14 @@ pub fn Session.begun(self) -> Int {
 // breath counted, that she has lengthened or that she's in.
 pub spec fn sides_owed(session: Session) -> Int {
   next = stretches_in(session.steps[session.entered(session.place())..]).first() else return 0
+  is_returning = (session.carried > 0 or session.next_stretch()?.is_lengthened == true)
+    and not (session.is_holding() and session.is_at_stretch())
   match next.position.side {
     :right => 1
-    :left if is_on_the_way_back(session) => 2
-    :both if is_on_the_way_back(session) => 1
+    :left if is_returning => 2
+    :both if is_returning => 1
     else => 0
   }
-}
-
-// She isn't in her next stretch, but has a breath counted in it or has lengthened it.
-pub spec fn is_on_the_way_back(session: Session) -> Bool {
-  (session.carried > 0 or session.next_stretch()?.is_lengthened == true)
-    and not (session.is_holding() and session.is_at_stretch())
 }
 
 // The new route goes on from the last step that she entered, and loses no stretch that it can keep.
@@ -608,7 +686,10 @@ pub spec fn breaths_kept(before: Session, place: Place, attempt: Attempt) -> Int
 pub spec fn has_useful_stand_ins(before: Session, after: Session, entered: Int) -> Bool {
   wanted = stretches_in(before.steps[if after.is_holding() { entered } else { before.at() }..])
   (behind, ahead) = (after.steps[..entered], after.steps[entered..])
-  if is_on_the_way_back(after) { return comes_back_to(ahead, wanted, after.limits) }
+  if (after.carried > 0 or is_owed_longer_hold(before, after.limits))
+      and not (after.is_holding() and after.is_at_stretch()) {
+    return comes_back_to(ahead, wanted, after.limits)
+  }
 
   adds_no_gap(behind, ahead, wanted, after.limits)
     and repeats_nothing(stretches_in(behind).last(), stretches_in(ahead))
@@ -665,4 +746,110 @@ proof fn stand_ins_are_as_asked(
   }
 
   prove every step in stretches_in(wanted) { is_as_asked(step, asked_for, allowance, limits) }
+}
+
+proof fn no_plan_lengthens(
+  steps: [Step],
+  entered: Int,
+  from: Int,
+  planned: [Step],
+  limits: Limits,
+) {
+  require 0 <= entered <= steps.size and 0 <= from <= steps.size
+  require every step in stretches_in(planned) {
+    any other in stretches_in(steps[from..]) { takes_the_place_of(step, other, limits) }
+  }
+
+  claim lengthens_nothing(steps, steps[..entered] + planned)
+
+  prove stretches_in(steps) == stretches_in(steps[..from]) + stretches_in(steps[from..])
+  prove stretches_in(steps) == stretches_in(steps[..entered]) + stretches_in(steps[entered..])
+  prove every step in stretches_in(planned) {
+    not step.is_lengthened or stretches_in(steps).has(step)
+  }
+
+  prove every step in stretches_in(steps[..entered]) { stretches_in(steps).has(step) }
+}
+
+proof fn no_fit_lengthens(steps: [Step], begun: Int, fitted: [Step]) {
+  require 0 <= begun <= steps.size
+  require every step in stretches_in(fitted) {
+    any other in stretches_in(steps[begun..]) { is_same_stretch(step, other) }
+  }
+
+  claim lengthens_nothing(steps, steps[..begun] + fitted)
+
+  prove stretches_in(steps) == stretches_in(steps[..begun]) + stretches_in(steps[begun..])
+  prove every step in stretches_in(steps[begun..]) { stretches_in(steps).has(step) }
+  prove every step in stretches_in(steps[..begun]) { stretches_in(steps).has(step) }
+}
+
+proof fn the_next_stretch_is_the_other_side(steps: [Step], at: Int, limits: Limits) {
+  require 0 <= at < steps.size and steps[at].is_stretch() and is_paired(stretches_in(steps), limits)
+  require every i in at..steps.size { limits.allows(steps[i].pose()) }
+
+  spec next = stretches_in(steps[at + 1..]).first()
+  claim if steps[at].position.side == :left {
+    next is some(right) and is_pair(steps[at], right)
+  } else {
+    next?.position.side != :right
+  }
+
+  (done, rest) = (stretches_in(steps[..at]), stretches_in(steps[at + 1..]))
+  prove steps == steps[..at] + [steps[at]] + steps[at + 1..]
+  prove stretches_in(steps) == done + [steps[at]] + rest
+  prove stretches_in(steps)[done.size] == steps[at]
+  prove if rest.size > 0 {
+    stretches_in(steps)[done.size + 1] == rest[0] and limits.allows(rest[0].pose())
+  }
+}
+
+proof fn ends_at_the_other_side(steps: [Step], at: Int, last: Int) {
+  require 0 <= at <= last < steps.size and steps[last].is_stretch()
+  require stretches_in(steps[at + 1..last + 1]).size <= 1
+  claim (at == last) == (stretches_in(steps[at + 1..last + 1]).size == 0)
+  claim only_connects(steps, at + 1, last)
+  claim if at < last {
+    stretches_in(steps[at + 1..last]).size == 0
+      and stretches_in(steps[at + 1..]).first() == steps[last]
+  }
+
+  if at < last {
+    prove steps[at + 1..last + 1] == steps[at + 1..last] + [steps[last]]
+    prove steps[at + 1..] == steps[at + 1..last] + [steps[last]] + steps[last + 1..]
+    prove every step in steps[at + 1..last] { not step.is_stretch() }
+  }
+}
+
+proof fn longer_pairs_are_even(steps: [Step], longer: [Step], at: Int, last: Int, limits: Limits) {
+  require 0 <= at <= last < steps.size
+    and steps[at].is_stretch()
+    and is_paired(stretches_in(steps), limits)
+  require if at == last {
+    steps[at].position.side == :both
+  } else {
+    is_pair(steps[at], steps[last]) and stretches_in(steps[at + 1..last]).size == 0
+  }
+
+  require longer.size == steps.size and every i, step in steps {
+    longer[i] == if i == at or i == last { with_two_more(step) } else { step }
+  }
+
+  claim is_paired(stretches_in(longer), limits)
+
+  (before, after) = (steps[..at], steps[last + 1..])
+  (sides, grown) = (stretches_in(steps[at..last + 1]), stretches_in(longer[at..last + 1]))
+  prove steps == before + steps[at..last + 1] + after
+  prove longer == before + longer[at..last + 1] + after
+  if at < last {
+    prove steps[at..last + 1] == [steps[at]] + steps[at + 1..last] + [steps[last]]
+    prove longer[at..last + 1] == [longer[at]] + steps[at + 1..last] + [longer[last]]
+    prove sides == [steps[at], steps[last]] and grown == [longer[at], longer[last]]
+  } else {
+    prove steps[at..last + 1] == [steps[at]] and longer[at..last + 1] == [longer[at]]
+    prove sides == [steps[at]] and grown == [longer[at]]
+  }
+
+  prove stretches_in(steps) == stretches_in(before) + sides + stretches_in(after)
+  prove stretches_in(longer) == stretches_in(before) + grown + stretches_in(after)
 }

@@ -93,6 +93,7 @@ fn replacement(step: Step, before: [Step], after: [Step], limits: Limits) -> Lis
     other.pose().aim == step.pose().aim
       and other.breaths == step.written
       and other.written == step.written
+      and not other.is_lengthened
   }
 
   claim is_paired(result, limits)

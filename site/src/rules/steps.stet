@@ -64,6 +64,7 @@ pub fn hold(pose: Pose, breaths: Breaths, purpose: Purpose) -> List<Step> {
       and step.breaths == breaths
       and step.written == breaths
       and step.purpose == purpose
+      and not step.is_lengthened
   }
 
   claim if pose.is_one_sided {

@@ -1,7 +1,7 @@
 import test_tabs { BrowserTab, css, open_tab, wait }
 import ../helpers {
-  begin, begin_silently, breathe, breathe_until, ends_after, finish, holds, is_on_screen, notice_is, now, route,
-  sides_together, stretches, with_minutes,
+  begin, begin_silently, breathe, breathe_until, ends_after, finish, holds, is_on_screen, notice_is,
+  now, route, sides_together, stretches, with_minutes,
 }
 
 with test_tabs
