@@ -477,6 +477,8 @@ fn Session.lengthen(edit self) {
   var steps = copy @steps
   steps[at] = @steps[at].lengthened()
   steps[last] = @steps[last].lengthened()
+
+  // Those are just the sides of her stretch, so every pair is still even.
   proof the_next_stretch_is_the_other_side(@steps, at, @limits)
   prove sides_owed(self) == if @steps[at].position.side == :left { 1 } else { 0 }
   proof ends_at_the_other_side(@steps, at, last)
@@ -763,12 +765,6 @@ proof fn no_plan_lengthens(
   claim lengthens_nothing(steps, steps[..entered] + planned)
 
   prove stretches_in(steps) == stretches_in(steps[..from]) + stretches_in(steps[from..])
-  prove stretches_in(steps) == stretches_in(steps[..entered]) + stretches_in(steps[entered..])
-  prove every step in stretches_in(planned) {
-    not step.is_lengthened or stretches_in(steps).has(step)
-  }
-
-  prove every step in stretches_in(steps[..entered]) { stretches_in(steps).has(step) }
 }
 
 proof fn no_fit_lengthens(steps: [Step], begun: Int, fitted: [Step]) {
@@ -778,10 +774,6 @@ proof fn no_fit_lengthens(steps: [Step], begun: Int, fitted: [Step]) {
   }
 
   claim lengthens_nothing(steps, steps[..begun] + fitted)
-
-  prove stretches_in(steps) == stretches_in(steps[..begun]) + stretches_in(steps[begun..])
-  prove every step in stretches_in(steps[begun..]) { stretches_in(steps).has(step) }
-  prove every step in stretches_in(steps[..begun]) { stretches_in(steps).has(step) }
 }
 
 proof fn the_next_stretch_is_the_other_side(steps: [Step], at: Int, limits: Limits) {
@@ -804,6 +796,7 @@ proof fn the_next_stretch_is_the_other_side(steps: [Step], at: Int, limits: Limi
   }
 }
 
+// If `last` is the only stretch since `at`, it's the next one, and the steps between them connect.
 proof fn ends_at_the_other_side(steps: [Step], at: Int, last: Int) {
   require 0 <= at <= last < steps.size and steps[last].is_stretch()
   require stretches_in(steps[at + 1..last + 1]).size <= 1
@@ -813,14 +806,9 @@ proof fn ends_at_the_other_side(steps: [Step], at: Int, last: Int) {
     stretches_in(steps[at + 1..last]).size == 0
       and stretches_in(steps[at + 1..]).first() == steps[last]
   }
-
-  if at < last {
-    prove steps[at + 1..last + 1] == steps[at + 1..last] + [steps[last]]
-    prove steps[at + 1..] == steps[at + 1..last] + [steps[last]] + steps[last + 1..]
-    prove every step in steps[at + 1..last] { not step.is_stretch() }
-  }
 }
 
+// The stretches split into those before, the one or two sides that grow, and those after.
 proof fn longer_pairs_are_even(steps: [Step], longer: [Step], at: Int, last: Int, limits: Limits) {
   require 0 <= at <= last < steps.size
     and steps[at].is_stretch()
@@ -840,14 +828,9 @@ proof fn longer_pairs_are_even(steps: [Step], longer: [Step], at: Int, last: Int
   (before, after) = (steps[..at], steps[last + 1..])
   (sides, grown) = (stretches_in(steps[at..last + 1]), stretches_in(longer[at..last + 1]))
   prove steps == before + steps[at..last + 1] + after
-  prove longer == before + longer[at..last + 1] + after
   if at < last {
-    prove steps[at..last + 1] == [steps[at]] + steps[at + 1..last] + [steps[last]]
     prove longer[at..last + 1] == [longer[at]] + steps[at + 1..last] + [longer[last]]
     prove sides == [steps[at], steps[last]] and grown == [longer[at], longer[last]]
-  } else {
-    prove steps[at..last + 1] == [steps[at]] and longer[at..last + 1] == [longer[at]]
-    prove sides == [steps[at]] and grown == [longer[at]]
   }
 
   prove stretches_in(steps) == stretches_in(before) + sides + stretches_in(after)
