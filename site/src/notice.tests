@@ -84,3 +84,20 @@ test "after a press, each new cut is named, and then the overrun" {
   expect of_longer_stay(before, after, 1) == "{cuts} This runs about 1 minute over."
   expect of_longer_stay(after, after, 0) is none
 }
+
+test "in the longest sequence, presses up to 30 name each cut once, and stay within her time" {
+  set_time_limit(120s)
+  stretches = List.filled_by(42, i => Stretch { pose: Pose.all[i * 17 % 42], breaths: 30 })
+  var session = Session(stretches, [], each(300, 450)), said = ""
+  session.breathe()
+  cut_at_first = session.cut.size
+  while session.can_stay_longer() {
+    before = copy session
+    session.stay_longer()
+    said += of_longer_stay(before, session, 0) else ""
+  }
+
+  expect session.current()?.breaths == 30 and session.overrun() == 0
+  expect said.bytes.count(byte => byte == '.') == session.cut.size - cut_at_first
+  expect session.cut[cut_at_first..].all(pose => said.contains(words.cut(pose)))
+}

@@ -299,6 +299,22 @@ test "she's led back to the longer hold if she came out" {
   expect now(tab) == "Forward fold: Breath 6 of 7"
 }
 
+test "a longer hold outlasts never having gone in, and another tab's mark on the way back" {
+  set_time_limit(120s)
+  tab = with_minutes(5, ["Tired legs"])
+  begin(tab)
+  breathe_until(tab, "Butterfly: Breath 2 of 4")
+  for label in [
+    "Stay longer", "Leave out Bridge", "In Pigeon, right", "I never went in", "Find another way",
+  ] {
+    tab.click(label)
+  }
+
+  expect tab.is_disabled("Stay longer")
+  open_tab("/").click("Neck")
+  expect tab.is_visible("No weight on neck") and finish(tab).has("Butterfly: 6")
+}
+
 test "a stand-in doesn't inherit the extra breaths" {
   set_time_limit(120s)
   tab = after_a_press_in_forward_fold()
