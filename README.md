@@ -15,29 +15,44 @@ To run it, use `stet run --watch`, and open the address that it prints. To check
 
 ## The rules, and what's proved
 
-The rules are claims on the `Session` type and its methods, in site/src/rules/session.stet. They hold for any sequence, sore joints and time, and after any number of reroutes and presses of *Stay longer*.
+A *stretch* is a pose that you're there to hold, and a *connecting pose* is one on the way to it. A pose is *ruled out* if it loads a joint that you've marked, or you've declined it. A *stand-in* takes its place, and a *reroute* plans the rest of the session again. A *gap* is a movement with no listed transition. If you set a time, your *allowance* is that time in breaths, and *fitting* changes holds and cuts stretches to meet it.
 
-- **No weight on a sore joint.** Neither the current pose nor any later one loads a marked joint, or has been declined. A pose that the session gives the figure to move out of doesn't load one either.
-- **No made-up transitions.** Each movement that's still to come is a listed transition, or else the session reports a gap when it gets there. It leaves a gap only if no chain of allowed, symmetrical poses joins the two.
-- **Even sides.** Unless its pose is ruled out, each left side has its right as the next stretch, planned for the same breaths, and no right side comes without its left. So the totals are even too.
-- **Your stretches are kept.** Each one that's allowed stays in the plan, in order, unless it's on the session's list of cuts for time. With "As written", nothing is cut, and each that you haven't lengthened has its written breaths.
-- **A stand-in has the aim and the written breaths of the stretch that you asked for,** even if it replaces another stand-in. Only a stretch that's ruled out gets one.
-- **Stand-ins add no gap and no repeat.** Before it's fitted to your time, a plan or a reroute has no more gaps than it would without the stand-ins that you haven't begun, where ending with no way to a restful pose counts as a gap. On the way back to a stretch, that's counted from the stretch. None of those stand-ins is the same pose as the stretch before it or after it.
-- **You can say where you are.** The places on offer are the last stretch, each connecting pose since and the current step, in order, with each position once.
-- **A reroute starts where you say that you are.** It leaves the steps up to there alone, and a stretch that's over keeps its count. If you can stay in your pose, its count goes on from where it was.
-- **You keep the breaths that you finished.** A reroute loses none and adds none, unless you say that you never went in or haven't started. A stretch that you came out of is the next one, and goes on from the breath that you were on. If it's ruled out, then or on the way back, it's counted once, with what you finished.
-- **Each stretch gets its planned breaths.** Unless its pose is ruled out, a stretch that's over has one count, of exactly those breaths, however often you came out. So your two sides match.
+These rules are proved for any sequence, sore joints and time, and after any number of reroutes and presses of *Stay longer*. Their claims are in site/src/rules, mostly in session.stet.
+
+### The plan
+
+- **No weight on a sore joint.** Neither the current pose nor any later one is ruled out. Nor is the figure given a pose to move out of that loads a marked joint.
+- **No made-up transitions.** Each movement to come is a listed transition, or else the session reports a gap when it gets there. It leaves a gap only if every way around needs a pose that's ruled out or one-sided.
+- **Even sides.** Unless its pose is ruled out, each left side is followed by its right, planned for the same breaths, and no right side comes without its left.
+- **Your stretches are kept,** in order, unless they're ruled out or on the list of cuts for time. With "As written", nothing is cut, and each has its written breaths unless you stay longer.
+- **A stand-in has the aim of the stretch that you asked for,** even if it replaces another stand-in. With "As written", it has that stretch's written breaths too, unless you stay longer in it. With a time set, it's fitted like any other. Only a stretch that's ruled out gets one.
+- **Stand-ins add no gap and no repeat.** Before it's fitted, a plan has no more gaps than it would have without the stand-ins that you haven't begun. None of those is the same pose as the stretch before it or after it. Ending with no way to a restful pose counts as a gap, and the way back to a stretch that you've begun isn't counted.
+
+### Counting and rerouting
+
 - **No breath is skipped.** Each moves the count on by one, and only a reroute ends a pose early.
-- **A session keeps to your allowance.** The breaths spent and those still planned exceed it only if every stretch that you haven't begun was put at its shortest, and none of them could be cut. Each breath that's led is spent, and nothing takes one back or changes the allowance.
+- **Each stretch gets its planned breaths.** Unless its pose is ruled out, a stretch that's over is counted once, for exactly those breaths, however often you came out.
+- **You can say where you are.** The places on offer are the last stretch, each connecting pose since and the current pose, in order and each once.
+- **A reroute starts where you say that you are.** It changes nothing before that. If you can stay in your pose, its count goes on from where it was.
+- **You keep the breaths that you finished.** A reroute adds none, and loses none unless you say "I never went in" or "I haven’t started". If you came out partway through a stretch, it comes next, and goes on from the breath that you were on. If it's ruled out, then or on the way back, it's counted once, with what you finished.
+
+### Your time
+
+- **A session runs over its allowance only if it can't be shortened.** Every stretch that you haven't begun was then put at its shortest, and none of them could be cut, by the rules under "Fitting the time". Each breath that's led is spent, and nothing takes one back or changes the allowance. It's counted in breaths, so slowing the pace after Begin takes you past your minutes.
 - **Fitting leaves alone what you've begun.** A stretch that you stay in, that you've lengthened, or that has a breath counted on either side, keeps its hold on both, and isn't cut.
 - **Fitting adds no gap,** and puts no stand-in that you haven't begun beside the same pose. It keeps the last stretch, and cuts nothing if shorter holds are enough.
-- **A fitted hold is between its shortest and its longest,** and fitting leaves no breath over that one of its holds could take.
-- **A press adds two breaths, up to 30,** to the stretch that you're in, and to the right side if you're on the left. All else that it does is to fit what you haven't begun. It does nothing in a movement, a connecting pose or a right side, or at 30.
-- **A press never skips, repeats or restarts a breath.** Your pose, your count and the breaths spent stay as they were.
-- **A longer hold is kept.** Unless its pose is ruled out, a stretch that you've lengthened is still your next one after any reroute, with the same hold. So it gets all those breaths.
-- **Only a press lengthens a stretch.** A new session has none that's lengthened, and a reroute makes none, so no stand-in inherits extra breaths.
+- **A fitted hold is within its limits,** which are under "Fitting the time". Fitting leaves no breath spare that a stretch you haven't begun could take.
 
-It's also proved that a stretch that goes with no stand-in is on the list of changes that the page is given, and that one that was cut is marked there as for time. Beyond that, the proofs stop at the session. They take the library's joints, aims and transitions as given, and say nothing about what the page passes to the session, when it counts a breath, or what it draws and says.
+### Pressing *Stay longer*
+
+- **A press adds two breaths, up to 30,** to the stretch that you're in, and to its right side if you're on the left. Beyond that, it only fits what you haven't begun. It does nothing in a movement, a connecting pose or a right side, or at 30.
+- **A press never skips, repeats or restarts a breath.** Your pose, your count and the breaths spent stay as they were.
+- **A longer hold is kept.** Unless its pose is ruled out, a stretch that you've lengthened keeps that hold through any reroute, and gets all those breaths.
+- **No stand-in inherits the extra breaths.** That's proved for "As written". With a time set, fitting may make any hold that you haven't begun longer or shorter, a stand-in's included. It's proved to stay within its limits, and how long it gets is only tested.
+
+### Where the proofs stop
+
+A stretch that's left out is proved to be on the list of changes that the page is given, marked as for time if it was cut. Beyond that, the proofs say nothing about the page: what it passes to the session, when it counts a breath, or what it draws and says. They take the library's joints, aims and transitions as given.
 
 These are only tested:
 
@@ -46,7 +61,7 @@ These are only tested:
 - **The page.** It draws what the session holds, says so at each gap and waits there, and tells you which stretches were swapped or left out. It asks whether you came out when it should, and the places and buttons can be reached on a phone. A session under way has every marked joint, whichever tab marked it. The library hides the poses that load a marked joint. The pace, the totals and the times are right.
 - **The choice of stand-in and route.** The proofs would allow a plan with no stand-ins at all. That a stretch that's ruled out gets one, that it's a sensible one and that it's kept while it will still do is only tested, and so is that a route is short. Each built-in sequence is planned with all 256 sets of sore joints. With sore wrists, back or knees, it's also rerouted from every step, for each joint and each pose to come.
 - **The choice of cuts and holds.** Which stretches go, that the cutting stops as soon as the rest fit, and which hold gets each spare breath are compared with a slow model, on generated sessions, reroutes and presses. That a session fits at Begin is tried with each pose as the last, in the least time that you can set.
-- **What the page does with your time.** It works out the allowance, names the cuts, and says when a session runs over or can't fill your minutes.
+- **What the page does with your time.** It works out the allowance, names the cuts, and says when a session runs over or can't fill your minutes. The rule on running over relies on the count of breaths left, and that this reaches zero just as the session ends is only tested too.
 - **The *Stay longer* button.** The count, beads, route, time left and summary show the longer hold. The clock and the chimes carry on, a pause stays, and so does the space bar's job. Its notices are right. That a session with no press is as it was before the button rests on the older tests, whose answers didn't change.
 - Editing your own sequence, saving your choices, and which sounds are asked for.
 
