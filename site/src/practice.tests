@@ -1,4 +1,4 @@
-import test_tabs { open_tab, wait }
+import test_tabs { BrowserTab, open_tab, wait }
 import ./helpers
 
 type FakeSpeaker {}
@@ -64,4 +64,22 @@ test "a press doesn't sound or restart the breath that's under way, and each ext
   expect helpers.now(tab) == "Upward reach: Breath 4 of 5"
   helpers.breathe(2)
   expect Speaker.ring.calls[4..].map(call => call.args.frequency) == [220.0, 220.0, 440.0]
+}
+
+fn begin_with_voice(choices: [Str]) -> BrowserTab {
+  tab = open_tab("/")
+  tab.type("Sound", "Voice")
+  for label in choices { tab.click(label) }
+  helpers.begin(tab)
+  tab
+}
+
+test "with a sore back, the voice has her lie down and sit up by way of her side"
+    with test_tabs, Speaker = FakeSpeaker {} {
+  set_time_limit(120s)
+  tab = begin_with_voice(["After the desk", "Lower back"])
+  helpers.breathe_until(tab, "Lying, knees up: Moving")
+  expect Speaker.say.calls.last()?.args.words == "Lie down by way of your side: Lying, knees up."
+  helpers.breathe_until(tab, "Sitting, knees up: Moving")
+  expect Speaker.say.calls.last()?.args.words == "Roll onto your side to sit up: Sitting, knees up."
 }

@@ -365,3 +365,47 @@ test "the button stays beside the main one, whatever that says" {
   expect (at_gap.x, at_gap.y) == (box.x, tab.bounding_box("I’m there").y)
   expect tab.is_disabled("Stay longer")
 }
+
+// The words that lead her halfway through a movement, and whether the figure is already in the
+// pose.
+fn halfway_into(tab: BrowserTab, pose: Str) -> (Text, Bool) {
+  breathe_until(tab, "{pose}: Moving")
+  (words, halfway) = (tab.texts(css(".movement"))[0], head_height(tab))
+  breathe(1)
+  expect now(tab).starts_with("{pose}: Breath 1 ")
+  (words, (head_height(tab) - halfway).abs() < 3.0)
+}
+
+test "with a sore back, she lies down and sits up by way of her side, and it isn't drawn" {
+  set_time_limit(120s)
+  tab = begin_silently(["After the desk", "Lower back"])
+  expect halfway_into(tab, "Lying, knees up") == ("Lie down by way of your side", true)
+  expect halfway_into(tab, "Sitting, knees up") == ("Roll onto your side to sit up", true)
+}
+
+test "she rolls down as before, unless she has marked her back on the way" {
+  set_time_limit(120s)
+  (marks_her_back, led) =
+    each((false, ("Roll down slowly", false)), (true, ("Lie down by way of your side", true)))
+  tab = begin_silently(["Before sleep"])
+  breathe_until(tab, "Easy seat: Breath 2 of 5")
+  if marks_her_back {
+    for label in ["Something’s sore", "Lower back", "Find another way"] { tab.click(label) }
+  }
+
+  expect halfway_into(tab, "Lying, knees up") == led
+}
+
+test "the preview draws her rolling down only if her back isn't marked" {
+  tab = open_tab("/")
+  tab.set_frame_rate(10)
+  for label in ["Poses", "Add Long sit", "Add Lying, knees up", "Use it tonight"] {
+    tab.click(label)
+  }
+
+  // Each pose has two seconds, and the movement into it takes the first 1.3 of them.
+  wait(2.8s)
+  expect tab.texts(css("figcaption")) == ["Lying, knees up"] and head_height(tab) > 25.0
+  tab.click("Lower back")
+  expect head_height(tab) < 15.0 and tab.texts(css("figcaption")) == ["Lying, knees up"]
+}
