@@ -1,5 +1,6 @@
 // What a teacher would say.
 import ./rules/poses { Pose, Position }
+import ./rules/postures { lies_down, sits_up }
 import ./rules/session { Session }
 
 pub fn how_to_hold(position: Position) -> Text {
@@ -52,6 +53,21 @@ pub fn how_to_hold(position: Position) -> Text {
 
 // The words that go before the current pose's name.
 pub fn lead_in(session: Session) -> Text {
+  spec is_back_sore = session.limits.sore.has(:back)
+  claim if is_back_sore {
+    result != "Roll down slowly" and result != "Curl up to sitting"
+  }
+
+  claim if not session.is_holding()
+      and not session.is_at_gap()
+      and session.previous() is some(from)
+      and session.current() is some(to) {
+    (result == "Lie down by way of your side")
+        == (is_back_sore and lies_down(from.pose(), to.pose()))
+      and (result == "Roll onto your side to sit up")
+        == (is_back_sore and sits_up(from.pose(), to.pose()))
+  }
+
   step = session.current() else return ""
   if session.is_holding() {
     return if step.is_stretch() { "Stay in" } else { "Passing through" }

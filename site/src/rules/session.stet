@@ -5,6 +5,7 @@ import ./limits { Limits }
 import ./pairs { even_pairs_make_even_totals, is_pair, is_paired }
 import ./plan { has_gap_before, is_joined_if_possible, plan, plan_return }
 import ./poses { Joint, Pose, Position, loads }
+import ./postures { lies_down, sits_up }
 import ./promises {
   adds_no_gap, chosen_and_allowed, comes_back_to, repeats_nothing, takes_the_place_of,
 }
@@ -194,6 +195,11 @@ pub fn Session.shown_leaving(self) -> Position? {
     @current() is some(step)
       and leads_to(from, step.position)
       and every joint in @limits.sore { not loads(from.pose).has(joint) }
+  }
+
+  // With a sore back, she's never shown curling up to sitting or rolling down from it.
+  claim if @limits.sore.has(:back) and result is some(from) and @current() is some(step) {
+    not lies_down(from.pose, step.pose()) and not sits_up(from.pose, step.pose())
   }
 
   from = (try @previous()).position
