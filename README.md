@@ -22,6 +22,7 @@ These rules are proved for any sequence, sore joints and time, and after any num
 ### The plan
 
 - **No weight on a sore joint.** Neither the current pose nor any later one is ruled out. Nor is the figure given a pose to move out of that loads a marked joint.
+- **No sit-up with a sore back.** With Lower back marked, each listed movement between sitting and lying on your back has the words "Lie down by way of your side" or "Roll onto your side to sit up", and the figure is given no pose to move out of. No movement then has "Roll down slowly" or "Curl up to sitting".
 - **No made-up transitions.** Each movement to come is a listed transition, or else the session reports a gap when it gets there. It leaves a gap only if every way around needs a pose that's ruled out or one-sided.
 - **Even sides.** Unless its pose is ruled out, each left side is followed by its right, planned for the same breaths, and no right side comes without its left.
 - **Your stretches are kept,** in order, unless they're ruled out or on the list of cuts for time. With "As written", nothing is cut, and each has its written breaths unless you stay longer.
@@ -94,6 +95,7 @@ Nothing checks how the chimes and the voice sound, or that the screen stays lit 
 - **No physiotherapist has checked the library:** its poses, their joints or the transitions.
 - A pose loads a joint if it presses it into the floor, props the body on it, or hangs weight from it while it's bent. So standing on two straight legs counts for the ankles and not the knees, and lying flat or rolling over counts for nothing. "Soft knees" means unlocked, so Forward fold is offered for sore knees. Child’s pose loads the neck. Puppy doesn't, since the arms take the weight and the head stays off the floor.
 - A mark covers both sides of the body, since every one-sided pose is done on both. Marks stay until you clear them.
+- With Lower back marked, you lie down and sit up by way of your side. The figure simply appears in the new pose, in the preview too. It still takes one breath, and isn't a gap. If another tab's mark comes partway through rolling down or curling up, the movement begins again in the new words.
 - A movement takes one breath, and a connecting pose is held for one. A one-sided pose is never used to connect, even if that leaves a gap.
 - If a breath of the current stretch is finished and you pick an earlier position, you're asked what happened. With "I came out of it", you're led back, and go on from the breath that you were on. If the stretch is ruled out, then or on the way back, the summary has what you finished, and any stand-in has a whole hold of its own. With "I never went in" or "I haven’t started", those breaths don't count.
 - Once you've come out of a stretch, "I never went in" means that you never went back in, so you lose only the breaths since. You aren't asked when both answers would do the same.

@@ -1,4 +1,5 @@
 // What a teacher would say.
+import ./rules/limits { Limits }
 import ./rules/poses { Pose, Position }
 import ./rules/postures { lies_down, sits_up }
 import ./rules/session { Session }
@@ -75,7 +76,7 @@ pub fn lead_in(session: Session) -> Text {
 
   if session.is_at_gap() { return "No listed transition" }
   from = session.previous() else return "Begin in"
-  how_to_move(from.position, step.position)
+  how_to_move(from.position, step.position, session.limits)
 }
 
 // All that she needs to hear to get into the current pose without looking.
@@ -89,8 +90,16 @@ pub fn spoken(session: Session) -> Text {
   if step.is_stretch() { "{words} {how_to_hold(step.position)}" } else { words }
 }
 
-fn how_to_move(from: Position, to: Position) -> Text {
+fn how_to_move(from: Position, to: Position, limits: Limits) -> Text {
   if from == to { return "Stay where you are" }
+  if limits.needs_side_roll(from.pose, to.pose) {
+    return if to.pose == :lie {
+      "Lie down by way of your side"
+    } else {
+      "Roll onto your side to sit up"
+    }
+  }
+
   if from.pose == to.pose { "Change sides" } else { movement(from.pose, to.pose) }
 }
 

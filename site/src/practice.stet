@@ -6,6 +6,7 @@ import ./notice
 import ./rules/limits { Limits }
 import ./rules/poses { Pose }
 import ./rules/session { Attempt, Place, Session }
+import ./rules/steps { Step }
 import ./speaker { Speaker }
 
 // A page that has stalled for longer than this picks up where it was, and doesn't skip ahead.
@@ -72,12 +73,7 @@ fn reroute(more: Limits, place: Place, attempt: Attempt) {
   before = copy @session else return
   var after = copy before
   after.rule_out(more, place, attempt)
-  if after.at() != before.at()
-      or after.breath != before.breath
-      or after.current()?.as_written() != before.current()?.as_written() {
-    @progress = 0.0
-  }
-
+  if beat_of(after) != beat_of(before) { @progress = 0.0 }
   @session = after
   minutes_over = choices.minutes(after.overrun())
   toasts.show(notice.of_reroute(before, after, place, minutes_over), duration: notice_time)
@@ -126,8 +122,12 @@ task pause_when_hidden {
   }
 }
 
-// It differs for every breath of a session, and after a reroute that changes the pose.
-live beat = @session.map(session => (session.at(), session.breath, session.current()?.as_written()))
+// It differs for every breath of a session, and after a reroute that changes the movement.
+fn beat_of(session: Session) -> (Int, Int, Step?, Text) {
+  (session.at(), session.breath, session.current()?.as_written(), cues.lead_in(session))
+}
+
+live beat = @session.map(beat_of)
 
 task sound_each_breath {
   restart on @beat

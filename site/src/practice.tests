@@ -83,3 +83,14 @@ test "with a sore back, the voice has her lie down and sit up by way of her side
   helpers.breathe_until(tab, "Sitting, knees up: Moving")
   expect Speaker.say.calls.last()?.args.words == "Roll onto your side to sit up: Sitting, knees up."
 }
+
+test "if another tab marks her back while she's rolling down, she's led again by way of her side"
+    with test_tabs, Speaker = FakeSpeaker {} {
+  tab = begin_with_voice(["Poses", "Add Long sit", "Add Lying, knees up", "Use it tonight"])
+  helpers.breathe_until(tab, "Lying, knees up: Moving")
+  open_tab("/").click("Lower back")
+  expect Speaker.say.calls[1..].map(call => "{call.args.words.cut(':').0}")
+    == ["Roll down slowly", "Lie down by way of your side"]
+  wait(4s)
+  expect helpers.now(tab) == "Lying, knees up: Moving"
+}

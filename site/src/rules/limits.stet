@@ -14,6 +14,11 @@ pub fn Limits.spares(self, pose: Pose) -> Bool {
   not loads(pose).any(joint => @sore.has(joint))
 }
 
+// Neither sitting nor lying loads the lower back, but curling up or rolling down between them does.
+pub fn Limits.needs_side_roll(self, from: Pose, to: Pose) -> Bool {
+  @sore.has(:back) and (from, to) is (:sit | :long_sit, :lie) | (:lie, :sit | :long_sit)
+}
+
 pub fn Limits.allows(self, pose: Pose) -> Bool {
   // The session's claims are all worded with this function, so it needs one of its own.
   claim result == not (@declined.has(pose) or any joint in loads(pose) { @sore.has(joint) })

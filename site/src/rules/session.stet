@@ -189,7 +189,7 @@ pub fn Session.is_at_gap(self) -> Bool {
 }
 
 // The position that the figure is shown moving out of. With none, it simply appears in the current
-// pose, since a made-up movement across a gap could show weight on anything.
+// pose, since a movement made up for a gap or a side roll could show weight on anything.
 pub fn Session.shown_leaving(self) -> Position? {
   claim if result is some(from) {
     @current() is some(step)
@@ -202,8 +202,9 @@ pub fn Session.shown_leaving(self) -> Position? {
     not lies_down(from.pose, step.pose()) and not sits_up(from.pose, step.pose())
   }
 
-  from = (try @previous()).position
-  if @is_over() or has_gap_before(@steps, @at()) or not @limits.spares(from.pose) { return none }
+  (from, to) = ((try @previous()).position, (try @current()).position)
+  if has_gap_before(@steps, @at()) or not @limits.spares(from.pose) { return none }
+  if @limits.needs_side_roll(from.pose, to.pose) { return none }
   from
 }
 
