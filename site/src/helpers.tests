@@ -93,3 +93,6 @@ pub fn is_on_screen(tab: BrowserTab, label: Str, width: Int, height: Int) -> Boo
   box = tab.bounding_box(label)
   0.0 <= box.x <= F64(width) - box.width and 0.0 <= box.y <= F64(height) - box.height
 }
+
+// The words of each notice that shows, newest first.
+pub fn notices(tab: BrowserTab) -> List<Text> { tab.texts(css(".toast span")) }

@@ -1,7 +1,7 @@
 import test_tabs { BrowserTab, css, open_tab, wait }
 import ../helpers {
   begin, begin_silently, breathe, breathe_until, ends_after, finish, holds, how_long, is_on_screen,
-  notice_is, now, route, sides_together, stretches, with_minutes,
+  notice_is, notices, now, route, sides_together, stretches, with_minutes,
 }
 
 with test_tabs
@@ -408,4 +408,32 @@ test "the preview draws her rolling down only if her back isn't marked" {
   expect tab.texts(css("figcaption")) == ["Lying, knees up"] and head_height(tab) > 25.0
   tab.click("Lower back")
   expect head_height(tab) < 15.0 and tab.texts(css("figcaption")) == ["Lying, knees up"]
+}
+
+test "presses share one notice, which keeps each cut and has the latest overrun" {
+  set_time_limit(120s)
+  tab = with_minutes(5, ["Tired legs"])
+  begin(tab)
+  breathe_until(tab, "Pigeon, left: Breath 2 of 5")
+  cuts = ["Lying leg stretch", "Butterfly", "Bridge"]
+    .map(pose => "{pose} is left out, for time.")
+    .join(" ")
+  for _ in 0..8 { tab.click("Stay longer") }
+  expect now(tab) == "Pigeon, left: Breath 2 of 21"
+  expect notices(tab) == ["{cuts} This runs about 1 minute over."]
+  for _ in 0..4 { tab.click("Stay longer") }
+  expect now(tab) == "Pigeon, left: Breath 2 of 29"
+  expect notices(tab) == ["{cuts} This runs about 2 minutes over."]
+}
+
+test "a cut whose notice has gone isn't named again" {
+  set_time_limit(120s)
+  tab = with_minutes(5, ["Tired legs"])
+  begin(tab)
+  breathe_until(tab, "Butterfly: Breath 1 of 4")
+  tab.click("Stay longer")
+  breathe_until(tab, "Deep rest: Breath 2 of 11")
+  for _ in 0..3 { tab.click("Stay longer") }
+  expect now(tab) == "Deep rest: Breath 2 of 17"
+  expect notices(tab) == ["This runs about 1 minute over."]
 }

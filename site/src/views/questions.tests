@@ -455,3 +455,25 @@ test "no screen is too narrow, or has the notice over the words that lead her" {
   tab = rerouted_on_screen(width, height)
   expect not is_under_notice(tab, ".lead") and not tab.overflows_horizontally(css("html"))
 }
+
+test "a question clears the notices, and one that arrives meanwhile waits until it closes" {
+  set_time_limit(120s)
+  tab = begin_silently([])
+  tab.resize(667, 375)
+  breathe(1)
+  for label in ["Something’s sore", "Wrists", "Find another way"] { tab.click(label) }
+  wait(1s)
+  expect tab.count(css(".toast")) == 1
+  tab.click("Something’s sore")
+  expect tab.count(css(".toast")) == 0
+  tab.tap("Neck")
+  expect tab.is_checked("Neck")
+  open_tab("/").click("Knees")
+  expect tab.is_checked("Knees") and tab.count(css(".toast")) == 0
+  tab.click("Never mind")
+  expect tab.count(css(".toast")) == 1
+    and tab.has_text(
+      css(".toast"),
+      "Going on from Upward reach. One-knee hug in place of Low lunge.",
+    )
+}
