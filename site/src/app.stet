@@ -8,6 +8,9 @@ import ./views/summary { Summary }
 
 with Speaker = BrowserSpeaker {}
 
+// A plain toast can't be taken back, so it could end up over a question.
+claim never uses toasts.show
+
 task keep_screen_lit { await screen.keep_lit() }
 
 view Page() {
