@@ -64,6 +64,7 @@ These are only tested:
 - **The choice of cuts and holds.** Which stretches go, that the cutting stops as soon as the rest fit, and which hold gets each spare breath are compared with a slow model, on generated sessions, reroutes and presses. That a session fits at Begin is tried with each pose as the last, in the least time that you can set.
 - **What the page does with your time.** It works out the allowance, names the cuts, and says when a session runs over or can't fill your minutes. The rule on running over relies on the count of breaths left, and that this reaches zero just as the session ends is only tested too.
 - **The *Stay longer* button.** The count, beads, route, time left and summary show the longer hold. The clock and the chimes carry on, a pause stays, and so does the space bar's job. Its notices are right. That a session with no press is as it was before the button rests on the older tests, whose answers didn't change.
+- **The notices.** Which of them show, in what words and for how long is compared with a plain model, on generated presses, questions and marks from another tab.
 - Editing your own sequence, saving your choices, and which sounds are asked for.
 
 Nothing checks how the chimes and the voice sound, or that the screen stays lit during a session.
@@ -86,7 +87,8 @@ Nothing checks how the chimes and the voice sound, or that the screen stays lit 
 - **On a left side, it lengthens both sides.**
 - **The button is disabled** during a movement, in a connecting pose, on a right side and at a hold of 30.
 - **With "As written",** other poses keep their holds. With a time set, the allowance stays the same, and what you haven't begun is fitted again. Stand-ins aren't weighed again, as they are in a reroute.
-- **A notice** names each new cut and then any overrun. With neither, there's no notice.
+- **A notice** names each new cut and then any overrun. With neither, there's no new notice.
+- **Presses share one notice.** While it shows, a press that has something to say replaces it, for 9 seconds afresh. The new one has the cuts that the old one named, then the new cuts, then only the latest overrun.
 - **A stretch that you've lengthened counts as begun,** even if no breath of it is finished, or you then say "I never went in" or "I haven’t started". So it keeps its longer hold through any reroute, and isn't cut or swapped, unless its pose is ruled out. A stand-in for it doesn't get the extra breaths.
 - **Nothing is saved,** so the next session is planned as before.
 
@@ -102,6 +104,7 @@ Nothing checks how the chimes and the voice sound, or that the screen stays lit 
 - Once you pick an earlier position, the poses after it are no longer offered as places, until the route passes through them again. A position that comes twice is listed where it came last.
 - A pose that's ruled out after its first side loses its second. Any stand-in is done on both sides, and the summary shows the breaths that were counted.
 - If no stand-in fits, the pose is left out and the page says so. A reroute's notice names the first two changes, and counts the rest.
+- No notice hides part of a question. Opening one clears the notices, and a notice that arrives while it's open waits until it closes, and then has its 9 seconds. Up to three show or wait, and a fourth replaces the oldest. *End it* and *Done* clear them.
 - A stand-in is never the next of your own stretches, even with other stand-ins between them. So Tired legs with sore hips leaves out Downward dog, rather than do Lying leg stretch twice.
 - If the session would otherwise end in a pose with no listed way to any restful one, such as Downward dog with a sore back and knees, a stand-in may follow it across a gap, since you have to get out of it anyway.
 - A reroute replaces or drops a stand-in that would now add a gap or a repeat, and says so. Once you've begun a stand-in, you finish it on both sides unless you rule it out, even across a gap. One that you came out of, or lengthened, counts as begun.
@@ -116,7 +119,7 @@ Nothing checks how the chimes and the voice sound, or that the screen stays lit 
 |-|-|
 | rules/ | The library, the route search, the planner, the fitting and the session, with no vars or views. pairs.stet, gaps.stet, promises.stet and fit_promises.stet define the words that the claims use |
 | figure/ | The figure's geometry, which is worked out in three dimensions and then flattened |
-| choices.stet, practice.stet, notice.stet | The saved choices, the session's clock, and what's said about a reroute or a press |
+| choices.stet, practice.stet, notice.stet | The saved choices, the session's clock, and the notices about a reroute or a press |
 | views/ | The screens, each with its own styles |
 
 It uses Stet's look, icons, tabs, dialog, toasts and sortable list. It leaves out MultiSelect, since all eight joints fit on the screen, and tooltips, since nobody can hover from a mat. The time is a plain select, like the sound. It also leaves out the shortcuts widget: the main button has the focus, and *Stay longer* hands it back, so the space bar already pauses.

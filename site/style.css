@@ -36,3 +36,6 @@ h3 { font-size: 1.15rem }
 
 /* The bottom of the screen belongs to the route, and the right to the words that lead her. */
 .toasts { --toasts-inset: 3.5rem auto auto 1rem }
+
+/* A notice has no button but its ×. See views/notices.stet. */
+.toast button:empty, .toast kbd { display: none }

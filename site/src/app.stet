@@ -4,6 +4,7 @@ import ./screen
 import ./speaker { BrowserSpeaker, Speaker }
 import ./views/guide { Guide }
 import ./views/home { Home }
+import ./views/notices { NoticeList }
 import ./views/summary { Summary }
 
 with Speaker = BrowserSpeaker {}
@@ -20,6 +21,6 @@ view Page() {
       some(session) if session.is_over() => <Summary session={session}/>
       some(session) => <Guide session={session}/>
     }
-    <toasts.ToastList/>
+    <NoticeList/>
   </div>
 }

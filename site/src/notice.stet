@@ -3,6 +3,39 @@ import ./rules/plan { Change, changes }
 import ./rules/session { Place, Session }
 import ./words
 
+const most_notices = 3
+
+// Only a press's notice has `cuts`, which are the sentences that the next press carries over.
+pub data Notice { key id: Int, text: Text, cuts: List<Text>? }
+
+// The notices that are showing, or waiting for a question to close, oldest first.
+pub type Notices { pub readonly all: List<Notice> = [], next_id: Int = 0 }
+  // Presses share one notice.
+  claim @all.count(notice => notice.cuts is not none) <= 1
+
+pub fn Notices.new() -> Notices { Notices {} }
+
+pub fn Notices.add_reroute(edit self, text: Str) { @add(text, none) }
+
+pub fn Notices.add_press(edit self, before: Session, after: Session, minutes_over: Int) {
+  said = of_longer_stay(before, after, minutes_over) else return
+  named = @all.flat_map(notice => notice.cuts else [])
+  @all.retain(notice => notice.cuts is none)
+  @add((named + [said]).join(" "), named + what_changed(before, after))
+}
+
+fn Notices.add(edit self, text: Str, take cuts: List<Text>?) {
+  proved require cuts is none or @all.all(notice => notice.cuts is none)
+
+  if @all.size == most_notices { _ = @all.remove(0) }
+  @all.push(Notice { id: @next_id, text, cuts })
+  @next_id += 1
+}
+
+pub fn Notices.remove(edit self, id: Int) { @all.retain(notice => notice.id != id) }
+
+pub fn Notices.clear(edit self) { @all.clear() }
+
 pub fn of_reroute(before: Session, after: Session, place: Place, minutes_over: Int = 0) -> Text {
   var sentences = List<Text>()
   if before.position_at(place) is some(from) { sentences.push("Going on from {from.title()}.") }

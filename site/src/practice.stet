@@ -1,8 +1,7 @@
 // The session that's under way, and its clock.
-import widgets/toasts
 import ./choices
 import ./cues
-import ./notice
+import ./notice { Notices }
 import ./rules/limits { Limits }
 import ./rules/poses { Pose }
 import ./rules/session { Attempt, Place, Session }
@@ -12,13 +11,12 @@ import ./speaker { Speaker }
 // A page that has stalled for longer than this picks up where it was, and doesn't skip ahead.
 const longest_frame_ms = 1000.0
 
-const notice_time = 9s
-
 // What she has been asked to confirm. The clock waits for her answer.
 pub type Question = decline(Pose) | sore | end
 
 pub var question: Question? = none
 pub var session: Session? = none
+pub var notices = Notices()
 pub var title = ""
 pub var is_paused = false
 
@@ -46,11 +44,17 @@ pub fn begin() {
 pub fn leave() {
   @session = none
   @question = none
+  @notices.clear()
 }
 
-pub fn ask(asked: Question) { @question = asked }
+pub fn ask(asked: Question) {
+  @question = asked
+  @notices.clear()
+}
 
 pub fn never_mind() { @question = none }
+
+pub fn forget_notice(id: Int) { @notices.remove(id) }
 
 pub fn rule_out(more: Limits, place: Place, attempt: Attempt) {
   reroute(more, place, attempt)
@@ -76,7 +80,10 @@ fn reroute(more: Limits, place: Place, attempt: Attempt) {
   if beat_of(after) != beat_of(before) { @progress = 0.0 }
   @session = after
   minutes_over = choices.minutes(after.overrun())
-  toasts.show(notice.of_reroute(before, after, place, minutes_over), duration: notice_time)
+  @notices.add_reroute(notice.of_reroute(before, after, place, minutes_over))
+
+  // The summary has no dialog, so a question left open there would hold the notice back for good.
+  if after.is_over() { @question = none }
 }
 
 pub fn stay_longer() {
@@ -84,10 +91,7 @@ pub fn stay_longer() {
   var after = copy before
   after.stay_longer()
   @session = after
-  minutes_over = choices.minutes(after.overrun())
-  if notice.of_longer_stay(before, after, minutes_over) is some(said) {
-    toasts.show(said, duration: notice_time)
-  }
+  @notices.add_press(before, after, choices.minutes(after.overrun()))
 }
 
 pub fn toggle_pause() { @is_paused = not @is_paused }

@@ -1,7 +1,8 @@
-import test_tabs { BrowserTab, css, open_tab, wait }
+import json
+import test_tabs { BrowserTab, css, open_blank_tab, open_tab, wait }
 import ./helpers
 import ./rules/poses { Joint }
-import ./rules/sequences { Sequence }
+import ./rules/sequences { Stretch }
 
 type FakeSpeaker {}
 
@@ -112,11 +113,23 @@ type Deed = press(Presses) | ask(Asking) | mark_elsewhere | dismiss | pass(Secon
 // A notice as the model has it. Only a press's has cuts.
 data Due { text: Text, cuts: List<Text>? = none, seconds_left: Int = 9 }
 
+// It takes 16 of her 18 breaths, so a few presses cut two stretches and then run over.
+const short_sequence = [Pose.upward_reach, :chest_opener, :forward_fold, :mountain].map(
+  pose => Stretch { pose, breaths: 3 }
+)
+
+// The page hears this as it would another tab's choices, and it's much quicker than opening one.
+fn save_choices(tab: BrowserTab, sore: [Joint]) {
+  (own, marks) = (json.encode(short_sequence), json.encode(sore.list()))
+  rest = `"sequence":"own","sound":"silent","seconds_a_breath":10,"minutes_free":3`
+  tab.store(:local, "choices", "\{\"own\":{own},\"sore\":{marks},{rest}\}")
+}
+
 fn after_a_press(due: [Due], before: Session, after: Session) -> List<Due> {
   cuts = after.asked_for
     .filter(stretch => after.cut.has(stretch.pose) and not before.cut.has(stretch.pose))
     .map(stretch => "{stretch.pose.title} is left out, for time.")
-  minutes = after.overrun().ceil_div(12).with_noun("minute", "minutes")
+  minutes = after.overrun().ceil_div(6).with_noun("minute", "minutes")
   overrun: List<Text> = if after.overrun() > 0 { ["This runs about {minutes} over."] } else { [] }
   if cuts.is_empty() and overrun.is_empty() { return due.list() }
   all_cuts = due.flat_map(old_one => old_one.cuts else []) + cuts
@@ -126,11 +139,13 @@ fn after_a_press(due: [Due], before: Session, after: Session) -> List<Due> {
 test "whatever she does, the notices are those of a plain model" (deeds: List<Deed>)
     with test_tabs {
   set_time_limit(120s)
-  tab = helpers.with_minutes(3, ["After the desk"])
+  tab = open_blank_tab()
+  save_choices(tab, [])
+  tab.visit("/")
   helpers.begin(tab)
-  helpers.breathe(1)
+  wait(10s)
   tab.click("Pause")
-  var model = Session(Sequence.desk.stretches(), [], 36)
+  var model = Session(short_sequence, [], 18)
   model.breathe()
   var due = List<Due>(), open: Asking? = none
   for deed in deeds.first_items(16) {
@@ -151,18 +166,19 @@ test "whatever she does, the notices are those of a plain model" (deeds: List<De
       }
       :mark_elsewhere => {
         joint = Joint.all.first_where(it => not model.limits.sore.has(it)) else continue
-        other = open_tab("/")
-        other.click(joint.label)
-        other.close()
+        save_choices(tab, model.limits.sore + [joint])
         before = copy model
         model.rule_out(Limits { sore: [joint] }, model.place())
-        minutes_over = model.overrun().ceil_div(12)
+        minutes_over = model.overrun().ceil_div(6)
         due.insert(0, Due { text: notice.of_reroute(before, model, before.place(), minutes_over) })
       }
       :dismiss => {
         if open is not none or due.is_empty() { continue }
         tab.press_in(css(".toast:first-child [aria-label=Dismiss]"), "enter")
         _ = due.remove(0)
+
+        // The toasts stay while she's among them, and then have their whole time again.
+        for edit it in due { it.seconds_left = 9 }
       }
       :pass(seconds) => {
         wait(1s * seconds)

@@ -1,7 +1,7 @@
 import test_tabs { BrowserTab, css, open_tab, wait }
 import ../helpers {
   begin, begin_silently, breathe, breathe_until, ends_after, finish, holds, is_on_screen, notice_is,
-  now, route, sides_together, stretches, with_minutes,
+  notices, now, route, sides_together, stretches, with_minutes,
 }
 
 with test_tabs
@@ -476,4 +476,23 @@ test "a question clears the notices, and one that arrives meanwhile waits until 
       css(".toast"),
       "Going on from Upward reach. One-knee hug in place of Low lunge.",
     )
+}
+
+test "if another tab's mark ends the session while a question is open, its notice shows" {
+  tab = begin_silently(["Poses", "Add Lying twist", "Use it tonight"])
+  breathe(1)
+  tab.click("Something’s sore")
+  open_tab("/").click("Lower back")
+  expect tab.is_visible("Done") and notices(tab).size == 1
+  tab.click("Done")
+  expect notices(tab) == []
+}
+
+test "a notice that's waiting doesn't outlast the session" {
+  (answer, shown) = each(("Keep going", 1), ("End it", 0))
+  tab = begin_silently([])
+  tab.click("End")
+  open_tab("/").click("Wrists")
+  tab.click(answer)
+  expect notices(tab).size == shown
 }
