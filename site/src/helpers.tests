@@ -96,3 +96,12 @@ pub fn is_on_screen(tab: BrowserTab, label: Str, width: Int, height: Int) -> Boo
 
 // The words of each notice that shows, newest first.
 pub fn notices(tab: BrowserTab) -> List<Text> { tab.texts(css(".toast span")) }
+
+// Where a figure's head is drawn: how far right of the middle of the mat, and how far above it.
+pub fn head(tab: BrowserTab, picture: Str) -> (F64, F64) {
+  path = tab.attribute(css("{picture} .trunk path:last-child"), "d") else panic("no head")
+  numbers = path[1..].cut('L').0.words().list().filter_map(word => word.to_float())
+  (numbers[0], -numbers[1])
+}
+
+pub fn head_height(tab: BrowserTab) -> F64 { head(tab, ".stage").1 }

@@ -1,5 +1,5 @@
 import json
-import test_tabs { BrowserTab, css, open_blank_tab, open_tab, wait }
+import test_tabs { BrowserTab, becomes_true, css, open_blank_tab, open_tab, wait }
 import ./helpers
 import ./rules/poses { Joint }
 import ./rules/sequences { Stretch }
@@ -193,4 +193,48 @@ test "whatever she does, the notices are those of a plain model" (deeds: List<De
     expect helpers.notices(tab) == if open is none { due.map(it => it.text) } else { [] }
     if model.is_over() { break }
   }
+}
+
+fn late_in_the_movement_to_low_lunge() -> BrowserTab {
+  tab = begin_with_voice([])
+  helpers.breathe(19)
+  tab.set_frame_rate(10)
+  expect becomes_true(5s, () => helpers.now(tab) == "Low lunge, left: Moving")
+  wait(4.5s)
+  tab
+}
+
+test "if she's still in the pose before, the movement is led from its beginning"
+    with test_tabs, Speaker = FakeSpeaker {} {
+  set_time_limit(120s)
+  tab = late_in_the_movement_to_low_lunge()
+  (rings, said) = (Speaker.ring.calls.size, Speaker.say.calls.size)
+  tab.click("Leave out Cobra")
+  expect tab.is_checked("In Forward fold") and helpers.head_height(tab) > 80.0
+  tab.click("Find another way")
+  expect helpers.head_height(tab) < 30.0
+  expect Speaker.ring.calls[rings..].map(call => call.args.frequency) == [440.0]
+  expect Speaker.say.calls[said..].map(call => call.args.words) == [
+    "Step back and lower the knee: Low lunge, left. With your left foot forward, sink your hips and reach up.",
+  ]
+  wait(4s)
+  expect helpers.now(tab) == "Low lunge, left: Moving"
+  wait(2s)
+  expect helpers.now(tab) == "Low lunge, left: Breath 1 of 5"
+}
+
+test "a change of mind, or another tab's mark, lets the same movement carry on"
+    with test_tabs, Speaker = FakeSpeaker {} {
+  set_time_limit(120s)
+  tab = late_in_the_movement_to_low_lunge()
+  (rings, said) = (Speaker.ring.calls.size, Speaker.say.calls.size)
+  if each(true, false) {
+    for label in ["Leave out Cobra", "Never mind"] { tab.click(label) }
+  } else {
+    open_tab("/").click("Wrists")
+  }
+
+  wait(1s)
+  expect helpers.now(tab) == "Low lunge, left: Breath 1 of 5" and Speaker.say.calls.size == said
+  expect Speaker.ring.calls[rings..].map(call => call.args.frequency) == [220.0]
 }

@@ -1,19 +1,10 @@
 import test_tabs { BrowserTab, css, open_tab, wait }
 import ../helpers {
-  begin, begin_silently, breathe, breathe_until, ends_after, finish, holds, how_long, is_on_screen,
-  notice_is, notices, now, route, sides_together, stretches, with_minutes,
+  begin, begin_silently, breathe, breathe_until, ends_after, finish, head, head_height, holds,
+  how_long, is_on_screen, notice_is, notices, now, route, sides_together, stretches, with_minutes,
 }
 
 with test_tabs
-
-// Where a figure's head is drawn: how far right of the middle of the mat, and how far above it.
-fn head(tab: BrowserTab, picture: Str) -> (F64, F64) {
-  path = tab.attribute(css("{picture} .trunk path:last-child"), "d") else panic("no head")
-  numbers = path[1..].cut('L').0.words().list().filter_map(word => word.to_float())
-  (numbers[0], -numbers[1])
-}
-
-fn head_height(tab: BrowserTab) -> F64 { head(tab, ".stage").1 }
 
 fn moon_radius(tab: BrowserTab) -> F64 {
   tab.attribute(css(".stage .moon"), "r")?.to_float() else panic("no moon")
