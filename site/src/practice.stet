@@ -57,6 +57,11 @@ pub fn never_mind() { @question = none }
 pub fn forget_notice(id: Int) { @notices.remove(id) }
 
 pub fn rule_out(more: Limits, place: Place, attempt: Attempt) {
+  // From an earlier pose, she has the whole of a movement ahead of her.
+  claim if place != :current and @session is some(session) {
+    not session.is_holding() and @progress == 0.0
+  }
+
   reroute(more, place, attempt)
   for joint in more.sore { choices.mark(joint, true) }
   @question = none

@@ -238,3 +238,31 @@ test "a change of mind, or another tab's mark, lets the same movement carry on"
   expect helpers.now(tab) == "Low lunge, left: Breath 1 of 5" and Speaker.say.calls.size == said
   expect Speaker.ring.calls[rings..].map(call => call.args.frequency) == [220.0]
 }
+
+test "from any earlier place, at any breath, she has a bell, the voice and a whole breath to move"
+    with test_tabs, Speaker = FakeSpeaker {} {
+  set_time_limit(120s)
+  tab = open_tab("/")
+  tab.type("Sound", "Voice")
+  for label in ["Poses", "Add Forward fold", "Add Cat and cow"] { tab.click(label) }
+  for pose in ["Forward fold", "Cat and cow"] {
+    for _ in 0..3 { tab.click("Fewer breaths in {pose}") }
+  }
+
+  tab.click("Use it tonight")
+  tab.set_frame_rate(10)
+  tab.click("Begin")
+
+  // With Downward dog between them, there are eight breaths. Only the elbows change the route.
+  wait(5s * each(0..8) + 4.5s)
+  for label in ["Something’s sore", each("Neck", "Elbows")] { tab.click(label) }
+  places = tab.texts(css("label:has([name=place])"))
+  tab.click(each(places[..places.size - 1].list()))
+  (rings, said) = (Speaker.ring.calls.size, Speaker.say.calls.size)
+  tab.click("Find another way")
+  wait(4.9s)
+  expect tab.is_visible("Moving") and Speaker.say.calls.size == said + 1
+  wait(400ms)
+  expect not tab.is_visible("Moving")
+  expect Speaker.ring.calls[rings..].map(call => call.args.frequency) == [440.0, 220.0]
+}
