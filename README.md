@@ -35,6 +35,7 @@ These rules are proved for any sequence, sore joints and time, and after any num
 - **Each stretch gets its planned breaths.** Unless its pose is ruled out, a stretch that's over is counted once, for exactly those breaths, however often you came out.
 - **You can say where you are.** The places on offer are the last stretch, each connecting pose since and the current pose, in order and each once.
 - **A reroute starts where you say that you are.** It changes nothing before that. If you can stay in your pose, its count goes on from where it was.
+- **You have time to move.** If you say that you're in an earlier pose, or haven't started, your answer leaves the session in a movement, with the clock at the start of its breath. That the page then takes a whole breath over it, with the figure, the bell and the voice, is only tested.
 - **You keep the breaths that you finished.** A reroute adds none, and loses none unless you say "I never went in" or "I haven’t started". If you came out partway through a stretch, it comes next, and goes on from the breath that you were on. If it's ruled out, then or on the way back, it's counted once, with what you finished.
 
 ### Your time
@@ -100,6 +101,7 @@ Nothing checks how the chimes and the voice sound, or that the screen stays lit 
 - With Lower back marked, you lie down and sit up by way of your side. The figure simply appears in the new pose, in the preview too. It still takes one breath, and isn't a gap. If another tab's mark comes partway through rolling down or curling up, the movement begins again in the new words.
 - A movement takes one breath, and a connecting pose is held for one. A one-sided pose is never used to connect, even if that leaves a gap.
 - If a breath of the current stretch is finished and you pick an earlier position, you're asked what happened. With "I came out of it", you're led back, and go on from the breath that you were on. If the stretch is ruled out, then or on the way back, the summary has what you finished, and any stand-in has a whole hold of its own. With "I never went in" or "I haven’t started", those breaths don't count.
+- When you pick an earlier position, or "I haven’t started", the movement from there is led from its beginning, and the unfinished part isn't spent. After *Never mind*, or a mark from another tab that doesn't change the movement, it carries on from where it was.
 - Once you've come out of a stretch, "I never went in" means that you never went back in, so you lose only the breaths since. You aren't asked when both answers would do the same.
 - Once you pick an earlier position, the poses after it are no longer offered as places, until the route passes through them again. A position that comes twice is listed where it came last.
 - A pose that's ruled out after its first side loses its second. Any stand-in is done on both sides, and the summary shows the breaths that were counted.

@@ -23,6 +23,9 @@ pub var is_paused = false
 // How far through the current breath she is, from 0 to 1.
 pub var progress = 0.0
 
+// How often she has answered with an earlier pose, after which even the same movement is led again.
+var fresh_starts = 0
+
 pub live is_under_way = @session is some(session) and not session.is_over()
 
 // At a gap the clock waits, since there's no telling how long her own way will take.
@@ -62,8 +65,13 @@ pub fn rule_out(more: Limits, place: Place, attempt: Attempt) {
     not session.is_holding() and @progress == 0.0
   }
 
-  reroute(more, place, attempt)
   for joint in more.sore { choices.mark(joint, true) }
+  reroute(more, place, attempt)
+  if place != :current {
+    @progress = 0.0
+    @fresh_starts += 1
+  }
+
   @question = none
 }
 
@@ -79,6 +87,8 @@ task follow_marks {
 }
 
 fn reroute(more: Limits, place: Place, attempt: Attempt) {
+  claim if place != :current and @session is some(session) { not session.is_holding() }
+
   before = copy @session else return
   var after = copy before
   after.rule_out(more, place, attempt)
@@ -139,7 +149,7 @@ fn beat_of(session: Session) -> (Int, Int, Step?, Text) {
 live beat = @session.map(beat_of)
 
 task sound_each_breath {
-  restart on @beat
+  restart on @beat, @fresh_starts
 
   if @session is some(session) and choices.sound != :silent { announce(session) }
 }

@@ -242,14 +242,10 @@ test "a change of mind, or another tab's mark, lets the same movement carry on"
 test "from any earlier place, at any breath, she has a bell, the voice and a whole breath to move"
     with test_tabs, Speaker = FakeSpeaker {} {
   set_time_limit(120s)
-  tab = open_tab("/")
-  tab.type("Sound", "Voice")
-  for label in ["Poses", "Add Forward fold", "Add Cat and cow"] { tab.click(label) }
-  for pose in ["Forward fold", "Cat and cow"] {
-    for _ in 0..3 { tab.click("Fewer breaths in {pose}") }
-  }
-
-  tab.click("Use it tonight")
+  tab = open_blank_tab()
+  own = `[{"pose":"forward_fold","breaths":2},{"pose":"cat_cow","breaths":2}]`
+  tab.store(:local, "choices", `{"sequence":"own","sound":"voice","own":` + own + `}`)
+  tab.visit("/")
   tab.set_frame_rate(10)
   tab.click("Begin")
 
