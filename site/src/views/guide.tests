@@ -428,3 +428,37 @@ test "a cut whose notice has gone isn't named again" {
   expect now(tab) == "Deep rest: Breath 2 of 17"
   expect notices(tab) == ["This runs about 1 minute over."]
 }
+
+// Whether one press of the space bar pauses the session, and a second lets it go on.
+fn space_bar_works(tab: BrowserTab) -> Bool {
+  tab.press("space")
+  has_paused = tab.is_visible("Paused")
+  tab.press("space")
+  has_paused and tab.is_visible("Pause") and tab.count(css("dialog, select:open")) == 0
+}
+
+test "the space bar pauses after she clicks the figure or the name, or sets the pace or the sound" {
+  set_time_limit(120s)
+  tab = begin_silently([])
+  breathe(1)
+  tab.click(css(".stage"))
+  expect space_bar_works(tab)
+  tab.click(css("h1"))
+  expect space_bar_works(tab)
+  tab.point_at("Seconds a breath", 30.0, 8.0)
+  tab.pointer_down()
+  tab.point_at("Seconds a breath", 400.0, 8.0)
+  tab.pointer_up()
+  expect tab.is_visible("10 seconds a breath") and space_bar_works(tab)
+  tab.type("Sound", "Chimes")
+  expect tab.is_focused("Sound") and space_bar_works(tab)
+}
+
+test "a button that she tabs to keeps the space bar" {
+  tab = begin_silently([])
+  breathe(1)
+  for key in ["tab", "tab", "space"] { tab.press(key) }
+  expect tab.is_visible("Leave out Upward reach?")
+  tab.click("Never mind")
+  expect not tab.is_visible("Paused") and tab.is_visible("Pause")
+}
