@@ -462,3 +462,74 @@ test "a button that she tabs to keeps the space bar" {
   tab.click("Never mind")
   expect not tab.is_visible("Paused") and tab.is_visible("Pause")
 }
+
+test "wherever on the screen she last clicked, the space bar pauses, even if she had been tabbing" {
+  set_time_limit(120s)
+  tab = begin_silently([])
+  tab.resize(800, 600)
+  breathe(1)
+  row = each(0..10)
+  for column in 0..10 {
+    tab.press("tab")
+    tab.point_at(css(".guide"), F64(column * 80 + 40), F64(row * 60 + 30))
+    tab.pointer_down()
+    tab.pointer_up()
+
+    // The click may have opened a question or the list of sounds, or paused the session.
+    tab.press("escape")
+    if tab.is_visible("Paused") { tab.press("space") }
+    expect (column, space_bar_works(tab)) == (column, true)
+  }
+}
+
+test "each control that she tabs to keeps what the space bar does there" {
+  set_time_limit(120s)
+  (control, shown) = each(
+    ("End", css("dialog")),
+    ("Pause", "Paused"),
+    ("Stay longer", "Breath 1 of 5"),
+    ("Not this pose", css("dialog")),
+    ("Something’s sore", css("dialog")),
+    ("Leave out Cobra", css("dialog")),
+    ("Sound", css("select:open")),
+  )
+  tab = begin_silently([])
+  breathe(1)
+  tab.click(css("h1"))
+  while not tab.is_focused(control) {
+    tab.press(if control == "End" { "shift+tab" } else { "tab" })
+  }
+
+  tab.press("space")
+  expect tab.is_visible(shown) and tab.is_visible("Paused") == (control == "Pause")
+}
+
+test "the space bar pauses after a click on a notice, and once the control that she tabbed to is gone" {
+  set_time_limit(120s)
+  tab = begin_silently([])
+  breathe(1)
+  open_tab("/").click("Wrists")
+  for target in [css(".toast span"), "Dismiss"] {
+    tab.click(target)
+    expect space_bar_works(tab)
+  }
+
+  while not tab.is_focused("Leave out Standing side bend, left") { tab.press("tab") }
+  breathe(3)
+  expect now(tab) == "Standing side bend, left: Moving" and space_bar_works(tab)
+}
+
+test "the space bar crosses a gap, acts once if it's held, and does nothing behind a question" {
+  set_time_limit(120s)
+  tab = begin_silently(["Wrists", "Knees"])
+  wait(2m)
+  tab.click(css("h1"))
+  tab.key_down("space")
+  tab.key_repeat("space")
+  tab.key_up("space")
+  expect now(tab) == "One-knee hug, left: Breath 1 of 5" and not tab.is_visible("Paused")
+  for target in ["Something’s sore", css("dialog h2")] { tab.click(target) }
+  tab.press("space")
+  tab.click("Never mind")
+  expect not tab.is_visible("Paused")
+}
