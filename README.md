@@ -66,6 +66,7 @@ These are only tested:
 - **What the page does with your time.** It works out the allowance, names the cuts, and says when a session runs over or can't fill your minutes. The rule on running over relies on the count of breaths left, and that this reaches zero just as the session ends is only tested too.
 - **The *Stay longer* button.** The count, beads, route, time left and summary show the longer hold. The clock and the chimes carry on, a pause stays, and so does the space bar's job. Its notices are right. That a session with no press is as it was before the button rests on the older tests, whose answers didn't change.
 - **The notices.** Which of them show, in what words and for how long is compared with a plain model, on generated presses, questions and marks from another tab.
+- **The space bar,** after a click anywhere on the screen, and on each control that you can tab to.
 - Editing your own sequence, saving your choices, and which sounds are asked for.
 
 Nothing checks how the chimes and the voice sound, or that the screen stays lit during a session.
@@ -84,7 +85,7 @@ Nothing checks how the chimes and the voice sound, or that the screen stays lit 
 
 ## Staying longer
 
-- **Each press adds two breaths** to the hold of the stretch that you're in, up to 30. The breath that's under way carries on, with no further chime, and a paused session stays paused. The space bar still pauses afterward.
+- **Each press adds two breaths** to the hold of the stretch that you're in, up to 30. The breath that's under way carries on, with no further chime, and a paused session stays paused. The space bar still pauses after you click it.
 - **On a left side, it lengthens both sides.**
 - **The button is disabled** during a movement, in a connecting pose, on a right side and at a hold of 30.
 - **With "As written",** other poses keep their holds. With a time set, the allowance stays the same, and what you haven't begun is fitted again. Stand-ins aren't weighed again, as they are in a reroute.
@@ -111,6 +112,7 @@ Nothing checks how the chimes and the voice sound, or that the screen stays lit 
 - If the session would otherwise end in a pose with no listed way to any restful one, such as Downward dog with a sore back and knees, a stand-in may follow it across a gap, since you have to get out of it anyway.
 - A reroute replaces or drops a stand-in that would now add a gap or a repeat, and says so. Once you've begun a stand-in, you finish it on both sides unless you rule it out, even across a gap. One that you came out of, or lengthened, counts as begun.
 - What you rule out during a session stays out until it ends. A mark that you make in another tab reroutes it at once, from where the figure is.
+- In a session with no question open, the space bar does what the main button does, wherever you last clicked. A control that you reached by the Tab key keeps its usual keys. The pace has no use for the space bar, so it pauses there too.
 - Hiding the page pauses a session, and reloading it ends one.
 - Removing a pose from your own sequence has no undo.
 - Saved choices that can't be read are reset, marks included.
@@ -122,6 +124,7 @@ Nothing checks how the chimes and the voice sound, or that the screen stays lit 
 | rules/ | The library, the route search, the planner, the fitting and the session, with no vars or views. pairs.stet, gaps.stet, promises.stet and fit_promises.stet define the words that the claims use |
 | figure/ | The figure's geometry, which is worked out in three dimensions and then flattened |
 | choices.stet, practice.stet, notice.stet | The saved choices, the session's clock, and the notices about a reroute or a press |
+| keys.stet | The space bar |
 | views/ | The screens, each with its own styles |
 
-It uses Stet's look, icons, tabs, dialog, toasts and sortable list. It leaves out MultiSelect, since all eight joints fit on the screen, and tooltips, since nobody can hover from a mat. The time is a plain select, like the sound. It also leaves out the shortcuts widget: the main button has the focus, and *Stay longer* hands it back, so the space bar already pauses.
+It uses Stet's look, icons, tabs, dialog, toasts and sortable list. It leaves out MultiSelect, since all eight joints fit on the screen, and tooltips, since nobody can hover from a mat. The time is a plain select, like the sound. It also leaves out the shortcuts widget: it leaves a select its keys, so the space bar wouldn't pause after you pick a sound.

@@ -1,4 +1,5 @@
 import widgets/toasts
+import ./keys
 import ./practice
 import ./screen
 import ./speaker { BrowserSpeaker, Speaker }
@@ -15,7 +16,7 @@ claim never uses toasts.show
 task keep_screen_lit { await screen.keep_lit() }
 
 view Page() {
-  <div class="dark">
+  <div class="dark" on.pointerdown={keys.note_click()} on.keydown={keys.press(event)} on.keyup={keys.note_tab(event)}>
     match practice.session {
       none => <Home/>
       some(session) if session.is_over() => <Summary session={session}/>

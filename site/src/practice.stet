@@ -109,13 +109,14 @@ pub fn stay_longer() {
   @notices.add_press(before, after, choices.minutes(after.overrun()))
 }
 
-pub fn toggle_pause() { @is_paused = not @is_paused }
-
-pub fn cross_gap() {
+// At a gap it says that she's there, and anywhere else it pauses or resumes.
+pub fn press_main_button() {
   if edit @session is some(session) and session.is_at_gap() {
     session.breathe()
     @progress = 0.0
     @is_paused = false
+  } else {
+    @is_paused = not @is_paused
   }
 }
 

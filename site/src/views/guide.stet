@@ -108,7 +108,7 @@ view Controls(session: Session, step: Step) {
       id="main-button"
       class="primary"
       autofocus={practice.question is none}
-      on.click={if session.is_at_gap() { practice.cross_gap() } else { practice.toggle_pause() }}
+      on.click={practice.press_main_button()}
     >
       if session.is_at_gap() {
         <Icon name={icons.check}/>"I’m there"
@@ -118,8 +118,8 @@ view Controls(session: Session, step: Step) {
         <Icon name={icons.pause}/>"Pause"
       }
     </button>
-    // A click takes the focus even if the button is disabled, and the space bar must still pause.
-    <div class="stay" on.click={Window.focus("main-button")}>
+    // A click hands the focus back. A key doesn't, so that she can press again after tabbing here.
+    <div class="stay" on.click={if event.click_count > 0 { Window.focus("main-button") }}>
       <button disabled={not session.can_stay_longer()} on.click={practice.stay_longer()}>
         <Icon name={icons.plus}/>"Stay longer"
       </button>

@@ -533,3 +533,20 @@ test "the space bar crosses a gap, acts once if it's held, and does nothing behi
   tab.click("Never mind")
   expect not tab.is_visible("Paused")
 }
+
+test "after tabbing to Stay longer, the space bar presses it each time, until it's disabled" {
+  set_time_limit(120s)
+  tab = in_butterfly_alone(27, "As written")
+  for key in ["tab", "space", "space"] { tab.press(key) }
+  expect now(tab) == "Butterfly: Breath 1 of 30" and not tab.is_visible("Paused")
+  wait(1s)
+  expect space_bar_works(tab)
+}
+
+test "after tabbing to the pace, the arrows set it and the space bar pauses" {
+  set_time_limit(120s)
+  tab = begin_silently([])
+  while not tab.is_focused("Seconds a breath") { tab.press("tab") }
+  tab.press("right")
+  expect tab.is_visible("6 seconds a breath") and space_bar_works(tab)
+}
