@@ -262,3 +262,24 @@ test "from any earlier place, at any breath, she has a bell, the voice and a who
   expect not tab.is_visible("Moving")
   expect Speaker.ring.calls[rings..].map(call => call.args.frequency) == [440.0, 220.0]
 }
+
+const resting = "Lie flat, and let the floor take your weight."
+
+test "Deep rest says that there's nothing left to do at the end, and not on the way to Banana"
+    with test_tabs {
+  set_time_limit(120s)
+  tab = helpers.begin_silently(["Before sleep"])
+  helpers.breathe(65)
+  helpers.breathe_until(tab, "Deep rest: Breath 1 of 1")
+  expect tab.is_visible("Passing through") and tab.texts(css(".cue")) == [resting]
+  helpers.breathe_until(tab, "Deep rest: Breath 1 of 15")
+  expect tab.texts(css(".cue")) == ["Let everything go. There’s nothing left to do."]
+}
+
+test "a Deep rest that she holds before another stretch doesn't say that it's the end"
+    with test_tabs, Speaker = FakeSpeaker {} {
+  set_time_limit(120s)
+  tab = begin_with_voice(["Poses", "Add Deep rest", "Add Knee hug", "Use it tonight"])
+  expect tab.texts(css(".cue")) == [resting]
+  expect Speaker.say.calls.map(call => call.args.words) == ["Begin in: Deep rest. {resting}"]
+}
