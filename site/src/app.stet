@@ -16,7 +16,12 @@ claim never uses toasts.show
 task keep_screen_lit { await screen.keep_lit() }
 
 view Page() {
-  <div class="dark" on.pointerdown={keys.note_click()} on.keydown={keys.press(event)} on.keyup={keys.note_tab(event)}>
+  <div
+    class="dark"
+    on.pointerdown={keys.note_click()}
+    on.keydown={keys.press(event)}
+    on.keyup={keys.note_tab(event)}
+  >
     match practice.session {
       none => <Home/>
       some(session) if session.is_over() => <Summary session={session}/>

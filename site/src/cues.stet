@@ -4,7 +4,22 @@ import ./rules/poses { Pose, Position }
 import ./rules/postures { lies_down, sits_up }
 import ./rules/session { Session }
 
-pub fn how_to_hold(position: Position) -> Text {
+// How to hold the current pose, for both the page and the voice.
+pub fn cue(session: Session) -> Text {
+  // She's told that there's nothing left to do only when that's so.
+  spec is_resting = session.current()?.pose() == :deep_rest
+  spec is_more_to_come = session.at() + 1 < session.steps.size
+  claim (result == "Let everything go. There’s nothing left to do.")
+    == (is_resting and not is_more_to_come)
+  claim if is_resting and is_more_to_come {
+    result == "Lie flat, and let the floor take your weight."
+  }
+
+  step = session.current() else return ""
+  how_to_hold(step.position)
+}
+
+fn how_to_hold(position: Position) -> Text {
   (side, other) = if position.side == :right { ("right", "left") } else { ("left", "right") }
   match position.pose {
     :mountain => "Stand tall, with your feet under your hips and your arms heavy."
@@ -87,7 +102,7 @@ pub fn spoken(session: Session) -> Text {
     return "{words} Find your own way, and press the button when you’re there."
   }
 
-  if step.is_stretch() { "{words} {how_to_hold(step.position)}" } else { words }
+  if step.is_stretch() { "{words} {cue(session)}" } else { words }
 }
 
 fn how_to_move(from: Position, to: Position, limits: Limits) -> Text {

@@ -72,7 +72,7 @@ view Instruction(session: Session, step: Step) {
   <div class="instruction" aria-live="polite">
     <p class="movement" class.no-way={session.is_at_gap()}>{cues.lead_in(session)}</p>
     <h1>{step.position.title()}</h1>
-    <p class="cue">{cues.how_to_hold(step.position)}</p>
+    <p class="cue">{cues.cue(session)}</p>
     if step.purpose is :stand_in(original) { <p class="instead">"In place of {original.title}"</p> }
   </div>
 }
