@@ -33,6 +33,7 @@ These rules are proved for any sequence, sore joints and time, and after any num
 
 - **No breath is skipped.** Each moves the count on by one, and only a reroute ends a pose early.
 - **Each stretch gets its planned breaths.** Unless its pose is ruled out, a stretch that's over is counted once, for exactly those breaths, however often you came out.
+- **"There’s nothing left to do" comes only at the end.** Deep rest has that cue just when it's the last step. Anywhere earlier, its cue is "Lie flat, and let the floor take your weight."
 - **You can say where you are.** The places on offer are the last stretch, each connecting pose since and the current pose, in order and each once.
 - **A reroute starts where you say that you are.** It changes nothing before that. If you can stay in your pose, its count goes on from where it was.
 - **You have time to move.** If you say that you're in an earlier pose, or haven't started, your answer leaves the session in a movement, with the clock at the start of its breath. That the page then takes a whole breath over it, with the figure, the bell and the voice, is only tested.

@@ -16,6 +16,10 @@ pub fn cue(session: Session) -> Text {
   }
 
   step = session.current() else return ""
+  if step.pose() == :deep_rest and session.at() < session.steps.size - 1 {
+    return "Lie flat, and let the floor take your weight."
+  }
+
   how_to_hold(step.position)
 }
 
