@@ -9,15 +9,11 @@ A guided evening stretch that finds a way around whatever is sore today. It runs
 
 To run it, use `stet run --watch`, and open the address that it prints. To check it, use `stet prove --thorough` and `stet test --thorough --scripts`, which needs Chromium.
 
-## Open questions
-
-- **Should *Stay longer* work on a second side?** The ticket doesn't mention sides, and SPEC.md says that both are planned for exactly the same breaths. So a press on the left side lengthens the right too, and on the right side the button is disabled, since the left is over. To allow it there, you'd have to accept uneven sides, or lead her back to the left.
-
 ## The rules, and what's proved
 
 A *stretch* is a pose that you're there to hold, and a *connecting pose* is one on the way to it. A pose is *ruled out* if it loads a joint that you've marked, or you've declined it. A *stand-in* takes its place, and a *reroute* plans the rest of the session again. A *gap* is a movement with no listed transition. If you set a time, your *allowance* is that time in breaths, and *fitting* changes holds and cuts stretches to meet it.
 
-These rules are proved for any sequence, sore joints and time, and after any number of reroutes and presses of *Stay longer*. Their claims are in site/src/rules, mostly in session.stet.
+These rules are proved for any sequence, sore joints and time, and after any number of reroutes and presses of *Stay longer*. Their claims are mostly in site/src/rules/session.stet and the files beside it. Those about words are in cues.stet, and the one about the clock is in practice.stet.
 
 ### The plan
 
@@ -36,7 +32,7 @@ These rules are proved for any sequence, sore joints and time, and after any num
 - **"There’s nothing left to do" comes only at the end.** Deep rest has that cue just when it's the last step. Anywhere earlier, its cue is "Lie flat, and let the floor take your weight."
 - **You can say where you are.** The places on offer are the last stretch, each connecting pose since and the current pose, in order and each once.
 - **A reroute starts where you say that you are.** It changes nothing before that. If you can stay in your pose, its count goes on from where it was.
-- **You have time to move.** If you say that you're in an earlier pose, or haven't started, your answer leaves the session in a movement, with the clock at the start of its breath. That the page then takes a whole breath over it, with the figure, the bell and the voice, is only tested.
+- **You have time to move.** If you say that you're in an earlier pose, or haven't started, your answer leaves no count running, and the clock at the start of a breath. That the page then leads a whole breath of movement, with the figure, the bell and the voice, is only tested.
 - **You keep the breaths that you finished.** A reroute adds none, and loses none unless you say "I never went in" or "I haven’t started". If you came out partway through a stretch, it comes next, and goes on from the breath that you were on. If it's ruled out, then or on the way back, it's counted once, with what you finished.
 
 ### Your time
@@ -55,7 +51,7 @@ These rules are proved for any sequence, sore joints and time, and after any num
 
 ### Where the proofs stop
 
-A stretch that's left out is proved to be on the list of changes that the page is given, marked as for time if it was cut. Beyond that, the proofs say nothing about the page: what it passes to the session, when it counts a breath, or what it draws and says. They take the library's joints, aims and transitions as given.
+A stretch that's left out is proved to be on the list of changes that the page is given, marked as for time if it was cut. The words for a sore back and for Deep rest are proved to be the ones that the page is given. Beyond that, and the clock's fresh start, the proofs say nothing about the page: what it passes to the session, when it counts a breath, or what it draws and says. They take the library's joints, aims, postures and transitions as given.
 
 These are only tested:
 
@@ -67,7 +63,7 @@ These are only tested:
 - **What the page does with your time.** It works out the allowance, names the cuts, and says when a session runs over or can't fill your minutes. The rule on running over relies on the count of breaths left, and that this reaches zero just as the session ends is only tested too.
 - **The *Stay longer* button.** The count, beads, route, time left and summary show the longer hold. The clock and the chimes carry on, a pause stays, and so does the space bar's job. Its notices are right. That a session with no press is as it was before the button rests on the older tests, whose answers didn't change.
 - **The notices.** Which of them show, in what words and for how long is compared with a plain model, on generated presses, questions and marks from another tab.
-- **The space bar,** after a click anywhere on the screen, and on each control that you can tab to.
+- **The space bar,** after a click anywhere on the screen, and after tabbing to each of the session's controls.
 - Editing your own sequence, saving your choices, and which sounds are asked for.
 
 Nothing checks how the chimes and the voice sound, or that the screen stays lit during a session.
@@ -88,7 +84,7 @@ Nothing checks how the chimes and the voice sound, or that the screen stays lit 
 
 - **Each press adds two breaths** to the hold of the stretch that you're in, up to 30. The breath that's under way carries on, with no further chime, and a paused session stays paused. The space bar still pauses after you click it.
 - **On a left side, it lengthens both sides.**
-- **The button is disabled** during a movement, in a connecting pose, on a right side and at a hold of 30.
+- **The button is disabled** during a movement, in a connecting pose, on a right side and at a hold of 30. The sides have to match, so if only your right is tight, press it while you're on the left.
 - **With "As written",** other poses keep their holds. With a time set, the allowance stays the same, and what you haven't begun is fitted again. Stand-ins aren't weighed again, as they are in a reroute.
 - **A notice** names each new cut and then any overrun. With neither, there's no new notice.
 - **Presses share one notice.** While it shows, a press that has something to say replaces it, for 9 seconds afresh. The new one has the cuts that the old one named, then the new cuts, then only the latest overrun.
@@ -114,18 +110,24 @@ Nothing checks how the chimes and the voice sound, or that the screen stays lit 
 - A reroute replaces or drops a stand-in that would now add a gap or a repeat, and says so. Once you've begun a stand-in, you finish it on both sides unless you rule it out, even across a gap. One that you came out of, or lengthened, counts as begun.
 - What you rule out during a session stays out until it ends. A mark that you make in another tab reroutes it at once, from where the figure is.
 - In a session with no question open, the space bar does what the main button does, wherever you last clicked. A control that you reached by the Tab key keeps its usual keys. The pace has no use for the space bar, so it pauses there too.
-- Hiding the page pauses a session, and reloading it ends one.
+- You can't say that you came out of the first stretch. The only earlier place is "I haven’t started", which restarts its count, so you may do more breaths on that side than the summary shows.
+- A stand-in puts no weight on a sore joint, but may stretch it. Tired legs with Hips marked has Figure four and Happy baby.
+- Slowing the pace after Begin can take you past your minutes. The time left shows it, but no notice does.
+- The voice doesn't say how to hold a stretch that comes after a gap, and a cue that *Pause* cuts off isn't said again.
+- If you tick a joint in "What’s sore?" and another tab marks it before you answer, the top bar names it twice.
+- With very large text on a narrow phone, such as a 24-pixel font at 360 wide, *Begin* and some joints start off the screen.
+- Hiding the page pauses a session. Reloading it ends one without asking, and your place, your breaths and the poses that you declined are gone.
 - Removing a pose from your own sequence has no undo.
-- Saved choices that can't be read are reset, marks included.
+- Saved choices that can't be read are reset, marks included, with no notice.
 
 ## The code
 
 | In site/src | What it has |
 |-|-|
-| rules/ | The library, the route search, the planner, the fitting and the session, with no vars or views. pairs.stet, gaps.stet, promises.stet and fit_promises.stet define the words that the claims use |
+| rules/ | The library, the route search, the planner, the fitting and the session, with no vars or views. pairs.stet, gaps.stet, postures.stet, promises.stet and fit_promises.stet define the words that the claims use |
 | figure/ | The figure's geometry, which is worked out in three dimensions and then flattened |
 | choices.stet, practice.stet, notice.stet | The saved choices, the session's clock, and the notices about a reroute or a press |
 | keys.stet | The space bar |
 | views/ | The screens, each with its own styles |
 
-It uses Stet's look, icons, tabs, dialog, toasts and sortable list. It leaves out MultiSelect, since all eight joints fit on the screen, and tooltips, since nobody can hover from a mat. The time is a plain select, like the sound. It also leaves out the shortcuts widget: it leaves a select its keys, so the space bar wouldn't pause after you pick a sound.
+It uses Stet's look, icons, tabs, dialog, toasts and sortable list. A plain toast can't be taken back, so each notice is the kind that has a button, with the button hidden. It leaves out MultiSelect, since all eight joints fit on the screen, and tooltips, since nobody can hover from a mat. The time is a plain select, like the sound. It also leaves out the shortcuts widget, which hears no space bar while a select has the focus, as it does after you pick a sound.
