@@ -1,5 +1,5 @@
 import test_tabs { css, open_tab, wait }
-import ./helpers { begin_silently, breathe_until, route, stretches }
+import ./helpers { begin_with, breathe_until, route, stretches }
 
 with test_tabs
 
@@ -75,7 +75,7 @@ test "a sore neck keeps her out of Child’s pose, on the route and in the libra
 
 test "with a sore neck, Puppy stays, and she's told to keep her head off the floor" {
   set_time_limit(120s)
-  tab = begin_silently(["After the desk", "Neck"])
+  tab = begin_with(["After the desk", "Neck"])
   breathe_until(tab, "Puppy: Breath 1 of 5")
   expect tab.has_text(css(".cue"), "keep your head off the floor")
 }

@@ -1,4 +1,48 @@
+// What the page's tests share.
 import test_tabs { BrowserTab, css, open_tab, wait }
+import ./choices { Sound }
+
+pub const how_long = "How long have you got?"
+
+// Opens the page, sets the sound and her time, and then clicks each of these labels. It's silent
+// unless a test asks, since a real chime needs Chromium, which is much slower.
+pub fn open_with(clicks: [Text], minutes: Int? = none, sound: Sound = :silent) -> BrowserTab {
+  tab = open_tab("/")
+  tab.type("Sound", sound.label)
+  if minutes is some(free) { tab.type(how_long, "{free} minutes") }
+  for label in clicks { tab.click(label) }
+  tab
+}
+
+// Does the same, begins the session and follows it for some breaths.
+pub fn begin_with(
+  clicks: [Text],
+  minutes: Int? = none,
+  sound: Sound = :silent,
+  after_breaths: Int = 0,
+) -> BrowserTab {
+  tab = open_with(clicks, minutes: minutes, sound: sound)
+  begin(tab)
+  breathe(after_breaths)
+  tab
+}
+
+// The clicks that add these poses to her own sequence. A pose has five breaths when it's added.
+pub fn adding(titles: [Str], breaths: Int = 5) -> List<Text> {
+  var clicks: List<Text> = ["Poses"]
+  for title in titles {
+    clicks.push("Add {title}")
+    for _ in 5..breaths { clicks.push("More breaths in {title}") }
+    for _ in breaths..5 { clicks.push("Fewer breaths in {title}") }
+  }
+
+  clicks
+}
+
+// The same, and then the click that chooses it for tonight.
+pub fn own_sequence(titles: [Str], breaths: Int = 5) -> List<Text> {
+  adding(titles, breaths: breaths) + ["Use it tonight"]
+}
 
 // The stretches on the route, as in "Cobra: 4 breaths".
 pub fn stretches(tab: BrowserTab) -> List<Text> {
@@ -29,26 +73,6 @@ pub fn begin(tab: BrowserTab) {
   tab.set_frame_rate(2)
   tab.click("Begin")
   wait(2s)
-}
-
-// Makes these choices in a new tab, and begins. A chime would need Chromium, which is much slower.
-pub fn begin_silently(choices: [Str]) -> BrowserTab {
-  tab = open_tab("/")
-  tab.type("Sound", "Silent")
-  for label in choices { tab.click(label) }
-  begin(tab)
-  tab
-}
-
-pub const how_long = "How long have you got?"
-
-// Sets her time in a new tab, with no sound, and then makes these choices.
-pub fn with_minutes(minutes: Int, choices: [Str]) -> BrowserTab {
-  tab = open_tab("/")
-  tab.type("Sound", "Silent")
-  tab.type(how_long, "{minutes} minutes")
-  for label in choices { tab.click(label) }
-  tab
 }
 
 pub fn breathe(breaths: Int) { wait(5s * breaths) }

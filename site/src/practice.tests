@@ -1,6 +1,8 @@
 import json
 import test_tabs { BrowserTab, becomes_true, css, open_blank_tab, open_tab, wait }
-import ./helpers
+import ./helpers {
+  begin_with, breathe, breathe_until, head_height, holds, notices, now, own_sequence,
+}
 import ./rules/poses { Joint }
 import ./rules/sequences { Stretch }
 
@@ -16,21 +18,19 @@ test "a bell starts each movement, and a low note each breath"
     with test_tabs, Speaker = FakeSpeaker {} {
   tab = open_tab("/")
   helpers.begin(tab)
-  helpers.breathe(4)
+  breathe(4)
   expect Speaker.ring.calls.map(call => call.args.frequency) == [440.0, 220.0, 220.0, 220.0, 440.0]
   tab.type("Sound", "Silent")
-  helpers.breathe(4)
+  breathe(4)
   expect Speaker.ring.calls.size == 5 and Speaker.say.calls.is_empty()
 }
 
 test "the voice gives each pose once, and the new one after a reroute"
     with test_tabs, Speaker = FakeSpeaker {} {
-  tab = open_tab("/")
-  tab.type("Sound", "Voice")
-  helpers.begin(tab)
+  tab = begin_with([], sound: :voice)
   tab.click("Pause")
   tab.click("Resume")
-  helpers.breathe(4)
+  breathe(4)
   tab.click("Not this pose")
   tab.click("Find another way")
   expect Speaker.say.calls.map(call => call.args.words) == [
@@ -42,17 +42,15 @@ test "the voice gives each pose once, and the new one after a reroute"
 
 test "a reroute that changes only the hold doesn't begin the movement into it again"
     with test_tabs, Speaker = FakeSpeaker {} {
-  tab = helpers.with_minutes(15, ["Tired legs"])
-  tab.type("Sound", "Voice")
-  helpers.begin(tab)
-  before = helpers.holds(tab)[0]
+  tab = begin_with(["Tired legs"], minutes: 15, sound: :voice)
+  before = holds(tab)[0]
   for label in ["Something’s sore", "In Flamingo, left"] { tab.click(label) }
   open_tab("/").click("Shoulders")
-  expect helpers.holds(tab)[0] != before
+  expect holds(tab)[0] != before
   expect (Speaker.say.calls.size, tab.is_checked("In Flamingo, left")) == (1, true)
   tab.click("Never mind")
   wait(4s)
-  expect helpers.now(tab).starts_with("Flamingo, left: Breath 1 ")
+  expect now(tab).starts_with("Flamingo, left: Breath 1 ")
 }
 
 test "a press doesn't sound or restart the breath that's under way, and each extra one is sounded"
@@ -61,41 +59,33 @@ test "a press doesn't sound or restart the breath that's under way, and each ext
   helpers.begin(tab)
   wait(17s)
   tab.click("Stay longer")
-  expect helpers.now(tab) == "Upward reach: Breath 3 of 5" and tab.is_visible("Breathe out")
+  expect now(tab) == "Upward reach: Breath 3 of 5" and tab.is_visible("Breathe out")
   expect Speaker.ring.calls.size == 4
   wait(3s)
-  expect helpers.now(tab) == "Upward reach: Breath 4 of 5"
-  helpers.breathe(2)
+  expect now(tab) == "Upward reach: Breath 4 of 5"
+  breathe(2)
   expect Speaker.ring.calls[4..].map(call => call.args.frequency) == [220.0, 220.0, 440.0]
-}
-
-fn begin_with_voice(choices: [Str]) -> BrowserTab {
-  tab = open_tab("/")
-  tab.type("Sound", "Voice")
-  for label in choices { tab.click(label) }
-  helpers.begin(tab)
-  tab
 }
 
 test "with a sore back, the voice has her lie down and sit up by way of her side"
     with test_tabs, Speaker = FakeSpeaker {} {
   set_time_limit(120s)
-  tab = begin_with_voice(["After the desk", "Lower back"])
-  helpers.breathe_until(tab, "Lying, knees up: Moving")
+  tab = begin_with(["After the desk", "Lower back"], sound: :voice)
+  breathe_until(tab, "Lying, knees up: Moving")
   expect Speaker.say.calls.last()?.args.words == "Lie down by way of your side: Lying, knees up."
-  helpers.breathe_until(tab, "Sitting, knees up: Moving")
+  breathe_until(tab, "Sitting, knees up: Moving")
   expect Speaker.say.calls.last()?.args.words == "Roll onto your side to sit up: Sitting, knees up."
 }
 
 test "if another tab marks her back while she's rolling down, she's led again by way of her side"
     with test_tabs, Speaker = FakeSpeaker {} {
-  tab = begin_with_voice(["Poses", "Add Long sit", "Add Lying, knees up", "Use it tonight"])
-  helpers.breathe_until(tab, "Lying, knees up: Moving")
+  tab = begin_with(own_sequence(["Long sit", "Lying, knees up"]), sound: :voice)
+  breathe_until(tab, "Lying, knees up: Moving")
   open_tab("/").click("Lower back")
   expect Speaker.say.calls[1..].map(call => "{call.args.words.cut(':').0}")
     == ["Roll down slowly", "Lie down by way of your side"]
   wait(4s)
-  expect helpers.now(tab) == "Lying, knees up: Moving"
+  expect now(tab) == "Lying, knees up: Moving"
 }
 
 type Presses = Int where 1 <= it <= 4
@@ -190,16 +180,15 @@ test "whatever she does, the notices are those of a plain model" (deeds: List<De
 
     due = due.filter(it => it.seconds_left > 0).first_items(3).list()
     if model.is_over() { open = none }
-    expect helpers.notices(tab) == if open is none { due.map(it => it.text) } else { [] }
+    expect notices(tab) == if open is none { due.map(it => it.text) } else { [] }
     if model.is_over() { break }
   }
 }
 
 fn late_in_the_movement_to_low_lunge() -> BrowserTab {
-  tab = begin_with_voice([])
-  helpers.breathe(19)
+  tab = begin_with([], sound: :voice, after_breaths: 19)
   tab.set_frame_rate(10)
-  expect becomes_true(5s, () => helpers.now(tab) == "Low lunge, left: Moving")
+  expect becomes_true(5s, () => now(tab) == "Low lunge, left: Moving")
   wait(4.5s)
   tab
 }
@@ -210,17 +199,17 @@ test "if she's still in the pose before, the movement is led from its beginning"
   tab = late_in_the_movement_to_low_lunge()
   (rings, said) = (Speaker.ring.calls.size, Speaker.say.calls.size)
   tab.click("Leave out Cobra")
-  expect tab.is_checked("In Forward fold") and helpers.head_height(tab) > 80.0
+  expect tab.is_checked("In Forward fold") and head_height(tab) > 80.0
   tab.click("Find another way")
-  expect helpers.head_height(tab) < 30.0
+  expect head_height(tab) < 30.0
   expect Speaker.ring.calls[rings..].map(call => call.args.frequency) == [440.0]
   expect Speaker.say.calls[said..].map(call => call.args.words) == [
     "Step back and lower the knee: Low lunge, left. With your left foot forward, sink your hips and reach up.",
   ]
   wait(4s)
-  expect helpers.now(tab) == "Low lunge, left: Moving"
+  expect now(tab) == "Low lunge, left: Moving"
   wait(2s)
-  expect helpers.now(tab) == "Low lunge, left: Breath 1 of 5"
+  expect now(tab) == "Low lunge, left: Breath 1 of 5"
 }
 
 test "a change of mind, or another tab's mark, lets the same movement carry on"
@@ -235,7 +224,7 @@ test "a change of mind, or another tab's mark, lets the same movement carry on"
   }
 
   wait(1s)
-  expect helpers.now(tab) == "Low lunge, left: Breath 1 of 5" and Speaker.say.calls.size == said
+  expect now(tab) == "Low lunge, left: Breath 1 of 5" and Speaker.say.calls.size == said
   expect Speaker.ring.calls[rings..].map(call => call.args.frequency) == [220.0]
 }
 
@@ -268,18 +257,17 @@ const resting = "Lie flat, and let the floor take your weight."
 test "Deep rest says that there's nothing left to do at the end, and not on the way to Banana"
     with test_tabs {
   set_time_limit(120s)
-  tab = helpers.begin_silently(["Before sleep"])
-  helpers.breathe(65)
-  helpers.breathe_until(tab, "Deep rest: Breath 1 of 1")
+  tab = begin_with(["Before sleep"], after_breaths: 65)
+  breathe_until(tab, "Deep rest: Breath 1 of 1")
   expect tab.is_visible("Passing through") and tab.texts(css(".cue")) == [resting]
-  helpers.breathe_until(tab, "Deep rest: Breath 1 of 15")
+  breathe_until(tab, "Deep rest: Breath 1 of 15")
   expect tab.texts(css(".cue")) == ["Let everything go. There’s nothing left to do."]
 }
 
 test "a Deep rest that she holds before another stretch doesn't say that it's the end"
     with test_tabs, Speaker = FakeSpeaker {} {
   set_time_limit(120s)
-  tab = begin_with_voice(["Poses", "Add Deep rest", "Add Knee hug", "Use it tonight"])
+  tab = begin_with(own_sequence(["Deep rest", "Knee hug"]), sound: :voice)
   expect tab.texts(css(".cue")) == [resting]
   expect Speaker.say.calls.map(call => call.args.words) == ["Begin in: Deep rest. {resting}"]
 }

@@ -1,17 +1,10 @@
-import test_tabs { BrowserTab, css, open_tab }
-import ../helpers { route, stretches }
+import test_tabs { css, open_tab }
+import ../helpers { adding, open_with, route, stretches }
 
 with test_tabs
 
-fn with_own(titles: [Str]) -> BrowserTab {
-  tab = open_tab("/")
-  tab.click("Poses")
-  for title in titles { tab.click("Add {title}") }
-  tab
-}
-
 test "her own sequence is joined up, has even sides and is kept" {
-  tab = with_own(["Mountain", "Cobra", "Figure four"])
+  tab = open_with(adding(["Mountain", "Cobra", "Figure four"]))
   tab.click("Remove Cobra")
   tab.click("More breaths in Figure four")
   expect tab.texts(css(".stretch small")) == ["5 breaths", "6 breaths a side"]
@@ -23,14 +16,14 @@ test "her own sequence is joined up, has even sides and is kept" {
 }
 
 test "a stretch can't go below one breath, and a second press takes a pose out again" {
-  tab = with_own(["Cobra", "Sphinx", "Cobra"])
+  tab = open_with(adding(["Cobra", "Sphinx", "Cobra"]))
   for _ in 0..4 { tab.click("Fewer breaths in Sphinx") }
   expect tab.texts(css(".stretch small")) == ["1 breath"]
     and tab.is_disabled("Fewer breaths in Sphinx")
 }
 
 test "the stretches can be put in another order" {
-  tab = with_own(["Cobra", "Sphinx"])
+  tab = open_with(adding(["Cobra", "Sphinx"]))
   tab.focus(css(".editor li:first-child > button"))
   for key in ["space", "down", "space"] { tab.press(key) }
   expect tab.texts(css(".stretch .words span")) == ["Sphinx", "Cobra"]
@@ -49,7 +42,7 @@ test "a sequence with nothing in it, or nothing left, can't begin" {
 }
 
 test "neither the library nor her sequence draws a pose that loads a sore joint" {
-  tab = with_own(["Cobra", "Sphinx"])
+  tab = open_with(adding(["Cobra", "Sphinx"]))
   expect tab.count(css(".pose .thumbnail")) == 42
   tab.click("Tonight")
   tab.click("Wrists")

@@ -1,7 +1,7 @@
 import test_tabs { BrowserTab, css, open_tab, wait }
 import ../helpers {
-  begin, begin_silently, breathe, breathe_until, ends_after, finish, head, head_height, holds,
-  how_long, is_on_screen, notice_is, notices, now, route, sides_together, stretches, with_minutes,
+  begin, begin_with, breathe, breathe_until, ends_after, finish, head, head_height, holds, how_long,
+  is_on_screen, notice_is, notices, now, open_with, own_sequence, route, sides_together, stretches,
 }
 
 with test_tabs
@@ -53,7 +53,7 @@ test "a slower pace makes a longer breath" {
 }
 
 test "the allowance is fixed at Begin, whatever pace or time is set afterward" {
-  tab = with_minutes(5, ["Tired legs"])
+  tab = open_with(["Tired legs"], minutes: 5)
   planned = holds(tab)
   tab.click("Begin")
   tab.type("Seconds a breath", "10")
@@ -159,8 +159,7 @@ test "the figure faces her, so it leans to its left on the right of the picture"
 
 // "Evening unwind" reaches breath 2 of 5 in Forward fold after 16 breaths.
 fn after_a_press_in_forward_fold() -> BrowserTab {
-  tab = begin_silently([])
-  breathe(16)
+  tab = begin_with([], after_breaths: 16)
   expect now(tab) == "Forward fold: Breath 2 of 5"
   tab.click("Stay longer")
   tab
@@ -185,7 +184,7 @@ test "each press adds two breaths, for this session only" {
 }
 
 test "she can stay longer while paused, but not in a movement or a connecting pose" {
-  tab = begin_silently([])
+  tab = begin_with([])
   expect now(tab) == "Upward reach: Moving" and tab.is_disabled("Stay longer")
   breathe(1)
   for label in ["Pause", "Stay longer"] { tab.click(label) }
@@ -197,7 +196,7 @@ test "she can stay longer while paused, but not in a movement or a connecting po
 }
 
 test "a press on the left side lengthens the right too, where the button is disabled" {
-  tab = begin_silently([])
+  tab = begin_with([])
   breathe_until(tab, "Standing side bend, left: Breath 3 of 3")
   tab.click("Stay longer")
   expect holds(tab)[..2] == ["Standing side bend 5", "Forward fold 5"]
@@ -205,22 +204,9 @@ test "a press on the left side lengthens the right too, where the button is disa
   expect now(tab) == "Standing side bend, right: Breath 1 of 5" and tab.is_disabled("Stay longer")
 }
 
-fn in_butterfly_alone(written: Int, length: Str) -> BrowserTab {
-  tab = open_tab("/")
-  tab.type("Sound", "Silent")
-  for label in ["Poses", "Add Butterfly"] { tab.click(label) }
-  for _ in 5..written { tab.click("More breaths in Butterfly") }
-  for _ in written..5 { tab.click("Fewer breaths in Butterfly") }
-  tab.click("Use it tonight")
-  tab.type(how_long, length)
-  begin(tab)
-  breathe(1)
-  tab
-}
-
 test "a hold grows to 30, and then the button is disabled" {
   set_time_limit(120s)
-  tab = in_butterfly_alone(27, "As written")
+  tab = begin_with(own_sequence(["Butterfly"], breaths: 27), after_breaths: 1)
   tab.click("Stay longer")
   expect now(tab) == "Butterfly: Breath 1 of 29" and tab.is_visible("3 min left")
   tab.click("Stay longer")
@@ -231,7 +217,7 @@ test "a hold grows to 30, and then the button is disabled" {
 
 test "a hold may pass three times as written" {
   set_time_limit(120s)
-  tab = in_butterfly_alone(1, "3 minutes")
+  tab = begin_with(own_sequence(["Butterfly"], breaths: 1), minutes: 3, after_breaths: 1)
   expect now(tab) == "Butterfly: Breath 1 of 3"
   tab.click("Stay longer")
   expect now(tab) == "Butterfly: Breath 1 of 5"
@@ -239,7 +225,7 @@ test "a hold may pass three times as written" {
 
 test "the time left allows for the longer hold" {
   set_time_limit(120s)
-  tab = in_butterfly_alone(12, "As written")
+  tab = begin_with(own_sequence(["Butterfly"], breaths: 12), after_breaths: 1)
   expect tab.is_visible("1 min left")
   tab.click("Stay longer")
   expect tab.is_visible("2 min left")
@@ -247,9 +233,7 @@ test "the time left allows for the longer hold" {
 
 test "with a time set, later holds make room, and there's no notice" {
   set_time_limit(120s)
-  tab = with_minutes(15, [])
-  begin(tab)
-  breathe(95)
+  tab = begin_with([], minutes: 15, after_breaths: 95)
   expect now(tab) == "Child’s pose: Breath 1 of 13"
   tab.click("Stay longer")
   expect tab.count(css(".toast")) == 0
@@ -260,9 +244,7 @@ test "with a time set, later holds make room, and there's no notice" {
 
 test "she's told what a press cuts, and when it runs over" {
   set_time_limit(120s)
-  tab = with_minutes(5, ["Tired legs"])
-  begin(tab)
-  breathe(29)
+  tab = begin_with(["Tired legs"], minutes: 5, after_breaths: 29)
   expect now(tab) == "Butterfly: Breath 1 of 4"
   tab.click("Stay longer")
   expect notice_is(tab, "Lying leg stretch is left out, for time.")
@@ -292,8 +274,7 @@ test "she's led back to the longer hold if she came out" {
 
 test "a longer hold outlasts never having gone in, and another tab's mark on the way back" {
   set_time_limit(120s)
-  tab = with_minutes(5, ["Tired legs"])
-  begin(tab)
+  tab = begin_with(["Tired legs"], minutes: 5)
   breathe_until(tab, "Butterfly: Breath 2 of 4")
   for label in [
     "Stay longer", "Leave out Bridge", "In Pigeon, right", "I never went in", "Find another way",
@@ -318,7 +299,7 @@ test "a stand-in doesn't inherit the extra breaths" {
 test "on a phone, all four buttons show, and the space bar pauses after a press" {
   set_time_limit(120s)
   (width, height) = each((360, 700), (667, 375))
-  tab = begin_silently([])
+  tab = begin_with([])
   tab.resize(width, height)
   breathe(16)
   for label in ["Pause", "Stay longer", "Not this pose", "Something’s sore"] {
@@ -332,7 +313,7 @@ test "on a phone, all four buttons show, and the space bar pauses after a press"
 
 test "the space bar still pauses if she clicks the button while it's disabled" {
   set_time_limit(120s)
-  tab = begin_silently([])
+  tab = begin_with([])
   expect tab.is_disabled("Stay longer")
   tab.point_at(css(".stay"), 20.0, 20.0)
   tab.pointer_down()
@@ -343,7 +324,7 @@ test "the space bar still pauses if she clicks the button while it's disabled" {
 
 test "the button stays beside the main one, whatever that says" {
   set_time_limit(120s)
-  tab = begin_silently(["Wrists", "Knees"])
+  tab = begin_with(["Wrists", "Knees"])
   tab.resize(each(360, 1280), 700)
   (main, box) = (tab.bounding_box("Pause"), tab.bounding_box("Stay longer"))
   expect box.y == main.y and box.x > main.x
@@ -369,7 +350,7 @@ fn halfway_into(tab: BrowserTab, pose: Str) -> (Text, Bool) {
 
 test "with a sore back, she lies down and sits up by way of her side, and it isn't drawn" {
   set_time_limit(120s)
-  tab = begin_silently(["After the desk", "Lower back"])
+  tab = begin_with(["After the desk", "Lower back"])
   expect halfway_into(tab, "Lying, knees up") == ("Lie down by way of your side", true)
   expect halfway_into(tab, "Sitting, knees up") == ("Roll onto your side to sit up", true)
 }
@@ -378,7 +359,7 @@ test "she rolls down as before, unless she has marked her back on the way" {
   set_time_limit(120s)
   (marks_her_back, led) =
     each((false, ("Roll down slowly", false)), (true, ("Lie down by way of your side", true)))
-  tab = begin_silently(["Before sleep"])
+  tab = begin_with(["Before sleep"])
   breathe_until(tab, "Easy seat: Breath 2 of 5")
   if marks_her_back {
     for label in ["Something’s sore", "Lower back", "Find another way"] { tab.click(label) }
@@ -388,11 +369,8 @@ test "she rolls down as before, unless she has marked her back on the way" {
 }
 
 test "the preview draws her rolling down only if her back isn't marked" {
-  tab = open_tab("/")
+  tab = open_with(own_sequence(["Long sit", "Lying, knees up"]))
   tab.set_frame_rate(10)
-  for label in ["Poses", "Add Long sit", "Add Lying, knees up", "Use it tonight"] {
-    tab.click(label)
-  }
 
   // Each pose has two seconds, and the movement into it takes the first 1.3 of them.
   wait(2.8s)
@@ -403,8 +381,7 @@ test "the preview draws her rolling down only if her back isn't marked" {
 
 test "presses share one notice, which keeps each cut and has the latest overrun" {
   set_time_limit(120s)
-  tab = with_minutes(5, ["Tired legs"])
-  begin(tab)
+  tab = begin_with(["Tired legs"], minutes: 5)
   breathe_until(tab, "Pigeon, left: Breath 2 of 5")
   cuts = ["Lying leg stretch", "Butterfly", "Bridge"]
     .map(pose => "{pose} is left out, for time.")
@@ -419,8 +396,7 @@ test "presses share one notice, which keeps each cut and has the latest overrun"
 
 test "a cut whose notice has gone isn't named again" {
   set_time_limit(120s)
-  tab = with_minutes(5, ["Tired legs"])
-  begin(tab)
+  tab = begin_with(["Tired legs"], minutes: 5)
   breathe_until(tab, "Butterfly: Breath 1 of 4")
   tab.click("Stay longer")
   breathe_until(tab, "Deep rest: Breath 2 of 11")
@@ -439,8 +415,7 @@ fn space_bar_works(tab: BrowserTab) -> Bool {
 
 test "the space bar pauses after she clicks the figure or the name, or sets the pace or the sound" {
   set_time_limit(120s)
-  tab = begin_silently([])
-  breathe(1)
+  tab = begin_with([], after_breaths: 1)
   tab.click(css(".stage"))
   expect space_bar_works(tab)
   tab.click(css("h1"))
@@ -455,8 +430,7 @@ test "the space bar pauses after she clicks the figure or the name, or sets the 
 }
 
 test "a button that she tabs to keeps the space bar" {
-  tab = begin_silently([])
-  breathe(1)
+  tab = begin_with([], after_breaths: 1)
   for key in ["tab", "tab", "space"] { tab.press(key) }
   expect tab.is_visible("Leave out Upward reach?")
   tab.click("Never mind")
@@ -465,7 +439,7 @@ test "a button that she tabs to keeps the space bar" {
 
 test "wherever on the screen she last clicked, the space bar pauses, even if she had been tabbing" {
   set_time_limit(120s)
-  tab = begin_silently([])
+  tab = begin_with([])
   tab.resize(800, 600)
   breathe(1)
   row = each(0..10)
@@ -493,8 +467,7 @@ test "each control that she tabs to keeps what the space bar does there" {
     ("Leave out Cobra", css("dialog")),
     ("Sound", css("select:open")),
   )
-  tab = begin_silently([])
-  breathe(1)
+  tab = begin_with([], after_breaths: 1)
   tab.click(css("h1"))
   while not tab.is_focused(control) {
     tab.press(if control == "End" { "shift+tab" } else { "tab" })
@@ -506,8 +479,7 @@ test "each control that she tabs to keeps what the space bar does there" {
 
 test "the space bar pauses after a click on a notice, and once the control that she tabbed to is gone" {
   set_time_limit(120s)
-  tab = begin_silently([])
-  breathe(1)
+  tab = begin_with([], after_breaths: 1)
   open_tab("/").click("Wrists")
   for target in [css(".toast span"), "Dismiss"] {
     tab.click(target)
@@ -521,7 +493,7 @@ test "the space bar pauses after a click on a notice, and once the control that 
 
 test "the space bar crosses a gap, acts once if it's held, and does nothing behind a question" {
   set_time_limit(120s)
-  tab = begin_silently(["Wrists", "Knees"])
+  tab = begin_with(["Wrists", "Knees"])
   wait(2m)
   tab.click(css("h1"))
   tab.key_down("space")
@@ -536,7 +508,7 @@ test "the space bar crosses a gap, acts once if it's held, and does nothing behi
 
 test "after tabbing to Stay longer, the space bar presses it each time, until it's disabled" {
   set_time_limit(120s)
-  tab = in_butterfly_alone(27, "As written")
+  tab = begin_with(own_sequence(["Butterfly"], breaths: 27), after_breaths: 1)
   for key in ["tab", "space", "space"] { tab.press(key) }
   expect now(tab) == "Butterfly: Breath 1 of 30" and not tab.is_visible("Paused")
   wait(1s)
@@ -545,7 +517,7 @@ test "after tabbing to Stay longer, the space bar presses it each time, until it
 
 test "after tabbing to the pace, the arrows set it and the space bar pauses" {
   set_time_limit(120s)
-  tab = begin_silently([])
+  tab = begin_with([])
   while not tab.is_focused("Seconds a breath") { tab.press("tab") }
   tab.press("right")
   expect tab.is_visible("6 seconds a breath") and space_bar_works(tab)

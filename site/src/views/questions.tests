@@ -1,22 +1,14 @@
 import test_tabs { BrowserTab, css, open_tab, wait }
 import ../helpers {
-  begin, begin_silently, breathe, breathe_until, ends_after, finish, holds, is_on_screen, notice_is,
-  notices, now, route, sides_together, stretches, with_minutes,
+  begin, begin_with, breathe, breathe_until, ends_after, finish, holds, is_on_screen, notice_is,
+  notices, now, own_sequence, route, sides_together, stretches,
 }
 
 with test_tabs
 
 // "Tired legs" moves from downward dog to pigeon after 6 + 2 + 6 + 2 + 6 + 2 + 6 breaths.
-fn tired_legs_after(breaths: Int) -> BrowserTab {
-  tab = open_tab("/")
-  tab.click("Tired legs")
-  begin(tab)
-  breathe(breaths)
-  tab
-}
-
 test "declining the pose that she's in reroutes from that pose" {
-  tab = tired_legs_after(33)
+  tab = begin_with(["Tired legs"], sound: :chimes, after_breaths: 33)
   expect now(tab) == "Pigeon, left: Breath 3 of 8"
   tab.click("Not this pose")
   expect tab.is_checked("In Pigeon, left")
@@ -29,7 +21,7 @@ test "declining the pose that she's in reroutes from that pose" {
 
 test "she can say that she never went in, and the route starts from where she stayed" {
   set_time_limit(120s)
-  tab = tired_legs_after(33)
+  tab = begin_with(["Tired legs"], sound: :chimes, after_breaths: 33)
   tab.click("Not this pose")
   tab.click("In Downward dog")
   tab.click("I never went in")
@@ -43,7 +35,7 @@ fn places(tab: BrowserTab) -> List<Text> { tab.texts(css("label:has([name=place]
 
 test "she can say that she stayed in the last stretch, and doesn't repeat it" {
   set_time_limit(120s)
-  tab = begin_silently(["Knees"])
+  tab = begin_with(["Knees"])
   breathe_until(tab, "Plank: Breath 1 of 1")
   tab.click("Something’s sore")
   expect places(tab) == ["In Forward fold", "In Downward dog", "In Plank"]
@@ -58,7 +50,7 @@ test "she can say that she stayed in the last stretch, and doesn't repeat it" {
 }
 
 fn leaving_out_bridge_from_pigeon() -> BrowserTab {
-  tab = begin_silently(["Tired legs"])
+  tab = begin_with(["Tired legs"])
   breathe_until(tab, "Pigeon, right: Breath 7 of 8")
   for label in ["Leave out Bridge", "In All fours"] { tab.click(label) }
   tab
@@ -121,7 +113,7 @@ test "a stretch that's ruled out on the way back has what she finished" {
 
 test "a stretch that she came out of and declines has what she finished, and a whole stand-in" {
   set_time_limit(120s)
-  tab = begin_silently(["Tired legs"])
+  tab = begin_with(["Tired legs"])
   breathe_until(tab, "Pigeon, left: Breath 3 of 8")
   for label in ["Not this pose", "In Downward dog", "Find another way"] { tab.click(label) }
   expect tab.texts(css(".toast"))[0].starts_with("Going on from Downward dog.")
@@ -131,7 +123,7 @@ test "a stretch that she came out of and declines has what she finished, and a w
 
 test "she's led back through the connecting poses, and the second side has all its breaths" {
   set_time_limit(120s)
-  tab = begin_silently(["Lower back"])
+  tab = begin_with(["Lower back"])
   breathe_until(tab, "Banana, left: Breath 3 of 3")
   for label in ["Leave out Cat and cow", "In All fours", "Find another way"] { tab.click(label) }
   wait(2s)
@@ -152,7 +144,7 @@ fn is_asked_what_happened(tab: BrowserTab, place: Str) -> Bool {
 }
 
 test "she's asked what happened only after a finished breath, and from an earlier position" {
-  tab = begin_silently([])
+  tab = begin_with([])
   breathe_until(tab, "Upward reach: Breath 2 of 3")
   expect not is_asked_what_happened(tab, "I haven’t started")
   breathe_until(tab, "Standing side bend, left: Breath 1 of 3")
@@ -175,7 +167,7 @@ test "once she has come out, she's asked again only after another finished breat
 
 test "the summary shows a stretch that was cut short" {
   set_time_limit(120s)
-  tab = tired_legs_after(33)
+  tab = begin_with(["Tired legs"], sound: :chimes, after_breaths: 33)
   tab.click("Not this pose")
   tab.click("Find another way")
   wait(10m)
@@ -185,13 +177,13 @@ test "the summary shows a stretch that was cut short" {
 }
 
 test "during a movement, she's taken to be in the pose before it" {
-  tab = tired_legs_after(30)
+  tab = begin_with(["Tired legs"], sound: :chimes, after_breaths: 30)
   tab.click("Not this pose")
   expect tab.is_visible("Leave out Pigeon?") and tab.is_checked("In Downward dog")
 }
 
 test "a later pose, and then its stand-in, can be declined without losing the count" {
-  tab = tired_legs_after(2)
+  tab = begin_with(["Tired legs"], sound: :chimes, after_breaths: 2)
   tab.click("Leave out Pigeon, right")
   tab.click("Find another way")
   tab.click("Leave out Figure four, left")
@@ -202,13 +194,11 @@ test "a later pose, and then its stand-in, can be declined without losing the co
 }
 
 test "she's told when a stand-in goes because the way to it has gone" {
-  tab = open_tab("/")
-  for label in ["Elbows", "Poses", "Add Lying, knees up", "Add Cobra", "Use it tonight"] {
-    tab.click(label)
-  }
-
-  begin(tab)
-  breathe(1)
+  tab = begin_with(
+    ["Elbows"] + own_sequence(["Lying, knees up", "Cobra"]),
+    sound: :chimes,
+    after_breaths: 1,
+  )
   tab.click("Leave out Sitting, knees up")
   tab.click("Find another way")
   expect tab.has_text(css(".toast"), "Going on from Lying, knees up.")
@@ -221,7 +211,7 @@ test "she's told when a stand-in goes because the way to it has gone" {
 }
 
 test "the very first pose can be declined" {
-  tab = tired_legs_after(0)
+  tab = begin_with(["Tired legs"], sound: :chimes)
   tab.click("Not this pose")
   expect tab.is_checked("I haven’t started")
   tab.click("Find another way")
@@ -229,7 +219,7 @@ test "the very first pose can be declined" {
 }
 
 test "the count waits for an answer, and a change of mind changes nothing" {
-  tab = tired_legs_after(2)
+  tab = begin_with(["Tired legs"], sound: :chimes, after_breaths: 2)
   before = route(tab)
   tab.click("Something’s sore")
   expect tab.is_disabled("Find another way")
@@ -243,7 +233,7 @@ test "the count waits for an answer, and a change of mind changes nothing" {
 }
 
 test "once a joint is marked, the pose that loads it isn't drawn even on the way out" {
-  tab = tired_legs_after(33)
+  tab = begin_with(["Tired legs"], sound: :chimes, after_breaths: 33)
   pigeon = tab.attribute(css(".stage .trunk path:first-child"), "d")
   tab.click("Something’s sore")
   tab.click("Knees")
@@ -256,7 +246,7 @@ test "once a joint is marked, the pose that loads it isn't drawn even on the way
 }
 
 test "a joint that's marked midway stays marked, in the session and after it" {
-  tab = tired_legs_after(2)
+  tab = begin_with(["Tired legs"], sound: :chimes, after_breaths: 2)
   tab.click("Something’s sore")
   tab.click("Wrists")
   tab.click("Find another way")
@@ -273,7 +263,7 @@ test "a joint that's marked midway stays marked, in the session and after it" {
 
 test "a question that's open keeps her marks and her place through another tab's mark" {
   set_time_limit(120s)
-  tab = tired_legs_after(2)
+  tab = begin_with(["Tired legs"], sound: :chimes, after_breaths: 2)
   tab.click("Something’s sore")
   tab.click("Wrists")
   other = open_tab("/")
@@ -298,7 +288,7 @@ test "if another tab rules a stretch out while she's saying that she came out, i
 }
 
 test "marking joints that leave no way out says so at once" {
-  tab = tired_legs_after(0)
+  tab = begin_with(["Tired legs"], sound: :chimes)
   tab.click("Something’s sore")
   for label in ["Knees", "Ankles", "In Flamingo, left"] { tab.click(label) }
   tab.click("Find another way")
@@ -309,23 +299,16 @@ test "marking joints that leave no way out says so at once" {
 }
 
 test "after a reroute, the space bar pauses again" {
-  tab = tired_legs_after(1)
+  tab = begin_with(["Tired legs"], sound: :chimes, after_breaths: 1)
   tab.click("Not this pose")
   tab.press("enter")
   tab.press("space")
   expect now(tab) == "Mountain: Moving" and tab.is_visible("Paused")
 }
 
-fn five_minutes_of_tired_legs_after(spent: Int) -> BrowserTab {
-  tab = with_minutes(5, ["Tired legs"])
-  begin(tab)
-  breathe(spent)
-  tab
-}
-
 test "a reroute fits what's ahead into what's unspent, around the stretch that she stays in" {
   set_time_limit(120s)
-  tab = five_minutes_of_tired_legs_after(12)
+  tab = begin_with(["Tired legs"], minutes: 5, after_breaths: 12)
   expect now(tab) == "Pigeon, left: Breath 2 of 5"
   for label in ["Leave out Bridge", "Find another way"] { tab.click(label) }
   expect notice_is(
@@ -340,7 +323,7 @@ test "a reroute fits what's ahead into what's unspent, around the stretch that s
 
 test "breaths that she takes back stay spent, and the second side keeps its hold" {
   set_time_limit(120s)
-  tab = five_minutes_of_tired_legs_after(21)
+  tab = begin_with(["Tired legs"], minutes: 5, after_breaths: 21)
   expect now(tab) == "Pigeon, right: Breath 3 of 5"
   for label in ["Leave out Bridge", "In All fours", "I never went in", "Find another way"] {
     tab.click(label)
@@ -355,7 +338,7 @@ test "breaths that she takes back stay spent, and the second side keeps its hold
 
 test "if nothing more can be cut, she's told that it runs over" {
   set_time_limit(120s)
-  tab = five_minutes_of_tired_legs_after(57)
+  tab = begin_with(["Tired legs"], minutes: 5, after_breaths: 57)
   expect now(tab) == "Deep rest: Breath 2 of 4"
   for label in ["Something’s sore", "Wrists", "In Bridge", "I came out of it", "Find another way"] {
     tab.click(label)
@@ -377,7 +360,7 @@ test "if nothing more can be cut, she's told that it runs over" {
 
 test "the minutes over are at the pace that she has now" {
   set_time_limit(120s)
-  tab = five_minutes_of_tired_legs_after(59)
+  tab = begin_with(["Tired legs"], minutes: 5, after_breaths: 59)
   for label in ["Something’s sore", "Wrists", "In Bridge", "I never went in", "Find another way"] {
     tab.click(label)
   }
@@ -415,7 +398,7 @@ fn is_under_notice(tab: BrowserTab, part: Str) -> Bool {
 test "on a phone, she can reach each of seven places, and the button" {
   set_time_limit(120s)
   (width, height) = each((360, 700), (667, 375))
-  tab = begin_silently(["Lower back"])
+  tab = begin_with(["Lower back"])
   tab.resize(width, height)
   breathe_until(tab, "Banana, left: Breath 3 of 3")
   for question in ["Leave out Cat and cow", "Something’s sore"] {
@@ -458,7 +441,7 @@ test "no screen is too narrow, or has the notice over the words that lead her" {
 
 test "a question clears the notices, and one that arrives meanwhile waits until it closes" {
   set_time_limit(120s)
-  tab = begin_silently([])
+  tab = begin_with([])
   tab.resize(667, 375)
   breathe(1)
   for label in ["Something’s sore", "Wrists", "Find another way"] { tab.click(label) }
@@ -479,7 +462,7 @@ test "a question clears the notices, and one that arrives meanwhile waits until 
 }
 
 test "if another tab's mark ends the session while a question is open, its notice shows" {
-  tab = begin_silently(["Poses", "Add Lying twist", "Use it tonight"])
+  tab = begin_with(own_sequence(["Lying twist"]))
   breathe(1)
   tab.click("Something’s sore")
   open_tab("/").click("Lower back")
@@ -490,7 +473,7 @@ test "if another tab's mark ends the session while a question is open, its notic
 
 test "a notice that's waiting doesn't outlast the session" {
   (answer, shown) = each(("Keep going", 1), ("End it", 0))
-  tab = begin_silently([])
+  tab = begin_with([])
   tab.click("End")
   open_tab("/").click("Wrists")
   tab.click(answer)

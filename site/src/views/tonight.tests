@@ -1,5 +1,5 @@
 import test_tabs { BrowserTab, css, open_tab }
-import ../helpers { holds, how_long, route, with_minutes }
+import ../helpers { holds, how_long, open_with, own_sequence, route }
 import ../rules/poses { Pose }
 
 with test_tabs
@@ -20,7 +20,7 @@ test "she's offered the sequence as written, or 3 to 30 minutes" {
 }
 
 test "with more time the holds grow, and her time is remembered" {
-  tab = with_minutes(15, [])
+  tab = open_with([], minutes: 15)
   for _ in 0..2 {
     expect holds(tab) == [
       "Upward reach 7", "Standing side bend 7", "Forward fold 11", "Low lunge 11", "Cat and cow 13",
@@ -33,7 +33,7 @@ test "with more time the holds grow, and her time is remembered" {
 }
 
 test "the page says when a sequence can't fill her time, and she can go back to it as written" {
-  tab = with_minutes(30, [])
+  tab = open_with([], minutes: 30)
   expect holds(tab) == [
     "Upward reach 9", "Standing side bend 9", "Forward fold 15", "Low lunge 15", "Cat and cow 18",
     "Cobra 12", "Child’s pose 18", "Seated fold 18", "Lying twist 18", "Deep rest 30",
@@ -47,7 +47,7 @@ test "the page says when a sequence can't fill her time, and she can go back to 
 }
 
 test "with less time a stretch is left out, and the page says so" {
-  tab = with_minutes(5, ["Tired legs"])
+  tab = open_with(["Tired legs"], minutes: 5)
   expect notes(tab) == ["Flamingo is left out, for time."] and total_breaths(tab) == 60
   expect holds(tab) == [
     "Deep squat 3",
@@ -62,7 +62,7 @@ test "with less time a stretch is left out, and the page says so" {
 }
 
 test "a cut names the stretch that she asked for, and not its stand-in" {
-  tab = with_minutes(5, ["Tired legs", "Knees"])
+  tab = open_with(["Tired legs", "Knees"], minutes: 5)
   expect notes(tab) == [
     "One-knee hug in place of Flamingo, to spare your knees.",
     "Happy baby in place of Pigeon, to spare your knees.",
@@ -84,9 +84,7 @@ test "a cut names the stretch that she asked for, and not its stand-in" {
 }
 
 test "the allowance is whole breaths at her pace, and one that can't be shared goes unused" {
-  tab = with_minutes(3, ["Poses", "Add Pigeon"])
-  for _ in 5..30 { tab.click("More breaths in Pigeon") }
-  tab.click("Use it tonight")
+  tab = open_with(own_sequence(["Pigeon"], breaths: 30), minutes: 3)
   tab.type("Seconds a breath", "7")
   expect route(tab) == ["Pigeon, left", "All fours", "Pigeon, right"]
   expect holds(tab) == ["Pigeon 10"] and total_breaths(tab) == 24
