@@ -101,10 +101,6 @@ pub fn finish(tab: BrowserTab) -> List<Text> {
   List.filled_by(names.size, i => "{names[i]}: {counts[i]}")
 }
 
-pub fn notice_is(tab: BrowserTab, said: Str) -> Bool {
-  tab.is_visible(said) and tab.has_text(css(".toasts"), said)
-}
-
 // Whether the session ends after just this many more breaths.
 pub fn ends_after(tab: BrowserTab, breaths: Int) -> Bool {
   breathe(breaths - 1)
@@ -118,8 +114,15 @@ pub fn is_on_screen(tab: BrowserTab, label: Str, width: Int, height: Int) -> Boo
   0.0 <= box.x <= F64(width) - box.width and 0.0 <= box.y <= F64(height) - box.height
 }
 
-// The words of each notice that shows, newest first.
-pub fn notices(tab: BrowserTab) -> List<Text> { tab.texts(css(".toast span")) }
+// The selector of a notice, for a test that clicks one or measures it.
+pub const notice_box = ".toast"
+
+// The words of each notice, newest first. None is on the page without showing.
+pub fn notices(tab: BrowserTab) -> List<Text> {
+  shown = tab.texts(css("{notice_box} span"))
+  expect tab.count(css(notice_box)) == shown.size
+  shown
+}
 
 // Where a figure's head is drawn: how far right of the middle of the mat, and how far above it.
 pub fn head(tab: BrowserTab, picture: Str) -> (F64, F64) {

@@ -1,7 +1,7 @@
 import json
 import test_tabs { BrowserTab, becomes_true, css, open_blank_tab, open_tab, wait }
 import ./helpers {
-  begin_with, breathe, breathe_until, head_height, holds, notices, now, own_sequence,
+  begin_with, breathe, breathe_until, head_height, holds, notice_box, notices, now, own_sequence,
 }
 import ./rules/poses { Joint }
 import ./rules/sequences { Stretch }
@@ -164,7 +164,7 @@ test "whatever she does, the notices are those of a plain model" (deeds: List<De
       }
       :dismiss => {
         if open is not none or due.is_empty() { continue }
-        tab.press_in(css(".toast:first-child [aria-label=Dismiss]"), "enter")
+        tab.press_in(css("{notice_box}:first-child [aria-label=Dismiss]"), "enter")
         _ = due.remove(0)
 
         // The toasts stay while she's among them, and then have their whole time again.

@@ -1,7 +1,7 @@
 import test_tabs { BrowserTab, css, open_tab, wait }
 import ../helpers {
   begin, begin_with, breathe, breathe_until, ends_after, finish, head, head_height, holds, how_long,
-  is_on_screen, notice_is, notices, now, open_with, own_sequence, route, sides_together, stretches,
+  is_on_screen, notice_box, notices, now, open_with, own_sequence, route, sides_together, stretches,
 }
 
 with test_tabs
@@ -143,7 +143,7 @@ test "a joint that's marked in a second tab is spared in the session that's unde
   open_tab("/").click("Wrists")
   tab.show()
   expect now(tab) == "Forward fold: Moving" and tab.is_visible("No weight on wrists")
-  expect tab.has_text(css(".toast"), "Forward fold in place of Downward dog.")
+  expect notices(tab)[0].contains("Forward fold in place of Downward dog.")
   expect not route(tab).has("Pigeon, left") and tab.is_visible("Resume")
 }
 
@@ -168,7 +168,7 @@ fn after_a_press_in_forward_fold() -> BrowserTab {
 test "each press adds two breaths, for this session only" {
   set_time_limit(120s)
   tab = after_a_press_in_forward_fold()
-  expect now(tab) == "Forward fold: Breath 2 of 7" and tab.count(css(".toast")) == 0
+  expect now(tab) == "Forward fold: Breath 2 of 7" and notices(tab) == []
   expect tab.count(css(".bead")) == 7 and stretches(tab)[0] == "Forward fold: 7 breaths"
   breathe(5)
   expect now(tab) == "Forward fold: Breath 7 of 7" and tab.is_visible("7 min left")
@@ -236,7 +236,7 @@ test "with a time set, later holds make room, and there's no notice" {
   tab = begin_with([], minutes: 15, after_breaths: 95)
   expect now(tab) == "Child’s pose: Breath 1 of 13"
   tab.click("Stay longer")
-  expect tab.count(css(".toast")) == 0
+  expect notices(tab) == []
   expect ends_after(tab, 180 - 95)
   expect sides_together(finish(tab)).last_items(4)
     == ["Child’s pose 15", "Seated fold 12", "Lying twist 12", "Deep rest 20"]
@@ -247,7 +247,7 @@ test "she's told what a press cuts, and when it runs over" {
   tab = begin_with(["Tired legs"], minutes: 5, after_breaths: 29)
   expect now(tab) == "Butterfly: Breath 1 of 4"
   tab.click("Stay longer")
-  expect notice_is(tab, "Lying leg stretch is left out, for time.")
+  expect notices(tab) == ["Lying leg stretch is left out, for time."]
   expect holds(tab) == ["Butterfly 6", "Bridge 6", "Deep rest 11"]
 
   // The last ten of her 60 breaths are left.
@@ -255,7 +255,7 @@ test "she's told what a press cuts, and when it runs over" {
   expect now(tab) == "Deep rest: Breath 2 of 11"
   tab.click("Stay longer")
   expect now(tab) == "Deep rest: Breath 2 of 13"
-    and notice_is(tab, "This runs about 1 minute over.")
+    and notices(tab) == ["This runs about 1 minute over."]
 }
 
 test "she's led back to the longer hold if she came out" {
@@ -481,7 +481,7 @@ test "the space bar pauses after a click on a notice, and once the control that 
   set_time_limit(120s)
   tab = begin_with([], after_breaths: 1)
   open_tab("/").click("Wrists")
-  for target in [css(".toast span"), "Dismiss"] {
+  for target in [css("{notice_box} span"), "Dismiss"] {
     tab.click(target)
     expect space_bar_works(tab)
   }

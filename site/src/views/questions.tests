@@ -1,6 +1,6 @@
 import test_tabs { BrowserTab, css, open_tab, wait }
 import ../helpers {
-  begin, begin_with, breathe, breathe_until, ends_after, finish, holds, is_on_screen, notice_is,
+  begin, begin_with, breathe, breathe_until, ends_after, finish, holds, is_on_screen, notice_box,
   notices, now, own_sequence, route, sides_together, stretches,
 }
 
@@ -14,7 +14,7 @@ test "declining the pose that she's in reroutes from that pose" {
   expect tab.is_checked("In Pigeon, left")
   tab.click("Find another way")
   expect now(tab) == "All fours: Moving"
-  expect tab.has_text(css(".toast"), "Going on from Pigeon, left. Figure four in place of Pigeon.")
+  expect notices(tab) == ["Going on from Pigeon, left. Figure four in place of Pigeon."]
   expect stretches(tab)[..3]
     == ["Figure four, left: 8 breaths", "Figure four, right: 8 breaths", "Butterfly: 8 breaths"]
 }
@@ -26,7 +26,7 @@ test "she can say that she never went in, and the route starts from where she st
   tab.click("In Downward dog")
   tab.click("I never went in")
   tab.click("Find another way")
-  expect tab.has_text(css(".toast"), "Going on from Downward dog.")
+  expect notices(tab)[0].starts_with("Going on from Downward dog.")
   wait(10m)
   expect tab.is_visible("Figure four, left") and not tab.is_visible("Pigeon, left")
 }
@@ -43,7 +43,7 @@ test "she can say that she stayed in the last stretch, and doesn't repeat it" {
   for label in ["Wrists", "In Forward fold"] { tab.click(label) }
   expect not tab.is_visible("I came out of it")
   tab.click("Find another way")
-  expect tab.texts(css(".toast"))[0].starts_with("Going on from Forward fold.")
+  expect notices(tab)[0].starts_with("Going on from Forward fold.")
   wait(1m)
   expect tab.has_text(css(".count"), "no listed way here from Forward fold")
   expect finish(tab).filter(line => line.starts_with("Forward fold")) == ["Forward fold: 5"]
@@ -116,7 +116,7 @@ test "a stretch that she came out of and declines has what she finished, and a w
   tab = begin_with(["Tired legs"])
   breathe_until(tab, "Pigeon, left: Breath 3 of 8")
   for label in ["Not this pose", "In Downward dog", "Find another way"] { tab.click(label) }
-  expect tab.texts(css(".toast"))[0].starts_with("Going on from Downward dog.")
+  expect notices(tab)[0].starts_with("Going on from Downward dog.")
   expect finish(tab)[3..7]
     == ["Downward dog: 5", "Pigeon, left: 2 of 8", "Figure four, left: 8", "Figure four, right: 8"]
 }
@@ -188,7 +188,7 @@ test "a later pose, and then its stand-in, can be declined without losing the co
   tab.click("Find another way")
   tab.click("Leave out Figure four, left")
   tab.click("Find another way")
-  expect tab.has_text(css(".toasts"), "Happy baby in place of Figure four.")
+  expect notices(tab)[0].contains("Happy baby in place of Figure four.")
   expect now(tab) == "Flamingo, left: Breath 2 of 5"
   expect tab.texts(css(".original")) == ["for Pigeon"]
 }
@@ -201,12 +201,10 @@ test "she's told when a stand-in goes because the way to it has gone" {
   )
   tab.click("Leave out Sitting, knees up")
   tab.click("Find another way")
-  expect tab.has_text(css(".toast"), "Going on from Lying, knees up.")
-    and not tab.has_text(css(".toast"), "left out")
-    and not tab.has_text(css(".toast"), "no longer")
+  expect notices(tab) == ["Going on from Lying, knees up."]
   tab.click("Leave out Long sit")
   tab.click("Find another way")
-  expect tab.has_text(css(".toasts"), "Seated cactus no longer stands in for Cobra.")
+  expect notices(tab)[0].contains("Seated cactus no longer stands in for Cobra.")
   expect route(tab) == ["Lying, knees up"]
 }
 
@@ -295,7 +293,7 @@ test "marking joints that leave no way out says so at once" {
   expect tab.has_text(css(".count"), "no listed way here from Flamingo")
 
   // Flamingo and the squat are named, which leaves downward dog, pigeon and the bridge.
-  expect tab.has_text(css(".toast"), " 3 more changes further on.")
+  expect notices(tab)[0].contains(" 3 more changes further on.")
 }
 
 test "after a reroute, the space bar pauses again" {
@@ -311,10 +309,9 @@ test "a reroute fits what's ahead into what's unspent, around the stretch that s
   tab = begin_with(["Tired legs"], minutes: 5, after_breaths: 12)
   expect now(tab) == "Pigeon, left: Breath 2 of 5"
   for label in ["Leave out Bridge", "Find another way"] { tab.click(label) }
-  expect notice_is(
-    tab,
+  expect notices(tab) == [
     "Going on from Pigeon, left. One-knee hug in place of Bridge. Lying leg stretch is left out, for time.",
-  )
+  ]
   expect ends_after(tab, 48)
   expect sides_together(finish(tab)) == [
     "Deep squat 3", "Downward dog 3", "Pigeon 5", "Butterfly 7", "One-knee hug 4", "Deep rest 7",
@@ -329,7 +326,7 @@ test "breaths that she takes back stay spent, and the second side keeps its hold
     tab.click(label)
   }
 
-  expect tab.has_text(css(".toast"), "Lying leg stretch is left out, for time.")
+  expect notices(tab)[0].contains("Lying leg stretch is left out, for time.")
   expect holds(tab) == ["Pigeon 5", "Butterfly 7", "One-knee hug 3", "Deep rest 6"]
   wait(2s)
   expect next_breaths(tab, 2) == ["Pigeon, right: Moving", "Pigeon, right: Breath 1 of 5"]
@@ -344,7 +341,7 @@ test "if nothing more can be cut, she's told that it runs over" {
     tab.click(label)
   }
 
-  expect notice_is(tab, "Going on from Bridge. This runs about 1 minute over.")
+  expect notices(tab) == ["Going on from Bridge. This runs about 1 minute over."]
   wait(2s)
   expect next_breaths(tab, 2) == ["Lying, knees up: Moving", "Lying, knees up: Breath 1 of 1"]
   tab.click("Something’s sore")
@@ -371,7 +368,7 @@ test "the minutes over are at the pace that she has now" {
 
   // It's seven breaths over, which would be 35 seconds at the pace that she began with.
   for label in ["Something’s sore", "Elbows", "In Bridge", "Find another way"] { tab.click(label) }
-  expect notice_is(tab, "Going on from Bridge. This runs about 2 minutes over.")
+  expect notices(tab) == ["Going on from Bridge. This runs about 2 minutes over."]
 }
 
 // The longest notice, at a gap, which has the longest instruction.
@@ -388,7 +385,7 @@ fn rerouted_on_screen(width: Int, height: Int) -> BrowserTab {
 }
 
 fn is_under_notice(tab: BrowserTab, part: Str) -> Bool {
-  (notice, box) = (tab.bounding_box(css(".toast")), tab.bounding_box(css(part)))
+  (notice, box) = (tab.bounding_box(css(notice_box)), tab.bounding_box(css(part)))
   notice.x < box.x + box.width
     and box.x < notice.x + notice.width
     and notice.y < box.y + box.height
@@ -446,19 +443,17 @@ test "a question clears the notices, and one that arrives meanwhile waits until 
   breathe(1)
   for label in ["Something’s sore", "Wrists", "Find another way"] { tab.click(label) }
   wait(1s)
-  expect tab.count(css(".toast")) == 1
+  expect notices(tab).size == 1
   tab.click("Something’s sore")
-  expect tab.count(css(".toast")) == 0
+  expect notices(tab) == []
   tab.tap("Neck")
   expect tab.is_checked("Neck")
   open_tab("/").click("Knees")
-  expect tab.is_checked("Knees") and tab.count(css(".toast")) == 0
+  expect tab.is_checked("Knees") and notices(tab) == []
   tab.click("Never mind")
-  expect tab.count(css(".toast")) == 1
-    and tab.has_text(
-      css(".toast"),
-      "Going on from Upward reach. One-knee hug in place of Low lunge.",
-    )
+  expect notices(tab).size == 1
+    and notices(tab)[0]
+      .starts_with("Going on from Upward reach. One-knee hug in place of Low lunge.")
 }
 
 test "if another tab's mark ends the session while a question is open, its notice shows" {
