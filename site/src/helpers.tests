@@ -1,6 +1,9 @@
 // What the page's tests share.
+import json { Json }
 import test_tabs { BrowserTab, css, open_tab, wait }
 import ./choices { Sound }
+import ./rules/poses { Joint }
+import ./rules/sequences { Stretch }
 
 pub const how_long = "How long have you got?"
 
@@ -43,6 +46,22 @@ pub fn adding(titles: [Str], breaths: Int = 5) -> List<Text> {
 pub fn own_sequence(titles: [Str], breaths: Int = 5) -> List<Text> {
   adding(titles, breaths: breaths) + ["Use it tonight"]
 }
+
+// Her choices as the browser keeps them, where none leaves a field out. It isn't the page's own
+// record, so that a test fails if the page stops reading what it saves today.
+pub data Saved {
+  sequence: Text,
+  own: List<Stretch>? = none,
+  sore: List<Joint>? = none,
+  sound: Text? = none,
+  seconds_a_breath: Int? = none,
+  minutes_free: Int? = none,
+}
+
+Saved is Json
+
+// A page that's open hears this as it would another tab's choices, and it's quicker than opening one.
+pub fn save(tab: BrowserTab, choices: Saved) { tab.store(:local, "choices", json.encode(choices)) }
 
 // The stretches on the route, as in "Cobra: 4 breaths".
 pub fn stretches(tab: BrowserTab) -> List<Text> {

@@ -1,7 +1,7 @@
-import json
 import test_tabs { BrowserTab, becomes_true, css, open_blank_tab, open_tab, wait }
 import ./helpers {
-  begin_with, breathe, breathe_until, head_height, holds, notice_box, notices, now, own_sequence,
+  Saved, begin_with, breathe, breathe_until, head_height, holds, notice_box, notices, now,
+  own_sequence, save,
 }
 import ./rules/poses { Joint }
 import ./rules/sequences { Stretch }
@@ -108,11 +108,15 @@ const short_sequence = [Pose.upward_reach, :chest_opener, :forward_fold, :mounta
   pose => Stretch { pose, breaths: 3 }
 )
 
-// The page hears this as it would another tab's choices, and it's much quicker than opening one.
-fn save_choices(tab: BrowserTab, sore: [Joint]) {
-  (own, marks) = (json.encode(short_sequence), json.encode(sore.list()))
-  rest = `"sequence":"own","sound":"silent","seconds_a_breath":10,"minutes_free":3`
-  tab.store(:local, "choices", "\{\"own\":{own},\"sore\":{marks},{rest}\}")
+fn short_session(sore: [Joint]) -> Saved {
+  Saved {
+    sequence: "own",
+    own: short_sequence,
+    sore: sore.list(),
+    sound: "silent",
+    seconds_a_breath: 10,
+    minutes_free: 3,
+  }
 }
 
 fn after_a_press(due: [Due], before: Session, after: Session) -> List<Due> {
@@ -130,7 +134,7 @@ test "whatever she does, the notices are those of a plain model" (deeds: List<De
     with test_tabs {
   set_time_limit(120s)
   tab = open_blank_tab()
-  save_choices(tab, [])
+  save(tab, short_session([]))
   tab.visit("/")
   helpers.begin(tab)
   wait(10s)
@@ -156,7 +160,7 @@ test "whatever she does, the notices are those of a plain model" (deeds: List<De
       }
       :mark_elsewhere => {
         joint = Joint.all.first_where(it => not model.limits.sore.has(it)) else continue
-        save_choices(tab, model.limits.sore + [joint])
+        save(tab, short_session(model.limits.sore + [joint]))
         before = copy model
         model.rule_out(Limits { sore: [joint] }, model.place())
         minutes_over = model.overrun().ceil_div(6)
@@ -232,8 +236,8 @@ test "from any earlier place, at any breath, she has a bell, the voice and a who
     with test_tabs, Speaker = FakeSpeaker {} {
   set_time_limit(120s)
   tab = open_blank_tab()
-  own = `[{"pose":"forward_fold","breaths":2},{"pose":"cat_cow","breaths":2}]`
-  tab.store(:local, "choices", `{"sequence":"own","sound":"voice","own":` + own + `}`)
+  own = [Pose.forward_fold, :cat_cow].map(pose => Stretch { pose, breaths: 2 })
+  save(tab, Saved { sequence: "own", own, sound: "voice" })
   tab.visit("/")
   tab.set_frame_rate(10)
   tab.click("Begin")

@@ -1,8 +1,5 @@
 import test_tabs { BrowserTab, css, open_tab, wait }
-import ../helpers {
-  begin, begin_with, breathe, breathe_until, ends_after, finish, head, head_height, holds, how_long,
-  is_on_screen, notice_box, notices, now, open_with, own_sequence, route, sides_together, stretches,
-}
+import ../helpers { begin, begin_with, breathe, breathe_until, ends_after, finish, head, head_height, holds, how_long, is_on_screen, notice_box, notices, now, open_with, own_sequence, route, sides_together, stretches }
 
 with test_tabs
 

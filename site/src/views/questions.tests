@@ -1,8 +1,5 @@
 import test_tabs { BrowserTab, css, open_tab, wait }
-import ../helpers {
-  begin, begin_with, breathe, breathe_until, ends_after, finish, holds, is_on_screen, notice_box,
-  notices, now, own_sequence, route, sides_together, stretches,
-}
+import ../helpers { begin, begin_with, breathe, breathe_until, ends_after, finish, holds, is_on_screen, notice_box, notices, now, own_sequence, route, sides_together, stretches }
 
 with test_tabs
 

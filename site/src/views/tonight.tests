@@ -1,6 +1,7 @@
 import test_tabs { BrowserTab, css, open_tab }
-import ../helpers { holds, how_long, open_with, own_sequence, route }
+import ../helpers { Saved, holds, how_long, open_with, own_sequence, route, save }
 import ../rules/poses { Pose }
+import ../rules/sequences { Stretch }
 
 with test_tabs
 
@@ -117,8 +118,8 @@ test "the longest sequence fits the least time, and each stretch is either kept 
   tab = open_tab("/")
 
   // In this order, most neighbors are far apart.
-  own = List.filled_by(42, i => "\{\"pose\":\"{Pose.all[i * 17 % 42].name}\",\"breaths\":30\}")
-  tab.store(:local, "choices", "\{\"sequence\":\"own\",\"own\":[{own.join(",")}]\}")
+  own = List.filled_by(42, i => Stretch { pose: Pose.all[i * 17 % 42], breaths: 30 })
+  save(tab, Saved { sequence: "own", own })
   tab.type("Seconds a breath", "10")
   tab.type(how_long, "3 minutes")
   expect total_breaths(tab) == 18 and holds(tab).size + notes(tab).size == 42
