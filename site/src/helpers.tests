@@ -60,7 +60,8 @@ pub data Saved {
 
 Saved is Json
 
-// A page that's open hears this as it would another tab's choices, and it's quicker than opening one.
+// A page that's open hears this as it would another tab's choices, and it's quicker than opening
+// one.
 pub fn save(tab: BrowserTab, choices: Saved) { tab.store(:local, "choices", json.encode(choices)) }
 
 // The stretches on the route, as in "Cobra: 4 breaths".

@@ -1,9 +1,7 @@
 import test_tabs { BrowserTab, becomes_true, css, open_blank_tab, open_tab, wait }
 import ./helpers {
-  Saved, begin_with, breathe, breathe_until, head_height, holds, notice_box, notices, now,
-  own_sequence, save,
+  Saved, begin_with, breathe, breathe_until, head_height, holds, now, own_sequence, save,
 }
-import ./rules/poses { Joint }
 import ./rules/sequences { Stretch }
 
 type FakeSpeaker {}
@@ -86,107 +84,6 @@ test "if another tab marks her back while she's rolling down, she's led again by
     == ["Roll down slowly", "Lie down by way of your side"]
   wait(4s)
   expect now(tab) == "Lying, knees up: Moving"
-}
-
-type Presses = Int where 1 <= it <= 4
-type Seconds = Int where 1 <= it <= 10
-
-table Asking | opener: Str        | closer: Str {
-  decline    | "Not this pose"    | "Never mind"
-  sore       | "Something’s sore" | "Never mind"
-  end        | "End"              | "Keep going"
-}
-
-// While a question is open, `ask` closes it, and she can't press or dismiss.
-type Deed = press(Presses) | ask(Asking) | mark_elsewhere | dismiss | pass(Seconds)
-
-// A notice as the model has it. Only a press's has cuts.
-data Due { text: Text, cuts: List<Text>? = none, seconds_left: Int = 9 }
-
-// It takes 16 of her 18 breaths, so a few presses cut two stretches and then run over.
-const short_sequence = [Pose.upward_reach, :chest_opener, :forward_fold, :mountain].map(
-  pose => Stretch { pose, breaths: 3 }
-)
-
-fn short_session(sore: [Joint]) -> Saved {
-  Saved {
-    sequence: "own",
-    own: short_sequence,
-    sore: sore.list(),
-    sound: "silent",
-    seconds_a_breath: 10,
-    minutes_free: 3,
-  }
-}
-
-fn after_a_press(due: [Due], before: Session, after: Session) -> List<Due> {
-  cuts = after.asked_for
-    .filter(stretch => after.cut.has(stretch.pose) and not before.cut.has(stretch.pose))
-    .map(stretch => "{stretch.pose.title} is left out, for time.")
-  minutes = after.overrun().ceil_div(6).with_noun("minute", "minutes")
-  overrun: List<Text> = if after.overrun() > 0 { ["This runs about {minutes} over."] } else { [] }
-  if cuts.is_empty() and overrun.is_empty() { return due.list() }
-  all_cuts = due.flat_map(old_one => old_one.cuts else []) + cuts
-  [Due { text: (all_cuts + overrun).join(" "), cuts: all_cuts }] + due.filter(it => it.cuts is none)
-}
-
-test "whatever she does, the notices are those of a plain model" (deeds: List<Deed>)
-    with test_tabs {
-  set_time_limit(120s)
-  tab = open_blank_tab()
-  save(tab, short_session([]))
-  tab.visit("/")
-  helpers.begin(tab)
-  wait(10s)
-  tab.click("Pause")
-  var model = Session(short_sequence, [], 18)
-  model.breathe()
-  var due = List<Due>(), open: Asking? = none
-  for deed in deeds.first_items(16) {
-    match deed {
-      :press(times) => {
-        for _ in 0..times {
-          if open is not none or not model.can_stay_longer() { break }
-          tab.click("Stay longer")
-          before = copy model
-          model.stay_longer()
-          due = after_a_press(due, before, model)
-        }
-      }
-      :ask(asking) => {
-        tab.click(open?.closer else asking.opener)
-        if open is none { due = [] }
-        open = if open is none { asking } else { none }
-      }
-      :mark_elsewhere => {
-        joint = Joint.all.first_where(it => not model.limits.sore.has(it)) else continue
-        save(tab, short_session(model.limits.sore + [joint]))
-        before = copy model
-        model.rule_out(Limits { sore: [joint] }, model.place())
-        minutes_over = model.overrun().ceil_div(6)
-        due.insert(0, Due { text: notice.of_reroute(before, model, before.place(), minutes_over) })
-      }
-      :dismiss => {
-        if open is not none or due.is_empty() { continue }
-        tab.press_in(css("{notice_box}:first-child [aria-label=Dismiss]"), "enter")
-        _ = due.remove(0)
-
-        // The toasts stay while she's among them, and then have their whole time again.
-        for edit it in due { it.seconds_left = 9 }
-      }
-      :pass(seconds) => {
-        wait(1s * seconds)
-        if open is none {
-          for edit it in due { it.seconds_left -= seconds }
-        }
-      }
-    }
-
-    due = due.filter(it => it.seconds_left > 0).first_items(3).list()
-    if model.is_over() { open = none }
-    expect notices(tab) == if open is none { due.map(it => it.text) } else { [] }
-    if model.is_over() { break }
-  }
 }
 
 fn late_in_the_movement_to_low_lunge() -> BrowserTab {

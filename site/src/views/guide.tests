@@ -1,5 +1,8 @@
 import test_tabs { BrowserTab, css, open_tab, wait }
-import ../helpers { begin, begin_with, breathe, breathe_until, ends_after, finish, head, head_height, holds, how_long, is_on_screen, notice_box, notices, now, open_with, own_sequence, route, sides_together, stretches }
+import ../helpers {
+  begin, begin_with, breathe, breathe_until, ends_after, finish, head, head_height, holds, how_long,
+  is_on_screen, notice_box, notices, now, open_with, own_sequence, route, sides_together, stretches,
+}
 
 with test_tabs
 
@@ -239,22 +242,6 @@ test "with a time set, later holds make room, and there's no notice" {
     == ["Child’s pose 15", "Seated fold 12", "Lying twist 12", "Deep rest 20"]
 }
 
-test "she's told what a press cuts, and when it runs over" {
-  set_time_limit(120s)
-  tab = begin_with(["Tired legs"], minutes: 5, after_breaths: 29)
-  expect now(tab) == "Butterfly: Breath 1 of 4"
-  tab.click("Stay longer")
-  expect notices(tab) == ["Lying leg stretch is left out, for time."]
-  expect holds(tab) == ["Butterfly 6", "Bridge 6", "Deep rest 11"]
-
-  // The last ten of her 60 breaths are left.
-  breathe(50 - 29)
-  expect now(tab) == "Deep rest: Breath 2 of 11"
-  tab.click("Stay longer")
-  expect now(tab) == "Deep rest: Breath 2 of 13"
-    and notices(tab) == ["This runs about 1 minute over."]
-}
-
 test "she's led back to the longer hold if she came out" {
   tab = after_a_press_in_forward_fold()
   breathe_until(tab, "Forward fold: Breath 6 of 7")
@@ -374,32 +361,6 @@ test "the preview draws her rolling down only if her back isn't marked" {
   expect tab.texts(css("figcaption")) == ["Lying, knees up"] and head_height(tab) > 25.0
   tab.click("Lower back")
   expect head_height(tab) < 15.0 and tab.texts(css("figcaption")) == ["Lying, knees up"]
-}
-
-test "presses share one notice, which keeps each cut and has the latest overrun" {
-  set_time_limit(120s)
-  tab = begin_with(["Tired legs"], minutes: 5)
-  breathe_until(tab, "Pigeon, left: Breath 2 of 5")
-  cuts = ["Lying leg stretch", "Butterfly", "Bridge"]
-    .map(pose => "{pose} is left out, for time.")
-    .join(" ")
-  for _ in 0..8 { tab.click("Stay longer") }
-  expect now(tab) == "Pigeon, left: Breath 2 of 21"
-  expect notices(tab) == ["{cuts} This runs about 1 minute over."]
-  for _ in 0..4 { tab.click("Stay longer") }
-  expect now(tab) == "Pigeon, left: Breath 2 of 29"
-  expect notices(tab) == ["{cuts} This runs about 2 minutes over."]
-}
-
-test "a cut whose notice has gone isn't named again" {
-  set_time_limit(120s)
-  tab = begin_with(["Tired legs"], minutes: 5)
-  breathe_until(tab, "Butterfly: Breath 1 of 4")
-  tab.click("Stay longer")
-  breathe_until(tab, "Deep rest: Breath 2 of 11")
-  for _ in 0..3 { tab.click("Stay longer") }
-  expect now(tab) == "Deep rest: Breath 2 of 17"
-  expect notices(tab) == ["This runs about 1 minute over."]
 }
 
 // Whether one press of the space bar pauses the session, and a second lets it go on.

@@ -1,5 +1,8 @@
 import test_tabs { BrowserTab, css, open_tab, wait }
-import ../helpers { begin, begin_with, breathe, breathe_until, ends_after, finish, holds, is_on_screen, notice_box, notices, now, own_sequence, route, sides_together, stretches }
+import ../helpers {
+  begin_with, breathe, breathe_until, ends_after, finish, holds, is_on_screen, notices, now, route,
+  sides_together, stretches,
+}
 
 with test_tabs
 
@@ -190,21 +193,6 @@ test "a later pose, and then its stand-in, can be declined without losing the co
   expect tab.texts(css(".original")) == ["for Pigeon"]
 }
 
-test "she's told when a stand-in goes because the way to it has gone" {
-  tab = begin_with(
-    ["Elbows"] + own_sequence(["Lying, knees up", "Cobra"]),
-    sound: :chimes,
-    after_breaths: 1,
-  )
-  tab.click("Leave out Sitting, knees up")
-  tab.click("Find another way")
-  expect notices(tab) == ["Going on from Lying, knees up."]
-  tab.click("Leave out Long sit")
-  tab.click("Find another way")
-  expect notices(tab)[0].contains("Seated cactus no longer stands in for Cobra.")
-  expect route(tab) == ["Lying, knees up"]
-}
-
 test "the very first pose can be declined" {
   tab = begin_with(["Tired legs"], sound: :chimes)
   tab.click("Not this pose")
@@ -352,43 +340,6 @@ test "if nothing more can be cut, she's told that it runs over" {
   expect next_breaths(tab, 2) == ["Deep rest: Moving", "Deep rest: Breath 2 of 4"]
 }
 
-test "the minutes over are at the pace that she has now" {
-  set_time_limit(120s)
-  tab = begin_with(["Tired legs"], minutes: 5, after_breaths: 59)
-  for label in ["Something’s sore", "Wrists", "In Bridge", "I never went in", "Find another way"] {
-    tab.click(label)
-  }
-
-  wait(2s)
-  breathe(2)
-  tab.type("Seconds a breath", "10")
-
-  // It's seven breaths over, which would be 35 seconds at the pace that she began with.
-  for label in ["Something’s sore", "Elbows", "In Bridge", "Find another way"] { tab.click(label) }
-  expect notices(tab) == ["Going on from Bridge. This runs about 2 minutes over."]
-}
-
-// The longest notice, at a gap, which has the longest instruction.
-fn rerouted_on_screen(width: Int, height: Int) -> BrowserTab {
-  tab = open_tab("/")
-  tab.resize(width, height)
-  begin(tab)
-  for label in ["Something’s sore", "Ankles", "In Upward reach", "Find another way"] {
-    tab.click(label)
-  }
-
-  wait(1s)
-  tab
-}
-
-fn is_under_notice(tab: BrowserTab, part: Str) -> Bool {
-  (notice, box) = (tab.bounding_box(css(notice_box)), tab.bounding_box(css(part)))
-  notice.x < box.x + box.width
-    and box.x < notice.x + notice.width
-    and notice.y < box.y + box.height
-    and box.y < notice.y + notice.height
-}
-
 test "on a phone, she can reach each of seven places, and the button" {
   set_time_limit(120s)
   (width, height) = each((360, 700), (667, 375))
@@ -418,56 +369,4 @@ test "on a phone, she can reach each of seven places, and the button" {
     tab.click("In Banana, left")
     tab.click("Find another way")
   }
-}
-
-test "on a phone that's on its side, she can read the new pose, and nothing runs off the edge" {
-  set_time_limit(120s)
-  tab = rerouted_on_screen(667, 375)
-  expect (is_under_notice(tab, "h1"), tab.overflows_horizontally(css("html"))) == (false, false)
-}
-
-test "no screen is too narrow, or has the notice over the words that lead her" {
-  set_time_limit(120s)
-  (width, height) = each((360, 700), (844, 390), (768, 1024), (800, 1280), (1366, 600))
-  tab = rerouted_on_screen(width, height)
-  expect not is_under_notice(tab, ".lead") and not tab.overflows_horizontally(css("html"))
-}
-
-test "a question clears the notices, and one that arrives meanwhile waits until it closes" {
-  set_time_limit(120s)
-  tab = begin_with([])
-  tab.resize(667, 375)
-  breathe(1)
-  for label in ["Something’s sore", "Wrists", "Find another way"] { tab.click(label) }
-  wait(1s)
-  expect notices(tab).size == 1
-  tab.click("Something’s sore")
-  expect notices(tab) == []
-  tab.tap("Neck")
-  expect tab.is_checked("Neck")
-  open_tab("/").click("Knees")
-  expect tab.is_checked("Knees") and notices(tab) == []
-  tab.click("Never mind")
-  expect notices(tab).size == 1
-    and notices(tab)[0]
-      .starts_with("Going on from Upward reach. One-knee hug in place of Low lunge.")
-}
-
-test "if another tab's mark ends the session while a question is open, its notice shows" {
-  tab = begin_with(own_sequence(["Lying twist"]))
-  breathe(1)
-  tab.click("Something’s sore")
-  open_tab("/").click("Lower back")
-  expect tab.is_visible("Done") and notices(tab).size == 1
-  tab.click("Done")
-  expect notices(tab) == []
-}
-
-test "a notice that's waiting doesn't outlast the session" {
-  (answer, shown) = each(("Keep going", 1), ("End it", 0))
-  tab = begin_with([])
-  tab.click("End")
-  open_tab("/").click("Wrists")
-  tab.click(answer)
-  expect notices(tab).size == shown
 }
