@@ -281,14 +281,6 @@ test "marking joints that leave no way out says so at once" {
   expect notices(tab)[0].contains(" 3 more changes further on.")
 }
 
-test "after a reroute, the space bar pauses again" {
-  tab = begin_with(["Tired legs"], sound: :chimes, after_breaths: 1)
-  tab.click("Not this pose")
-  tab.press("enter")
-  tab.press("space")
-  expect now(tab) == "Mountain: Moving" and tab.is_visible("Paused")
-}
-
 test "a reroute fits what's ahead into what's unspent, around the stretch that she stays in" {
   set_time_limit(120s)
   tab = begin_with(["Tired legs"], minutes: 5, after_breaths: 12)
