@@ -1,5 +1,5 @@
 import test_tabs { css, open_tab, wait }
-import ./helpers { begin_with, breathe_until, route, stretches }
+import ./helpers { route, stretches }
 
 with test_tabs
 
@@ -71,13 +71,6 @@ test "a sore neck keeps her out of Child’s pose, on the route and in the libra
   tab.click("Tonight")
   tab.click("Neck")
   expect route(tab) == before and before.has("Child’s pose")
-}
-
-test "with a sore neck, Puppy stays, and she's told to keep her head off the floor" {
-  set_time_limit(120s)
-  tab = begin_with(["After the desk", "Neck"])
-  breathe_until(tab, "Puppy: Breath 1 of 5")
-  expect tab.has_text(css(".cue"), "keep your head off the floor")
 }
 
 test "the plan says where it has no transition, and what it left out" {

@@ -4,6 +4,7 @@ import test_tabs { BrowserTab, css, open_tab, wait }
 import ./choices { Sound }
 import ./rules/poses { Joint }
 import ./rules/sequences { Stretch }
+import ./speaker { Speaker }
 
 pub const how_long = "How long have you got?"
 
@@ -152,3 +153,12 @@ pub fn head(tab: BrowserTab, picture: Str) -> (F64, F64) {
 }
 
 pub fn head_height(tab: BrowserTab) -> F64 { head(tab, ".stage").1 }
+
+// It makes no sound, and a test reads what was asked of it from `Speaker.ring.calls` and the like.
+pub data FakeSpeaker {}
+
+pub FakeSpeaker is Speaker {
+  fn ring(self, _frequency: F64, _volume: F64) {}
+  fn say(self, _words: Str) {}
+  fn hush(self) {}
+}

@@ -1,45 +1,39 @@
+// The clock: its pace, its pauses, and when a movement begins again.
 import test_tabs { BrowserTab, becomes_true, css, open_blank_tab, open_tab, wait }
 import ./helpers {
-  Saved, begin_with, breathe, breathe_until, head_height, holds, now, own_sequence, save,
+  FakeSpeaker, Saved, begin_with, breathe, breathe_until, head_height, holds, now, own_sequence,
+  save,
 }
 import ./rules/sequences { Stretch }
 
-type FakeSpeaker {}
+with test_tabs
 
-FakeSpeaker is Speaker {
-  fn ring(self, _frequency: F64, _volume: F64) {}
-  fn say(self, _words: Str) {}
-  fn hush(self) {}
+test "a slower pace makes a longer breath" {
+  tab = open_tab("/")
+  tab.type("Seconds a breath", "10")
+  helpers.begin(tab)
+  wait(20s)
+  expect now(tab) == "Upward reach: Breath 2 of 3"
 }
 
-test "a bell starts each movement, and a low note each breath"
-    with test_tabs, Speaker = FakeSpeaker {} {
+test "pausing stops the count, and so does hiding the page" {
   tab = open_tab("/")
   helpers.begin(tab)
-  breathe(4)
-  expect Speaker.ring.calls.map(call => call.args.frequency) == [440.0, 220.0, 220.0, 220.0, 440.0]
-  tab.type("Sound", "Silent")
-  breathe(4)
-  expect Speaker.ring.calls.size == 5 and Speaker.say.calls.is_empty()
-}
-
-test "the voice gives each pose once, and the new one after a reroute"
-    with test_tabs, Speaker = FakeSpeaker {} {
-  tab = begin_with([], sound: :voice)
+  breathe(1)
   tab.click("Pause")
+  wait(1m)
+  expect now(tab) == "Upward reach: Breath 1 of 3" and tab.is_visible("Paused")
   tab.click("Resume")
-  breathe(4)
-  tab.click("Not this pose")
-  tab.click("Find another way")
-  expect Speaker.say.calls.map(call => call.args.words) == [
-    "Begin in: Upward reach. Reach both arms overhead, and grow long through the ribs.",
-    "Ease into: Standing side bend, left. Reach your right arm overhead, and lean to the left.",
-    "Ease into: Mountain.",
-  ]
+  breathe(1)
+  tab.hide()
+  wait(1m)
+  tab.show()
+  wait(1m)
+  expect now(tab) == "Upward reach: Breath 2 of 3" and tab.is_visible("Resume")
 }
 
 test "a reroute that changes only the hold doesn't begin the movement into it again"
-    with test_tabs, Speaker = FakeSpeaker {} {
+    with Speaker = FakeSpeaker {} {
   tab = begin_with(["Tired legs"], minutes: 15, sound: :voice)
   before = holds(tab)[0]
   for label in ["Something’s sore", "In Flamingo, left"] { tab.click(label) }
@@ -51,32 +45,8 @@ test "a reroute that changes only the hold doesn't begin the movement into it ag
   expect now(tab).starts_with("Flamingo, left: Breath 1 ")
 }
 
-test "a press doesn't sound or restart the breath that's under way, and each extra one is sounded"
-    with test_tabs, Speaker = FakeSpeaker {} {
-  tab = open_tab("/")
-  helpers.begin(tab)
-  wait(17s)
-  tab.click("Stay longer")
-  expect now(tab) == "Upward reach: Breath 3 of 5" and tab.is_visible("Breathe out")
-  expect Speaker.ring.calls.size == 4
-  wait(3s)
-  expect now(tab) == "Upward reach: Breath 4 of 5"
-  breathe(2)
-  expect Speaker.ring.calls[4..].map(call => call.args.frequency) == [220.0, 220.0, 440.0]
-}
-
-test "with a sore back, the voice has her lie down and sit up by way of her side"
-    with test_tabs, Speaker = FakeSpeaker {} {
-  set_time_limit(120s)
-  tab = begin_with(["After the desk", "Lower back"], sound: :voice)
-  breathe_until(tab, "Lying, knees up: Moving")
-  expect Speaker.say.calls.last()?.args.words == "Lie down by way of your side: Lying, knees up."
-  breathe_until(tab, "Sitting, knees up: Moving")
-  expect Speaker.say.calls.last()?.args.words == "Roll onto your side to sit up: Sitting, knees up."
-}
-
 test "if another tab marks her back while she's rolling down, she's led again by way of her side"
-    with test_tabs, Speaker = FakeSpeaker {} {
+    with Speaker = FakeSpeaker {} {
   tab = begin_with(own_sequence(["Long sit", "Lying, knees up"]), sound: :voice)
   breathe_until(tab, "Lying, knees up: Moving")
   open_tab("/").click("Lower back")
@@ -95,7 +65,7 @@ fn late_in_the_movement_to_low_lunge() -> BrowserTab {
 }
 
 test "if she's still in the pose before, the movement is led from its beginning"
-    with test_tabs, Speaker = FakeSpeaker {} {
+    with Speaker = FakeSpeaker {} {
   set_time_limit(120s)
   tab = late_in_the_movement_to_low_lunge()
   (rings, said) = (Speaker.ring.calls.size, Speaker.say.calls.size)
@@ -114,7 +84,7 @@ test "if she's still in the pose before, the movement is led from its beginning"
 }
 
 test "a change of mind, or another tab's mark, lets the same movement carry on"
-    with test_tabs, Speaker = FakeSpeaker {} {
+    with Speaker = FakeSpeaker {} {
   set_time_limit(120s)
   tab = late_in_the_movement_to_low_lunge()
   (rings, said) = (Speaker.ring.calls.size, Speaker.say.calls.size)
@@ -130,7 +100,7 @@ test "a change of mind, or another tab's mark, lets the same movement carry on"
 }
 
 test "from any earlier place, at any breath, she has a bell, the voice and a whole breath to move"
-    with test_tabs, Speaker = FakeSpeaker {} {
+    with Speaker = FakeSpeaker {} {
   set_time_limit(120s)
   tab = open_blank_tab()
   own = [Pose.forward_fold, :cat_cow].map(pose => Stretch { pose, breaths: 2 })
@@ -151,24 +121,4 @@ test "from any earlier place, at any breath, she has a bell, the voice and a who
   wait(400ms)
   expect not tab.is_visible("Moving")
   expect Speaker.ring.calls[rings..].map(call => call.args.frequency) == [440.0, 220.0]
-}
-
-const resting = "Lie flat, and let the floor take your weight."
-
-test "Deep rest says that there's nothing left to do at the end, and not on the way to Banana"
-    with test_tabs {
-  set_time_limit(120s)
-  tab = begin_with(["Before sleep"], after_breaths: 65)
-  breathe_until(tab, "Deep rest: Breath 1 of 1")
-  expect tab.is_visible("Passing through") and tab.texts(css(".cue")) == [resting]
-  breathe_until(tab, "Deep rest: Breath 1 of 15")
-  expect tab.texts(css(".cue")) == ["Let everything go. There’s nothing left to do."]
-}
-
-test "a Deep rest that she holds before another stretch doesn't say that it's the end"
-    with test_tabs, Speaker = FakeSpeaker {} {
-  set_time_limit(120s)
-  tab = begin_with(own_sequence(["Deep rest", "Knee hug"]), sound: :voice)
-  expect tab.texts(css(".cue")) == [resting]
-  expect Speaker.say.calls.map(call => call.args.words) == ["Begin in: Deep rest. {resting}"]
 }

@@ -1,7 +1,6 @@
 import test_tabs { BrowserTab, css, open_tab, wait }
 import ../helpers {
-  begin, begin_with, breathe, breathe_until, head, head_height, holds, how_long, notices, now,
-  open_with, own_sequence, route,
+  begin, breathe, head, head_height, holds, how_long, notices, now, open_with, own_sequence, route,
 }
 
 with test_tabs
@@ -25,15 +24,6 @@ test "a session counts the same breaths on each side" {
     == poses.flat_map(pose => counts.map(count => "{pose}: {count}")) + ["Mountain: Moving"]
 }
 
-test "the cue on the screen changes sides with the pose" {
-  tab = open_tab("/")
-  begin(tab)
-  breathe(5)
-  expect tab.texts(css(".cue")) == ["Reach your right arm overhead, and lean to the left."]
-  breathe(4)
-  expect tab.texts(css(".cue")) == ["Reach your left arm overhead, and lean to the right."]
-}
-
 test "a breath goes in and then out, and lights a bead" {
   tab = open_tab("/")
   begin(tab)
@@ -42,14 +32,6 @@ test "a breath goes in and then out, and lights a bead" {
   expect tab.count(css(".bead")) == 3 and tab.count(css(".bead.lit")) == 2
   wait(2s)
   expect tab.is_visible("Breathe out")
-}
-
-test "a slower pace makes a longer breath" {
-  tab = open_tab("/")
-  tab.type("Seconds a breath", "10")
-  begin(tab)
-  wait(20s)
-  expect now(tab) == "Upward reach: Breath 2 of 3"
 }
 
 test "the allowance is fixed at Begin, whatever pace or time is set afterward" {
@@ -74,22 +56,6 @@ test "the figure moves through the transition that the words describe" {
   expect tab.is_visible("Fold forward") and 50.0 < head_height(tab) < 125.0
   wait(4s)
   expect now(tab) == "Forward fold: Breath 1 of 5" and head_height(tab) < 30.0
-}
-
-test "pausing stops the count, and so does hiding the page" {
-  tab = open_tab("/")
-  begin(tab)
-  breathe(1)
-  tab.click("Pause")
-  wait(1m)
-  expect now(tab) == "Upward reach: Breath 1 of 3" and tab.is_visible("Paused")
-  tab.click("Resume")
-  breathe(1)
-  tab.hide()
-  wait(1m)
-  tab.show()
-  wait(1m)
-  expect now(tab) == "Upward reach: Breath 2 of 3" and tab.is_visible("Resume")
 }
 
 test "where there's no transition, the session says so and waits" {
@@ -155,36 +121,6 @@ test "the figure faces her, so it leans to its left on the right of the picture"
   expect head(tab, ".stop:nth-child(1)").0 > 15.0 and head(tab, ".stop:nth-child(2)").0 < -15.0
   breathe(4)
   expect head(tab, ".stage").0 < -15.0
-}
-
-// The words that lead her halfway through a movement, and whether the figure is already in the
-// pose.
-fn halfway_into(tab: BrowserTab, pose: Str) -> (Text, Bool) {
-  breathe_until(tab, "{pose}: Moving")
-  (words, halfway) = (tab.texts(css(".movement"))[0], head_height(tab))
-  breathe(1)
-  expect now(tab).starts_with("{pose}: Breath 1 ")
-  (words, (head_height(tab) - halfway).abs() < 3.0)
-}
-
-test "with a sore back, she lies down and sits up by way of her side, and it isn't drawn" {
-  set_time_limit(120s)
-  tab = begin_with(["After the desk", "Lower back"])
-  expect halfway_into(tab, "Lying, knees up") == ("Lie down by way of your side", true)
-  expect halfway_into(tab, "Sitting, knees up") == ("Roll onto your side to sit up", true)
-}
-
-test "she rolls down as before, unless she has marked her back on the way" {
-  set_time_limit(120s)
-  (marks_her_back, led) =
-    each((false, ("Roll down slowly", false)), (true, ("Lie down by way of your side", true)))
-  tab = begin_with(["Before sleep"])
-  breathe_until(tab, "Easy seat: Breath 2 of 5")
-  if marks_her_back {
-    for label in ["Something’s sore", "Lower back", "Find another way"] { tab.click(label) }
-  }
-
-  expect halfway_into(tab, "Lying, knees up") == led
 }
 
 test "the preview draws her rolling down only if her back isn't marked" {

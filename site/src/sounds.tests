@@ -1,0 +1,43 @@
+// When the bell, the low note and the voice are asked for.
+import test_tabs { open_tab, wait }
+import ./helpers { FakeSpeaker, begin, begin_with, breathe, now }
+import ./speaker { Speaker }
+
+with test_tabs, Speaker = FakeSpeaker {}
+
+test "a bell starts each movement, and a low note each breath" {
+  tab = open_tab("/")
+  begin(tab)
+  breathe(4)
+  expect Speaker.ring.calls.map(call => call.args.frequency) == [440.0, 220.0, 220.0, 220.0, 440.0]
+  tab.type("Sound", "Silent")
+  breathe(4)
+  expect Speaker.ring.calls.size == 5 and Speaker.say.calls.is_empty()
+}
+
+test "the voice gives each pose once, and the new one after a reroute" {
+  tab = begin_with([], sound: :voice)
+  tab.click("Pause")
+  tab.click("Resume")
+  breathe(4)
+  tab.click("Not this pose")
+  tab.click("Find another way")
+  expect Speaker.say.calls.map(call => call.args.words) == [
+    "Begin in: Upward reach. Reach both arms overhead, and grow long through the ribs.",
+    "Ease into: Standing side bend, left. Reach your right arm overhead, and lean to the left.",
+    "Ease into: Mountain.",
+  ]
+}
+
+test "a press doesn't sound or restart the breath that's under way, and each extra one is sounded" {
+  tab = open_tab("/")
+  begin(tab)
+  wait(17s)
+  tab.click("Stay longer")
+  expect now(tab) == "Upward reach: Breath 3 of 5" and tab.is_visible("Breathe out")
+  expect Speaker.ring.calls.size == 4
+  wait(3s)
+  expect now(tab) == "Upward reach: Breath 4 of 5"
+  breathe(2)
+  expect Speaker.ring.calls[4..].map(call => call.args.frequency) == [220.0, 220.0, 440.0]
+}
