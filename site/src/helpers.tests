@@ -162,3 +162,17 @@ pub FakeSpeaker is Speaker {
   fn say(self, _words: Str) {}
   fn hush(self) {}
 }
+
+// The answers on offer for "Where are you now?".
+pub fn places(tab: BrowserTab) -> List<Text> { tab.texts(css("label:has([name=place])")) }
+
+// What `now` gives at each of the next breaths.
+pub fn next_breaths(tab: BrowserTab, count: Int) -> List<Text> {
+  var seen = List<Text>()
+  for _ in 0..count {
+    seen.push(now(tab))
+    breathe(1)
+  }
+
+  seen
+}

@@ -1,8 +1,8 @@
 // The clock: its pace, its pauses, and when a movement begins again.
-import test_tabs { BrowserTab, becomes_true, css, open_blank_tab, open_tab, wait }
+import test_tabs { BrowserTab, becomes_true, open_blank_tab, open_tab, wait }
 import ./helpers {
   FakeSpeaker, Saved, begin_with, breathe, breathe_until, head_height, holds, now, own_sequence,
-  save,
+  places, save,
 }
 import ./rules/sequences { Stretch }
 
@@ -112,8 +112,8 @@ test "from any earlier place, at any breath, she has a bell, the voice and a who
   // With Downward dog between them, there are eight breaths. Only the elbows change the route.
   wait(5s * each(0..8) + 4.5s)
   for label in ["Something’s sore", each("Neck", "Elbows")] { tab.click(label) }
-  places = tab.texts(css("label:has([name=place])"))
-  tab.click(each(places[..places.size - 1].list()))
+  offered = places(tab)
+  tab.click(each(offered[..offered.size - 1].list()))
   (rings, said) = (Speaker.ring.calls.size, Speaker.say.calls.size)
   tab.click("Find another way")
   wait(4.9s)

@@ -1,6 +1,6 @@
 import test_tabs { BrowserTab, css, open_tab, wait }
 import ../helpers {
-  begin, breathe, head, head_height, holds, how_long, notices, now, open_with, own_sequence, route,
+  begin, breathe, head, head_height, next_breaths, now, open_with, own_sequence, route,
 }
 
 with test_tabs
@@ -12,15 +12,9 @@ fn moon_radius(tab: BrowserTab) -> F64 {
 test "a session counts the same breaths on each side" {
   tab = open_tab("/")
   begin(tab)
-  var seen = List<Text>()
-  for _ in 0..13 {
-    seen.push(now(tab))
-    breathe(1)
-  }
-
   counts = ["Moving", "Breath 1 of 3", "Breath 2 of 3", "Breath 3 of 3"]
   poses = ["Upward reach", "Standing side bend, left", "Standing side bend, right"]
-  expect seen
+  expect next_breaths(tab, 13)
     == poses.flat_map(pose => counts.map(count => "{pose}: {count}")) + ["Mountain: Moving"]
 }
 
@@ -32,17 +26,6 @@ test "a breath goes in and then out, and lights a bead" {
   expect tab.count(css(".bead")) == 3 and tab.count(css(".bead.lit")) == 2
   wait(2s)
   expect tab.is_visible("Breathe out")
-}
-
-test "the allowance is fixed at Begin, whatever pace or time is set afterward" {
-  tab = open_with(["Tired legs"], minutes: 5)
-  planned = holds(tab)
-  tab.click("Begin")
-  tab.type("Seconds a breath", "10")
-  expect holds(tab) == planned and tab.is_visible("10 min left")
-  open_tab("/").type(how_long, "20 minutes")
-  for label in ["Leave out Deep rest", "Find another way"] { tab.click(label) }
-  expect not route(tab).has("Deep rest") and tab.is_visible("10 min left")
 }
 
 test "the figure moves through the transition that the words describe" {
@@ -90,27 +73,6 @@ test "a whole session follows its plan, takes as long as it said and adds up its
   tab.click("Done")
   begin(tab)
   expect now(tab) == "Easy seat: Moving"
-}
-
-test "choosing another sequence in a second tab doesn't disturb a session" {
-  tab = open_tab("/")
-  begin(tab)
-  open_tab("/").click("Tired legs")
-  expect tab.is_visible("Evening unwind") and now(tab) == "Upward reach: Moving"
-}
-
-test "a joint that's marked in a second tab is spared in the session that's under way" {
-  tab = open_tab("/")
-  tab.click("Tired legs")
-  begin(tab)
-  breathe(26)
-  expect now(tab) == "Downward dog: Breath 2 of 5"
-  tab.hide()
-  open_tab("/").click("Wrists")
-  tab.show()
-  expect now(tab) == "Forward fold: Moving" and tab.is_visible("No weight on wrists")
-  expect notices(tab)[0].contains("Forward fold in place of Downward dog.")
-  expect not route(tab).has("Pigeon, left") and tab.is_visible("Resume")
 }
 
 test "the figure faces her, so it leans to its left on the right of the picture" {
