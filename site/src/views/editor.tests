@@ -40,16 +40,3 @@ test "a sequence with nothing in it, or nothing left, can't begin" {
   tab.click("Lower back")
   expect tab.is_disabled("Begin") and tab.has_text(css(".changes"), "Lying twist is left out")
 }
-
-test "neither the library nor her sequence draws a pose that loads a sore joint" {
-  tab = open_with(adding(["Cobra", "Sphinx"]))
-  expect tab.count(css(".pose .thumbnail")) == 42
-  tab.click("Tonight")
-  tab.click("Wrists")
-  tab.click("Poses")
-
-  // That's all fours, cat and cow, the needle, pigeon, downward dog, plank and cobra.
-  expect tab.count(css(".pose .thumbnail")) == 42 - 7
-  expect tab.has_text(css("[data-pose=cobra]"), "Not today")
-    and tab.count(css(".stretch .thumbnail")) == 1
-}

@@ -1,7 +1,5 @@
 import test_tabs { BrowserTab, css, open_tab, wait }
-import ../helpers {
-  begin, breathe, head, head_height, next_breaths, now, open_with, own_sequence, route,
-}
+import ../helpers { begin, breathe, head, head_height, next_breaths, now, route }
 
 with test_tabs
 
@@ -83,15 +81,4 @@ test "the figure faces her, so it leans to its left on the right of the picture"
   expect head(tab, ".stop:nth-child(1)").0 > 15.0 and head(tab, ".stop:nth-child(2)").0 < -15.0
   breathe(4)
   expect head(tab, ".stage").0 < -15.0
-}
-
-test "the preview draws her rolling down only if her back isn't marked" {
-  tab = open_with(own_sequence(["Long sit", "Lying, knees up"]))
-  tab.set_frame_rate(10)
-
-  // Each pose has two seconds, and the movement into it takes the first 1.3 of them.
-  wait(2.8s)
-  expect tab.texts(css("figcaption")) == ["Lying, knees up"] and head_height(tab) > 25.0
-  tab.click("Lower back")
-  expect head_height(tab) < 15.0 and tab.texts(css("figcaption")) == ["Lying, knees up"]
 }

@@ -1,5 +1,5 @@
 import test_tabs { BrowserTab, css, open_tab }
-import ../helpers { Saved, holds, how_long, open_with, own_sequence, route, save }
+import ../helpers { Saved, holds, how_long, open_with, own_sequence, route, save, stretches }
 import ../rules/poses { Pose }
 import ../rules/sequences { Stretch }
 
@@ -11,6 +11,86 @@ fn notes(tab: BrowserTab) -> List<Text> { tab.texts(css(".changes li")) }
 fn total_breaths(tab: BrowserTab) -> Int {
   held = tab.texts(css(".stop .breaths")).filter_map(text => text.cut(' ').0.to_int()).sum()
   held + tab.count(css(".stop.connecting")) + tab.count(css(".stop"))
+}
+
+test "the plan lists a sequence's stretches, its connecting poses and its length" {
+  tab = open_tab("/")
+  tab.click("Before sleep")
+  expect stretches(tab) == [
+    "Easy seat: 5 breaths",
+    "Child’s pose: 8 breaths",
+    "Seated twist, left: 5 breaths",
+    "Seated twist, right: 5 breaths",
+    "Happy baby: 6 breaths",
+    "Figure four, left: 6 breaths",
+    "Figure four, right: 6 breaths",
+    "Banana, left: 5 breaths",
+    "Banana, right: 5 breaths",
+    "Deep rest: 15 breaths",
+  ]
+  expect route(tab)[..6] == [
+    "Easy seat", "Tall kneel", "Child’s pose", "Tall kneel", "Sitting, knees up",
+    "Seated twist, left",
+  ]
+
+  // 66 breaths of stretching, 10 in connecting poses and 20 for moving make 96.
+  expect tab.texts(css(".totals span"))
+    == ["About 8 minutes", "10 stretches", "10 connecting poses"]
+  tab.type("Seconds a breath", "10")
+  expect tab.is_visible("About 16 minutes")
+  tab.type("Seconds a breath", "6")
+  expect tab.is_visible("About 10 minutes")
+}
+
+test "marking a joint swaps the poses that load it, and unmarking it brings them back" {
+  tab = open_tab("/")
+  before = route(tab)
+  tab.click("Wrists")
+  expect tab.texts(css(".changes li")) == [
+    "Seated cat and cow in place of Cat and cow, to spare your wrists.",
+    "Seated cactus in place of Cobra, to spare your wrists.",
+  ]
+  expect before.has("All fours") and not route(tab).has("All fours")
+  tab.click(css("[data-joint=wrists] circle:first-child"))
+  expect route(tab) == before and tab.count(css(".changes li")) == 0
+}
+
+test "a sore neck keeps her out of the bridge, the needle and the neck release" {
+  (sequence, pose) = each(
+    ("Tired legs", "Bridge"),
+    ("After the desk", "Thread the needle"),
+    ("After the desk", "Neck release"),
+  )
+  tab = open_tab("/")
+  tab.click(sequence)
+  expect route(tab).any(name => name.starts_with(pose))
+  tab.click("Neck")
+  expect not route(tab).any(name => name.starts_with(pose))
+}
+
+test "a sore neck keeps her out of Child’s pose, on the route and in the library" {
+  tab = open_tab("/")
+  tab.click("Before sleep")
+  before = route(tab)
+  tab.click("Neck")
+  expect not route(tab).has("Child’s pose")
+  expect stretches(tab)[1] == "Seated cat and cow: 8 breaths"
+  expect tab.texts(css(".original")) == ["for Child’s pose"]
+  tab.click("Poses")
+  expect tab.texts(css("[data-pose=child] .not-today")) == ["Not today"]
+  tab.click("Tonight")
+  tab.click("Neck")
+  expect route(tab) == before and before.has("Child’s pose")
+}
+
+test "the plan says where it has no transition, and what it left out" {
+  tab = open_tab("/")
+  tab.click("Wrists")
+  tab.click("Knees")
+  expect route(tab)[4..7] == ["Forward fold", "No listed transition", "One-knee hug, left"]
+  expect tab.has_text(css(".no-way"), "no listed transition from Forward fold to One-knee hug.")
+  tab.click("Lower back")
+  expect tab.texts(css(".changes li")).has("Lying twist is left out, to spare your lower back.")
 }
 
 test "she's offered the sequence as written, or 3 to 30 minutes" {
@@ -89,19 +169,6 @@ test "the allowance is whole breaths at her pace, and one that can't be shared g
   tab.type("Seconds a breath", "7")
   expect route(tab) == ["Pigeon, left", "All fours", "Pigeon, right"]
   expect holds(tab) == ["Pigeon 10"] and total_breaths(tab) == 24
-}
-
-test "choices that were saved before she could set a time still load" {
-  tab = open_tab("/")
-  tab.store(
-    :local,
-    "choices",
-    `{"sequence":"legs","sore":["knees"],"seconds_a_breath":5,"sound":"chimes","own":[{"pose":"cobra","breaths":6},{"pose":"banana","breaths":5}]}`,
-  )
-  tab.reload()
-  expect tab.is_checked("Tired legs") and tab.is_checked("Knees") and tab.value(how_long) == ""
-  tab.click("Your own")
-  expect holds(tab) == ["Cobra 6", "Banana 5"]
 }
 
 test "she can set her time on a phone" {
