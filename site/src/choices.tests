@@ -1,5 +1,5 @@
-import test_tabs { open_tab }
-import ./helpers { holds, how_long, route }
+import test_tabs { css, open_blank_tab, open_tab }
+import ./helpers { Saved, holds, how_long, notices, route, save }
 
 with test_tabs
 
@@ -31,4 +31,22 @@ test "choices that were saved before she could set a time still load" {
   expect tab.is_checked("Tired legs") and tab.is_checked("Knees") and tab.value(how_long) == ""
   tab.click("Your own")
   expect holds(tab) == ["Cobra 6", "Banana 5"]
+}
+
+test "one saved choice that can't be read resets them all, with no notice" {
+  (saved_pace, shown) =
+    each((9, ("Tired legs", 1, "silent", 9)), (99, ("Evening unwind", 0, "chimes", 5)))
+  tab = open_blank_tab()
+  save(tab, Saved {
+    sequence: "legs",
+    sore: [:wrists],
+    sound: "silent",
+    seconds_a_breath: saved_pace,
+  })
+
+  tab.visit("/")
+  (title, marks, heard, pace) = shown
+  expect tab.is_checked(title) and tab.count(css(".joints :checked")) == marks
+  expect tab.value("Sound") == heard and tab.is_visible("{pace} seconds a breath")
+  expect notices(tab) == []
 }

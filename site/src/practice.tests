@@ -1,5 +1,5 @@
 // The clock: its pace, its pauses, and when a movement begins again.
-import test_tabs { BrowserTab, becomes_true, open_blank_tab, open_tab, wait }
+import test_tabs { BrowserTab, becomes_true, css, open_blank_tab, open_tab, wait }
 import ./helpers {
   FakeSpeaker, Saved, begin_with, breathe, breathe_until, head_height, holds, now, own_sequence,
   places, save,
@@ -30,6 +30,19 @@ test "pausing stops the count, and so does hiding the page" {
   tab.show()
   wait(1m)
   expect now(tab) == "Upward reach: Breath 2 of 3" and tab.is_visible("Resume")
+}
+
+test "if she hides the page at a gap, saying that she's there sets the count going" {
+  set_time_limit(120s)
+  tab = begin_with(["Wrists", "Knees"])
+  wait(2m)
+  tab.hide()
+  tab.show()
+  expect tab.texts(css("#main-button")) == ["I’m there"]
+  tab.click("I’m there")
+  expect now(tab) == "One-knee hug, left: Breath 1 of 5"
+  wait(6s)
+  expect now(tab) == "One-knee hug, left: Breath 2 of 5" and tab.is_visible("Pause")
 }
 
 test "a reroute that changes only the hold doesn't begin the movement into it again"

@@ -1,6 +1,6 @@
 // When the bell, the low note and the voice are asked for.
 import test_tabs { open_tab, wait }
-import ./helpers { FakeSpeaker, begin, begin_with, breathe, now }
+import ./helpers { FakeSpeaker, begin, begin_with, breathe, finish, now }
 import ./speaker { Speaker }
 
 with test_tabs, Speaker = FakeSpeaker {}
@@ -40,4 +40,25 @@ test "a press doesn't sound or restart the breath that's under way, and each ext
   expect now(tab) == "Upward reach: Breath 4 of 5"
   breathe(2)
   expect Speaker.ring.calls[4..].map(call => call.args.frequency) == [220.0, 220.0, 440.0]
+}
+
+fn said() -> List<Text> { Speaker.say.calls.map(call => call.args.words) }
+
+test "the voice speaks at a gap and at the end, but not for I’m there or Resume" {
+  set_time_limit(120s)
+  tab = begin_with(["Wrists", "Knees"], sound: :voice)
+  wait(2m)
+  at_gap = said()
+  expect at_gap.last()
+    == "No listed transition: One-knee hug, left. Find your own way, and press the button when you’re there."
+  tab.click("I’m there")
+  hushes = Speaker.hush.calls.size
+  tab.click("Pause")
+  expect Speaker.hush.calls.size == hushes + 1
+  tab.click("Resume")
+  wait(1s)
+  expect said() == at_gap
+  _ = finish(tab)
+  expect Speaker.ring.calls.last()?.args.frequency == 440.0
+  expect said().last() == "That’s all for tonight."
 }

@@ -1,7 +1,7 @@
 // The words that lead her, as the page shows them and the voice says them.
 import test_tabs { BrowserTab, css, open_tab }
 import ../helpers {
-  FakeSpeaker, begin, begin_with, breathe, breathe_until, head_height, now, own_sequence,
+  FakeSpeaker, begin, begin_with, breathe, breathe_until, head_height, notices, now, own_sequence,
 }
 import ../speaker { Speaker }
 
@@ -42,11 +42,31 @@ test "a Deep rest that she holds before another stretch doesn't say that it's th
   expect Speaker.say.calls.map(call => call.args.words) == ["Begin in: Deep rest. {resting}"]
 }
 
+fn movement_into(tab: BrowserTab, pose: Str) -> Text {
+  breathe_until(tab, "{pose}: Moving")
+  tab.texts(css(".movement")).join("")
+}
+
+test "she's told to change sides, and to curl up if her back isn't marked" {
+  expect movement_into(begin_with([]), "Standing side bend, right") == "Change sides"
+  expect movement_into(begin_with(own_sequence(["Lying, knees up", "Long sit"])), "Long sit")
+    == "Curl up to sitting"
+}
+
+test "she's told to stay where she is if the pose that she's passing through becomes a stand-in" {
+  tab = begin_with(own_sequence(["Upward reach", "Downward dog"]))
+  breathe_until(tab, "Forward fold: Breath 1 of 1")
+  expect tab.is_visible("Passing through")
+  for label in ["Leave out Downward dog", "Find another way"] { tab.click(label) }
+  expect notices(tab) == ["Going on from Forward fold. Forward fold in place of Downward dog."]
+  expect movement_into(tab, "Forward fold") == "Stay where you are"
+  expect tab.texts(css(".instead")) == ["In place of Downward dog"]
+}
+
 // The words that lead her halfway through a movement, and whether the figure is already in the
 // pose.
 fn halfway_into(tab: BrowserTab, pose: Str) -> (Text, Bool) {
-  breathe_until(tab, "{pose}: Moving")
-  (words, halfway) = (tab.texts(css(".movement"))[0], head_height(tab))
+  (words, halfway) = (movement_into(tab, pose), head_height(tab))
   breathe(1)
   expect now(tab).starts_with("{pose}: Breath 1 ")
   (words, (head_height(tab) - halfway).abs() < 3.0)

@@ -1,5 +1,8 @@
 import test_tabs { BrowserTab, css, open_tab, wait }
-import ../helpers { begin, breathe, head, head_height, next_breaths, now, route }
+import ../helpers {
+  begin, breathe, finish, head, head_height, next_breaths, now, open_with, own_sequence, route,
+  stretches,
+}
 
 with test_tabs
 
@@ -81,4 +84,14 @@ test "the figure faces her, so it leans to its left on the right of the picture"
   expect head(tab, ".stop:nth-child(1)").0 > 15.0 and head(tab, ".stop:nth-child(2)").0 < -15.0
   breathe(4)
   expect head(tab, ".stage").0 < -15.0
+}
+
+test "the plan and the summary count one stretch of one breath in the singular" {
+  tab = open_with(own_sequence(["Butterfly"], breaths: 1))
+  expect tab.texts(css(".totals span")) == ["About 1 minute", "1 stretch", "0 connecting poses"]
+  expect stretches(tab) == ["Butterfly: 1 breath"]
+  begin(tab)
+  expect finish(tab) == ["Butterfly: 1"]
+  expect tab.texts(css("h1, .totals"))
+    == ["That’s all for tonight", "You held 1 stretch for 1 breath."]
 }

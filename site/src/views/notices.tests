@@ -12,6 +12,15 @@ import ../rules/session { Session }
 
 with test_tabs
 
+test "a reroute's notice names the first two changes, and counts the rest" {
+  tab = begin_with([], after_breaths: 1)
+  expect now(tab) == "Upward reach: Breath 1 of 3"
+  for label in ["Something’s sore", "Knees", "Find another way"] { tab.click(label) }
+  expect notices(tab) == [
+    "Going on from Upward reach. One-knee hug in place of Low lunge. Knee hug in place of Cat and cow. 1 more change further on.",
+  ]
+}
+
 test "she's told when a stand-in goes because the way to it has gone" {
   tab = begin_with(
     ["Elbows"] + own_sequence(["Lying, knees up", "Cobra"]),

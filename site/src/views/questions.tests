@@ -51,6 +51,21 @@ test "during a movement, she's taken to be in the pose before it" {
   expect tab.is_visible("Leave out Pigeon?") and tab.is_checked("In Downward dog")
 }
 
+test "she's told that a one-sided pose is left out on either side" {
+  (label, title, warning) = each(
+    (
+      "Leave out Pigeon, right",
+      "Leave out Pigeon?",
+      "It won’t come up again in this session, on either side.",
+    ),
+    ("Leave out Bridge", "Leave out Bridge?", "It won’t come up again in this session."),
+  )
+  tab = begin_with(["Tired legs"], after_breaths: 1)
+  expect now(tab) == "Flamingo, left: Breath 1 of 5"
+  tab.click(label)
+  expect tab.texts(css("dialog h2, dialog p")) == [title, warning]
+}
+
 test "a later pose, and then its stand-in, can be declined without losing the count" {
   tab = begin_with(["Tired legs"], sound: :chimes, after_breaths: 2)
   tab.click("Leave out Pigeon, right")
