@@ -8,7 +8,7 @@ import ./rules/session { Session }
 pub fn cue(session: Session) -> Text {
   // She's told that there's nothing left to do only when that's so.
   spec is_resting = session.current()?.pose() == :deep_rest
-  spec is_more_to_come = session.at() + 1 < session.steps.size
+  spec is_more_to_come = session.at + 1 < session.steps.size
   claim (result == "Let everything go. There’s nothing left to do.")
     == (is_resting and not is_more_to_come)
   claim if is_resting and is_more_to_come {
@@ -16,7 +16,7 @@ pub fn cue(session: Session) -> Text {
   }
 
   step = session.current() else return ""
-  if step.pose() == :deep_rest and session.at() < session.steps.size - 1 {
+  if step.pose() == :deep_rest and session.at < session.steps.size - 1 {
     return "Lie flat, and let the floor take your weight."
   }
 

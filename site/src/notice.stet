@@ -63,7 +63,7 @@ pub fn of_longer_stay(before: Session, after: Session, minutes_over: Int) -> Tex
 
 fn what_changed(before: Session, after: Session) -> List<Text> {
   cut = after.cut[before.cut.size..]
-  Set.of(changes(before.steps[before.at()..], after.steps[after.at()..], cut).map(describe)).keys()
+  Set.of(changes(before.steps[before.at..], after.steps[after.at..], cut).map(describe)).keys()
 }
 
 fn runs_over(minutes: Int) -> Text {

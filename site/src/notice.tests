@@ -4,7 +4,7 @@ import ./rules/sequences { Sequence, Stretch }
 
 fn moving_into(at: Int, planned: Session) -> Session {
   var session = copy planned
-  while session.at() < at { session.breathe() }
+  while session.at < at { session.breathe() }
   session
 }
 
@@ -40,7 +40,7 @@ test "a pose that's called left out is no stretch to come, and one that's called
     after = rerouted(before, more, :current)
     said = of_reroute(before, after, :current)
     untrue = Pose.all.filter(pose => {
-      is_to_come = after.steps[after.at()..].any(step => step.is_stretch() and step.pose() == pose)
+      is_to_come = after.steps[after.at..].any(step => step.is_stretch() and step.pose() == pose)
       said.contains(
         if is_to_come { ". {pose.title} is left out" } else { ". {pose.title} in place" }
       )

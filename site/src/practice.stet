@@ -144,7 +144,7 @@ task pause_when_hidden {
 
 // It differs for every breath of a session, and after a reroute that changes the movement.
 fn beat_of(session: Session) -> (Int, Int, Step?, Text) {
-  (session.at(), session.breath, session.current()?.as_written(), cues.lead_in(session))
+  (session.at, session.breath, session.current()?.as_written(), cues.lead_in(session))
 }
 
 live beat = @session.map(beat_of)

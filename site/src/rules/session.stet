@@ -25,8 +25,8 @@ pub table Attempt | label: Str {
 pub type Session {
   pub readonly limits: Limits,
   pub readonly steps: List<Step>,
-  // How many of the steps are over. The next is the current one.
-  pub readonly passed: Int = 0,
+  // The index of the current step, and so how many steps are over.
+  pub readonly at: Int = 0,
   // The stretches that are over, each with the breaths that were counted in it, if any were.
   pub readonly held: List<(Step, Int)> = [],
   // Which breath of the current step this is. It's 0 during the movement into it.
@@ -43,18 +43,16 @@ pub type Session {
   // The stretches that were left out for time, each by the pose that she asked for.
   pub readonly cut: List<Pose> = [],
 }
-  claim 0 <= @passed <= @steps.size and 0 <= @breath and 0 <= @carried
-  claim if @breath > 0 { @passed < @steps.size and @breath <= @steps[@passed].breaths }
-  claim if @breath > 0 and @steps[@passed].is_stretch() { @carried < @breath }
+  claim 0 <= @at <= @steps.size and 0 <= @breath and 0 <= @carried
+  claim if @breath > 0 { @at < @steps.size and @breath <= @steps[@at].breaths }
+  claim if @breath > 0 and @steps[@at].is_stretch() { @carried < @breath }
   claim if @carried > 0 {
-    @passed > 0
-      and stretches_in(@steps[@passed..]).first() is some(step)
-      and @carried < step.breaths
+    @at > 0 and stretches_in(@steps[@at..]).first() is some(step) and @carried < step.breaths
   }
   // Unless it's ruled out, a stretch that's over is counted once, for exactly its planned breaths.
   claim every step: Step {
     if step.is_stretch() and @limits.allows(step.pose()) {
-      @held.count(line => line.0 == step) == @steps[..@passed].count(other => other == step)
+      @held.count(line => line.0 == step) == @steps[..@at].count(other => other == step)
     }
   }
   claim every line in @held {
@@ -65,10 +63,10 @@ pub type Session {
     }
   }
   // Neither the current step nor any later one loads a sore joint, or has been declined.
-  claim every i in @passed..@steps.size { @limits.allows(@steps[i].pose()) }
+  claim every i in @at..@steps.size { @limits.allows(@steps[i].pose()) }
   // Every movement that's still to be made is a listed transition, unless there's no route.
   claim every i in 1..@steps.size {
-    i < @passed + min(@breath, 1) or is_joined_if_possible(@steps[i - 1], @steps[i], @limits)
+    i < @at + min(@breath, 1) or is_joined_if_possible(@steps[i - 1], @steps[i], @limits)
   }
   // The next stretch after a left side is its right side, with the same breaths.
   claim is_paired(stretches_in(@steps), @limits)
@@ -100,7 +98,7 @@ pub spec fn has_hold_as_asked(step: Step, allowance: Int?) -> Bool {
 pub fn Session.new(stretches: [Stretch], sore: [Joint], allowance: Int? = none) -> Session {
   claim result.limits.sore == sore and result.limits.declined.is_empty()
   claim result.asked_for == stretches
-  claim result.passed == 0 and result.held.is_empty() and result.breath == 0 and result.carried == 0
+  claim result.at == 0 and result.held.is_empty() and result.breath == 0 and result.carried == 0
   claim every step in stretches_in(result.steps) { not step.is_lengthened }
   claim repeats_nothing(none, stretches_in(result.steps))
   claim adds_no_gap([], result.steps, stretches_in(steps_of(stretches)), result.limits)
@@ -139,7 +137,7 @@ fn Session.unfitted(stretches: [Stretch], sore: [Joint], allowance: Int?) -> Ses
 pub spec fn is_start(planned: Session, stretches: [Stretch], allowance: Int?) -> Bool {
   planned.asked_for == stretches
     and planned.allowance == allowance
-    and (planned.passed, planned.breath, planned.carried, planned.spent) == (0, 0, 0, 0)
+    and (planned.at, planned.breath, planned.carried, planned.spent) == (0, 0, 0, 0)
     and planned.held.is_empty()
     and planned.cut.is_empty()
     and chosen_and_allowed(planned.steps, planned.limits)
@@ -148,12 +146,9 @@ pub spec fn is_start(planned: Session, stretches: [Stretch], allowance: Int?) ->
     and adds_no_gap([], planned.steps, stretches_in(steps_of(stretches)), planned.limits)
 }
 
-// The index of the current step.
-pub fn Session.at(self) -> Int { @passed }
+pub fn Session.previous(self) -> Step? { @steps.get(@at - 1) }
 
-pub fn Session.previous(self) -> Step? { @steps.get(@at() - 1) }
-
-pub fn Session.current(self) -> Step? { @steps.get(@at()) }
+pub fn Session.current(self) -> Step? { @steps.get(@at) }
 
 pub fn Session.is_holding(self) -> Bool { @breath > 0 }
 
@@ -161,10 +156,10 @@ pub fn Session.is_at_stretch(self) -> Bool { @current()?.is_stretch() == true }
 
 // The stretch that she's in, or on her way to.
 pub fn Session.next_stretch(self) -> Step? {
-  claim result == stretches_in(@steps[@passed..]).first()
+  claim result == stretches_in(@steps[@at..]).first()
   claim if @is_at_stretch() { result == @current() }
 
-  @steps[@at()..].filter(step => step.is_stretch()).first()
+  @steps[@at..].filter(step => step.is_stretch()).first()
 }
 
 // The breaths that she has finished in the stretch that she's in, or on her way to.
@@ -177,7 +172,7 @@ pub fn Session.first_breath(self) -> Int {
   if @is_at_stretch() { @carried + 1 } else { 1 }
 }
 
-pub fn Session.is_over(self) -> Bool { @at() == @steps.size }
+pub fn Session.is_over(self) -> Bool { @at == @steps.size }
 
 pub fn Session.is_at_gap(self) -> Bool {
   // She's never led through a movement that isn't listed.
@@ -185,7 +180,7 @@ pub fn Session.is_at_gap(self) -> Bool {
     result == not leads_to(from.position, to.position)
   }
 
-  not @is_holding() and has_gap_before(@steps, @at())
+  not @is_holding() and has_gap_before(@steps, @at)
 }
 
 // The position that the figure is shown moving out of. With none, it simply appears in the current
@@ -203,7 +198,7 @@ pub fn Session.shown_leaving(self) -> Position? {
   }
 
   (from, to) = ((try @previous()).position, (try @current()).position)
-  if has_gap_before(@steps, @at()) or not @limits.spares(from.pose) { return none }
+  if has_gap_before(@steps, @at) or not @limits.spares(from.pose) { return none }
   if @limits.needs_side_roll(from.pose, to.pose) { return none }
   from
 }
@@ -222,10 +217,10 @@ pub fn Session.breathe(edit self) {
   // No breath is skipped, and a step ends only once all of its breaths have been counted.
   claim match old @current() {
     none => identical(self, old self)
-    some(step) if old @breath == step.breaths => @passed == old @passed + 1
+    some(step) if old @breath == step.breaths => @at == old @at + 1
       and @breath == 0
       and @held == old @held + if step.is_stretch() { [(step, Int(step.breaths))] } else { [] }
-    some(step) => @passed == old @passed
+    some(step) => @at == old @at
       and @held == old @held
       and @carried == old @carried
       and @breath == 1 + if old @breath == 0 and step.is_stretch() { @carried } else { old @breath }
@@ -248,7 +243,7 @@ pub fn Session.breathe(edit self) {
       @carried = 0
     }
 
-    @passed += 1
+    @at += 1
     @breath = 0
   }
 }
@@ -259,7 +254,7 @@ pub spec fn tally(session: Session) -> Int { session.held.sum(line => line.1) + 
 // The breaths to the end, with this one and those for the movements.
 pub fn Session.breaths_left(self) -> Int {
   to_skip = if @is_holding() and @is_at_stretch() { 0 } else { @carried }
-  length(@steps[@at()..]) - @breath - to_skip
+  length(@steps[@at..]) - @breath - to_skip
 }
 
 // By how many breaths the session will go past her allowance.
@@ -278,8 +273,8 @@ pub fn Session.place(self) -> Place {
 // How many steps she has got into, if that's where she is.
 pub fn Session.entered(self, place: Place) -> Int {
   match place {
-    :earlier(steps_back) => @at() + 1 - steps_back
-    :current => if @is_over() { @at() } else { @at() + 1 }
+    :earlier(steps_back) => @at + 1 - steps_back
+    :current => if @is_over() { @at } else { @at + 1 }
   }
 }
 
@@ -292,7 +287,7 @@ pub fn Session.position_at(self, place: Place) -> Position? {
 pub fn Session.places(self) -> List<Place> {
   // She may have stopped following anywhere since the last stretch.
   claim every i, step in @steps {
-    if i <= @at() and only_connects(@steps, i + 1, @at()) {
+    if i <= @at and only_connects(@steps, i + 1, @at) {
       any place in result { @position_at(place) == step.position }
     }
   }
@@ -303,21 +298,21 @@ pub fn Session.places(self) -> List<Place> {
   // A position that comes twice stands for its later step, unless the earlier is her usual place.
   var places: List<Place> = [@place()]
   if @position_at(:current) != @position_at(@place()) { places.push(:current) }
-  for steps_back in 1..=max(@at(), 1) {
-    invariant places.has(@place()) and only_connects(@steps, @at() + 1 - steps_back, @at())
+  for steps_back in 1..=max(@at, 1) {
+    invariant places.has(@place()) and only_connects(@steps, @at + 1 - steps_back, @at)
     invariant every other in places {
-      can_be_in(self, other) and (other == @place() or @entered(other) > @at() + 1 - steps_back)
+      can_be_in(self, other) and (other == @place() or @entered(other) > @at + 1 - steps_back)
     }
 
     invariant every i, step in @steps {
-      if @at() - steps_back < i <= @at() {
+      if @at - steps_back < i <= @at {
         any other in places { @position_at(other) == step.position }
       }
     }
 
     place = Place.earlier(steps_back)
     if places.all(other => @position_at(other) != @position_at(place)) { places.insert(0, place) }
-    if @steps.get(@at() - steps_back)?.is_stretch() == true { break }
+    if @steps.get(@at - steps_back)?.is_stretch() == true { break }
   }
 
   places
@@ -335,8 +330,8 @@ pub spec fn are_in_order_and_distinct(session: Session, places: [Place]) -> Bool
 // She can't go back past a stretch.
 pub spec fn can_be_in(session: Session, place: Place) -> Bool {
   :earlier(steps_back) = place else return true
-  1 <= steps_back <= max(session.at(), 1)
-    and only_connects(session.steps, session.at() + 1 - steps_back, session.at())
+  1 <= steps_back <= max(session.at, 1)
+    and only_connects(session.steps, session.at + 1 - steps_back, session.at)
 }
 
 pub spec fn only_connects(steps: [Step], from: Int, to: Int) -> Bool {
@@ -350,7 +345,7 @@ pub fn Session.may_have_come_out(self, place: Place) -> Bool {
     result == (breaths_kept(self, place, :came_out) != breaths_kept(self, place, :never_went_in))
   }
 
-  @finished() > @carried and 0 < @entered(place) <= @at()
+  @finished() > @carried and 0 < @entered(place) <= @at
 }
 
 // Rules out more joints or poses for the rest of the session, and goes on from where she is.
@@ -372,7 +367,7 @@ pub fn Session.rule_out(edit self, more: Limits, place: Place, attempt: Attempt 
   claim @steps[..old @entered(place)] == (old @steps)[..old @entered(place)]
 
   // She loses no breath and gains none, unless she says that she never went in or hasn't started.
-  claim if place == :current or (attempt == :came_out and old @passed > 0) {
+  claim if place == :current or (attempt == :came_out and old @at > 0) {
     tally(self) == tally(old self)
   }
 
@@ -393,7 +388,7 @@ fn Session.replan(edit self, more: Limits, place: Place, attempt: Attempt) {
   claim has_useful_stand_ins(old self, self, old @entered(place))
 
   limits = Limits { sore: @limits.sore + more.sore, declined: @limits.declined + more.declined }
-  (at, entered) = (@at(), @entered(place))
+  (at, entered) = (@at, @entered(place))
   can_stay = entered > at and limits.allows(@steps[at].pose())
 
   // The breath during which she left doesn't count.
@@ -426,18 +421,18 @@ fn Session.replan(edit self, more: Limits, place: Place, attempt: Attempt) {
   steps = behind + ahead
   proof even_pairs_make_even_totals(steps, limits)
 
-  (passed, breath) = if can_stay { (at, max(@breath, @first_breath())) } else { (entered, 0) }
+  (now_at, breath) = if can_stay { (at, max(@breath, @first_breath())) } else { (entered, 0) }
 
   // Any breaths that she keeps are still those of the next stretch.
-  prove steps[passed..] == if can_stay { [@steps[at]] + planned } else { planned }
+  prove steps[now_at..] == if can_stay { [@steps[at]] + planned } else { planned }
   prove if can_stay { @steps[at..] == [@steps[at]] + wanted }
   prove if is_returning { stretches_in(wanted).first() == @next_stretch() }
-  prove if is_returning { stretches_in(steps[passed..]) == stretches_in(planned) }
+  prove if is_returning { stretches_in(steps[now_at..]) == stretches_in(planned) }
   prove if is_returning or (can_stay and @is_at_stretch()) {
-    stretches_in(steps[passed..]).first() == @next_stretch()
+    stretches_in(steps[now_at..]).first() == @next_stretch()
   }
 
-  self = Session { ..self, limits, steps, passed, held, breath, carried }
+  self = Session { ..self, limits, steps, at: now_at, held, breath, carried }
 }
 
 // A right side can't be lengthened, since its left is over and the two have to match.
@@ -462,7 +457,7 @@ pub fn Session.stay_longer(edit self) {
   }
 
   // No breath is skipped, repeated or restarted, and she stays in her pose.
-  claim (@passed, @breath, @carried, @spent) == old (@passed, @breath, @carried, @spent)
+  claim (@at, @breath, @carried, @spent) == old (@at, @breath, @carried, @spent)
   claim @held == old @held and @current()?.position == old @current()?.position
 
   // Fitting takes none of the extra breaths back.
@@ -480,7 +475,7 @@ fn Session.lengthen(edit self) {
   claim is_two_breaths_longer(old self, self)
 
   // The last step that she has begun is the right side, or this very step if the pose has no sides.
-  (at, last) = (@at(), @begun() - 1)
+  (at, last) = (@at, @begun() - 1)
   var steps = copy @steps
   steps[at] = @steps[at].lengthened()
   steps[last] = @steps[last].lengthened()
@@ -509,10 +504,10 @@ pub spec fn with_two_more(step: Step) -> Step {
 // The stretch that she's in has two more breaths, and so has the next if she's on a left side.
 // Nothing else has changed.
 pub spec fn is_two_breaths_longer(before: Session, after: Session) -> Bool {
-  at = before.at()
+  at = before.at
   is_on_the_left = before.current()?.position.side == :left
-  (after.passed, after.breath, after.carried, after.spent)
-      == (before.passed, before.breath, before.carried, before.spent)
+  (after.at, after.breath, after.carried, after.spent)
+      == (before.at, before.breath, before.carried, before.spent)
     and after.held == before.held
     and after.limits == before.limits
     and after.asked_for == before.asked_for
@@ -554,7 +549,7 @@ fn Session.fit_to_time(edit self) {
   allowance = @allowance else return
   begun = @begun()
   (behind, ahead) = (@steps[..begun].list(), @steps[begun..].list())
-  served = @held.map(line => line.0) + behind[@at()..].filter(step => step.is_stretch())
+  served = @held.map(line => line.0) + behind[@at..].filter(step => step.is_stretch())
   room = allowance - @spent - (@breaths_left() - length(ahead))
   stretches = ahead.filter(step => step.is_stretch())
   fitted = fit(behind, stretches, served.map(step => step.pose().aim), room, @limits)
@@ -569,11 +564,11 @@ fn Session.fit_to_time(edit self) {
 
   // The steps that she has begun are as they were, so her count still belongs to the same stretch.
   prove steps[..begun] == kept and steps[begun..] == onward
-  prove steps[@passed..] == @steps[@passed..begun] + onward
-  prove @steps[@passed..] == @steps[@passed..begun] + ahead
+  prove steps[@at..] == @steps[@at..begun] + onward
+  prove @steps[@at..] == @steps[@at..begun] + ahead
   proof even_pairs_make_even_totals(steps, @limits)
   prove if @finished() > 0 {
-    stretches_in(steps[@passed..]).first() == stretches_in(@steps[@passed..]).first()
+    stretches_in(steps[@at..]).first() == stretches_in(@steps[@at..]).first()
   }
 
   self = Session { ..self, steps, cut: @cut + fitted.cut }
@@ -589,8 +584,8 @@ pub spec fn is_fitted(planned: Session, fitted: Session) -> Bool {
 
   (behind, ahead) = (fitted.steps[..begun], fitted.steps[begun..])
   unused = allowance - fitted.spent - fitted.breaths_left()
-  (fitted.passed, fitted.breath, fitted.carried, fitted.spent)
-      == (planned.passed, planned.breath, planned.carried, planned.spent)
+  (fitted.at, fitted.breath, fitted.carried, fitted.spent)
+      == (planned.at, planned.breath, planned.carried, planned.spent)
     and fitted.held == planned.held
     and fitted.limits == planned.limits
     and fitted.asked_for == planned.asked_for
@@ -686,14 +681,14 @@ pub spec fn keeps_count(before: Session, after: Session, place: Place, attempt: 
 }
 
 pub spec fn breaths_kept(before: Session, place: Place, attempt: Attempt) -> Int {
-  went_in = place == :current or (attempt == :came_out and before.passed > 0)
+  went_in = place == :current or (attempt == :came_out and before.at > 0)
   if went_in { before.finished() } else { before.carried }
 }
 
 // The stand-ins ahead of her add no gap, and none repeats the stretch beside it. If she's on her
 // way back to a stretch, that's true of what comes after it.
 pub spec fn has_useful_stand_ins(before: Session, after: Session, entered: Int) -> Bool {
-  wanted = stretches_in(before.steps[if after.is_holding() { entered } else { before.at() }..])
+  wanted = stretches_in(before.steps[if after.is_holding() { entered } else { before.at }..])
   (behind, ahead) = (after.steps[..entered], after.steps[entered..])
   if (after.carried > 0 or is_owed_longer_hold(before, after.limits))
       and not (after.is_holding() and after.is_at_stretch()) {

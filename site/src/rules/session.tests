@@ -16,8 +16,8 @@ fn Session.counts(self) -> List<Int> { @held.map(((_, count)) => count) }
 test "each step has a breath to move, and then its own" {
   session = session_of([:mountain, :forward_fold])
   expect session.breaths_left() == 8 and not session.is_holding()
-  expect session.after(3).at() == 0 and session.after(3).breath == 3
-  expect session.after(4).at() == 1 and not session.after(4).is_holding()
+  expect session.after(3).at == 0 and session.after(3).breath == 3
+  expect session.after(4).at == 1 and not session.after(4).is_holding()
   expect session.after(7).breaths_left() == 1 and not session.after(7).is_over()
   expect session.after(8).is_over() and session.after(8).counts() == [3, 3]
   expect session.after(9) == session.after(8)
@@ -33,7 +33,7 @@ fn Session.decline(edit self, pose: Pose) { @rule_out(Limits { declined: [pose] 
 fn Session.spare(edit self, joints: [Joint]) { @rule_out(Limits { sore: joints.list() }, @place()) }
 
 fn Session.ahead(self) -> List<Text> {
-  @steps[@at()..].map(step => "{step.position.title()} {step.breaths}")
+  @steps[@at..].map(step => "{step.position.title()} {step.breaths}")
 }
 
 test "declining the pose that she's in finds the way out of that pose" {
@@ -288,18 +288,18 @@ test "no reroute breaks a promise, from any step of any sequence" {
   sequence = each(sequences.Sequence.all.filter(other => other != :own))
   var session = Session(sequence.stretches(), [each(Joint.wrists, :back, :knees)])
   while not session.is_over() {
-    poses = Pose.all.filter(pose => session.steps[session.at()..].any(step => step.pose() == pose))
+    poses = Pose.all.filter(pose => session.steps[session.at..].any(step => step.pose() == pose))
     options = Joint.all.map(joint => Limits { sore: [joint] })
       + poses.map(pose => Limits { declined: [pose] })
     for more in options {
       for place in session.places() {
         var rerouted = copy session
         rerouted.rule_out(more, place)
-        expect rerouted.faults().map(fault => (fault, session.at(), more, place)) == []
+        expect rerouted.faults().map(fault => (fault, session.at, more, place)) == []
       }
     }
 
-    session = session.after(session.steps[session.at()].breaths + 1)
+    session = session.after(session.steps[session.at].breaths + 1)
   }
 }
 
@@ -317,7 +317,7 @@ test "whatever happens, no promise is broken, and the session ends" (
       :breaths(count) => session = session.after(count % 16)
       :stay_longer => session.stay_longer()
       :decline(ahead, place, attempt) => {
-        step = session.steps.get(session.at() + ahead % 4) else continue
+        step = session.steps.get(session.at + ahead % 4) else continue
         session.rule_out(Limits { declined: [step.pose()] }, session.pick(place), attempt)
       }
       :sore(joint, place, attempt) =>
@@ -419,7 +419,7 @@ fn Session.modeled(self, allowance: Int, spent: Int) -> Session {
   }
 
   var ahead = copy self, owed = 0
-  while ahead.at() < begun {
+  while ahead.at < begun {
     ahead.breathe()
     owed += 1
   }
@@ -452,7 +452,7 @@ test "whatever happens, a session is fitted as the model says" (
       session.breathe()
     }
 
-    step = session.steps.get(session.at() + ahead % 6) else continue
+    step = session.steps.get(session.at + ahead % 6) else continue
     more = Limits { sore: Joint.all.filter(other => other == joint), declined: [step.pose()] }
     var replanned = copy session
     replanned.replan(more, session.pick(picked), attempt)
@@ -568,7 +568,7 @@ fn Session.modeled_press(self) -> Session? {
   if @breath == 0 or step.purpose == :connecting { return none }
   if step.position.side == :right or step.breaths == 30 { return none }
 
-  var steps = copy @steps, at = @at()
+  var steps = copy @steps, at = @at
   for position in step.pose().positions() {
     while steps[at].position != position { at += 1 }
     steps[at].breaths = if step.breaths == 29 { 30 } else { step.breaths + 2 }
@@ -603,7 +603,7 @@ test "whatever happens, a press does as the model says, and each longer hold is 
       longer = modeled else break
       session.stay_longer()
       expect session == if time is some(most) { longer.modeled(most, longer.spent) } else { longer }
-      step = session.steps[session.at()]
+      step = session.steps[session.at]
       for side, position in step.pose().positions() {
         promised[session.held.size + side] = (position, Int(step.breaths))
       }

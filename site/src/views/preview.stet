@@ -42,6 +42,6 @@ pub view Preview(planned: Session) {
 
 fn moving_into(planned: Session, at: Int) -> Session {
   var session = copy planned
-  while session.at() < at and not session.is_over() { session.breathe() }
+  while session.at < at and not session.is_over() { session.breathe() }
   session
 }

@@ -45,7 +45,7 @@ view Reroute(session: Session, title: Str, more: Limits, children: view()) {
 
   // A mark from another tab can change which steps the places stand for.
   task ask_afresh {
-    restart on session.at(), session.current()?.as_written()
+    restart on session.at, session.current()?.as_written()
 
     @place = session.place()
     @attempt = :came_out

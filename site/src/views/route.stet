@@ -9,13 +9,13 @@ import ./figure { Thumbnail }
 // Only the steps that aren't over are drawn, since an earlier one may have been ruled out since.
 pub view Route(session: Session, is_strip: Bool = false, on.decline: Pose) {
   <ol class="route" class.strip={is_strip} aria-label="The route">
-    for at in session.at()..session.steps.size {
+    for at in session.at..session.steps.size {
       step = session.steps.get(at) else continue
       if at >= session.entered(session.place()) and has_gap_before(session.steps, at) {
         <li class="gap"><Icon name={icons.unlink}/>"No listed transition"</li>
       }
       <Stop step={step}>
-        if is_strip and at > session.at() {
+        if is_strip and at > session.at {
           <button
             class="ghost icon small decline"
             aria-label="Leave out {step.position.title()}"
