@@ -5,7 +5,7 @@ import ./fit { fit }
 import ./fit_promises { cannot_be_shorter, has_fair_hold, is_cut_from, is_full, is_same_stretch }
 import ./limits { Limits }
 import ./pairs { even_pairs_make_even_totals, is_pair, is_paired }
-import ./plan { has_gap_before, is_joined_if_possible, plan, plan_return }
+import ./plan { has_gap_before, is_joined_if_possible, is_plan_for, plan, plan_return }
 import ./poses { Joint, Pose, Position, loads }
 import ./postures { lies_down, sits_up }
 import ./promises {

@@ -23,26 +23,16 @@ fn Session.fit_to_time(edit self) {
   room = allowance - @spent - (@breaths_left() - length(ahead))
   stretches = ahead.filter(step => step.is_stretch())
   fitted = fit(behind, stretches, served.map(step => step.pose().aim), room, @limits)
+
   prove every step in stretches_in(fitted.steps) {
     is_as_asked(step, @asked_for, @allowance, @limits)
   }
 
-  spec kept = behind
-  spec onward = fitted.steps
-  proof no_fit_lengthens(@steps, begun, onward)
-  steps = behind + fitted.steps
-
-  // The steps that she has begun are as they were, so her count still belongs to the same stretch.
-  prove steps[..begun] == kept and steps[begun..] == onward
-  prove steps[@at..] == @steps[@at..begun] + onward
-  prove @steps[@at..] == @steps[@at..begun] + ahead
-  proof even_pairs_make_even_totals(steps, @limits)
-  prove if @finished() > 0 {
-    stretches_in(steps[@at..]).first() == stretches_in(@steps[@at..]).first()
-  }
-
-  self = Session { ..self, steps, cut: @cut + fitted.cut }
-  prove allowance - @spent - @breaths_left() == room - length(onward)
+  proof no_fit_lengthens(@steps, begun, fitted.steps)
+  proof what_is_begun_stays(@steps, @at, begun, fitted.steps)
+  proof even_pairs_make_even_totals(behind + fitted.steps, @limits)
+  self = Session { ..self, steps: behind + fitted.steps, cut: @cut + fitted.cut }
+  prove allowance - @spent - @breaths_left() == room - length(@steps[begun..])
 }
 
 // How many steps there are to the end of the last stretch that she has begun, on both of its sides,
@@ -55,8 +45,7 @@ pub fn Session.begun(self) -> Int {
   claim is_paired(stretches_in(@steps[result..]), @limits)
 
   entered = @entered(@place())
-  is_lengthened = @next_stretch()?.is_lengthened == true
-  is_returning = (@carried > 0 or is_lengthened) and not (@is_holding() and @is_at_stretch())
+  is_returning = is_returning_to(@next_stretch(), @carried, @is_holding() and @is_at_stretch())
 
   // Wherever the steps are split, so are their stretches, which are known to be in pairs.
   spec done = stretches_in(@steps[..entered])
@@ -130,4 +119,17 @@ proof fn no_fit_lengthens(steps: [Step], begun: Int, fitted: [Step]) {
   }
 
   claim lengthens_nothing(steps, steps[..begun] + fitted)
+}
+
+// The steps that she has begun are as they were, so her count still belongs to the same stretch.
+proof fn what_is_begun_stays(steps: [Step], at: Int, begun: Int, fitted: [Step]) {
+  require 0 <= at <= begun <= steps.size
+
+  spec after = steps[..begun] + fitted
+  claim after[..begun] == steps[..begun] and after[begun..] == fitted
+  claim after[at..] == steps[at..begun] + fitted
+    and steps[at..] == steps[at..begun] + steps[begun..]
+  claim if stretches_in(steps[at..begun]).size > 0 {
+    stretches_in(after[at..]).first() == stretches_in(steps[at..]).first()
+  }
 }

@@ -57,51 +57,43 @@ fn Session.replan(edit self, more: Limits, place: Place, attempt: Attempt) {
   claim has_useful_stand_ins(old self, self, old @entered(place))
 
   limits = Limits { sore: @limits.sore + more.sore, declined: @limits.declined + more.declined }
-  (at, entered) = (@at, @entered(place))
-  can_stay = entered > at and limits.allows(@steps[at].pose())
+  entered = @entered(place)
+  can_stay = entered > @at and limits.allows(@steps[@at].pose())
 
   // The breath during which she left doesn't count.
-  comes_out = if entered > at { not can_stay } else { entered > 0 and attempt == :came_out }
-  var carried = if comes_out { @finished() } else { @carried }, held = copy @held
-  if carried > 0 and @next_stretch() is some(stretch) and not limits.allows(stretch.pose()) {
-    held.push((stretch, carried))
-    carried = 0
+  comes_out = if entered > @at { not can_stay } else { entered > 0 and attempt == :came_out }
+  var carried = if comes_out { @finished() } else { @carried }
+
+  // She won't go back to a stretch that's ruled out, so its breaths go to the summary.
+  var next = @next_stretch(), held = copy @held
+  if next is some(stretch) and not limits.allows(stretch.pose()) {
+    if carried > 0 { held.push((stretch, carried)) }
+    (next, carried) = (none, 0)
   }
 
   // A pose that she has to leave early is planned again, so that it gets a stand-in.
-  wanted = @steps[if can_stay { entered } else { at }..]
-  behind = @steps[..entered].list()
-  has_longer_hold =
-    @next_stretch() is some(next) and next.is_lengthened and limits.allows(next.pose())
-  is_returning = (carried > 0 or has_longer_hold) and not (can_stay and @is_at_stretch())
-  prove can_be_in(self, place)
-  proof going_back_skips_no_stretch(@steps, min(entered, at), at, limits)
-  prove is_paired(stretches_in(@steps), limits)
-  proof pairs_survive_a_cut(@steps, entered, if can_stay { entered } else { at }, limits)
+  first_wanted = if can_stay { entered } else { @at }
+  (behind, wanted) = (@steps[..entered], @steps[first_wanted..])
+  is_returning = is_returning_to(next, carried, can_stay and @is_at_stretch())
+  proof pairs_survive_a_reroute(@steps, entered, first_wanted, limits)
   ahead = if is_returning {
     plan_return(behind, wanted, limits)
   } else {
     plan(behind, wanted, limits)
   }
 
-  proof stand_ins_are_as_asked(ahead, wanted, @asked_for, @allowance, limits)
-  spec planned = ahead
-  proof no_plan_lengthens(@steps, entered, if can_stay { entered } else { at }, ahead, limits)
-  steps = behind + ahead
-  proof even_pairs_make_even_totals(steps, limits)
+  (at, breath) = if can_stay { (@at, max(@breath, @first_breath())) } else { (entered, 0) }
 
-  (now_at, breath) = if can_stay { (at, max(@breath, @first_breath())) } else { (entered, 0) }
+  proof going_back_skips_no_stretch(@steps, min(entered, @at), @at, limits)
+  proof a_new_plan_keeps_the_rules(self, entered, first_wanted, ahead, limits)
+  proof her_stretch_is_still_next(@steps, @at, entered, at, ahead, is_returning)
+  self = Session { ..self, limits, steps: behind.list() + ahead, at, held, breath, carried }
+}
 
-  // Any breaths that she keeps are still those of the next stretch.
-  prove steps[now_at..] == if can_stay { [@steps[at]] + planned } else { planned }
-  prove if can_stay { @steps[at..] == [@steps[at]] + wanted }
-  prove if is_returning { stretches_in(wanted).first() == @next_stretch() }
-  prove if is_returning { stretches_in(steps[now_at..]) == stretches_in(planned) }
-  prove if is_returning or (can_stay and @is_at_stretch()) {
-    stretches_in(steps[now_at..]).first() == @next_stretch()
-  }
-
-  self = Session { ..self, limits, steps, at: now_at, held, breath, carried }
+// She's led back to the next stretch if she has begun it, by finishing a breath or lengthening it,
+// and isn't in it.
+fn is_returning_to(next: Step?, carried: Int, is_in_it: Bool) -> Bool {
+  (carried > 0 or next?.is_lengthened == true) and not is_in_it
 }
 
 // The new route goes on from the last step that she entered, and loses no stretch that it can keep.
@@ -150,6 +142,26 @@ pub spec fn has_useful_stand_ins(before: Session, after: Session, entered: Int) 
     and repeats_nothing(stretches_in(behind).last(), stretches_in(ahead))
 }
 
+// The steps that she entered and those still wanted either skip some connecting poses, or share one
+// step that's ruled out.
+proof fn pairs_survive_a_reroute(steps: [Step], entered: Int, first_wanted: Int, limits: Limits) {
+  require 0 <= entered <= steps.size and 0 <= first_wanted <= steps.size
+  require is_paired(stretches_in(steps), limits)
+  require if entered <= first_wanted {
+    only_connects(steps, entered, first_wanted)
+  } else {
+    entered == first_wanted + 1 and not limits.allows(steps[first_wanted].pose())
+  }
+
+  claim is_paired(stretches_in(steps[..entered]) + stretches_in(steps[first_wanted..]), limits)
+  claim chosen_and_allowed(steps[entered..], limits)
+    == chosen_and_allowed(steps[first_wanted..], limits)
+
+  if entered <= first_wanted {
+    going_back_skips_no_stretch(steps, entered, first_wanted, limits)
+  }
+}
+
 proof fn going_back_skips_no_stretch(steps: [Step], to: Int, from: Int, limits: Limits) {
   require 0 <= to <= from <= steps.size and only_connects(steps, to, from)
   claim stretches_in(steps[..to]) == stretches_in(steps[..from])
@@ -164,21 +176,36 @@ proof fn going_back_skips_no_stretch(steps: [Step], to: Int, from: Int, limits: 
   if to < from { going_back_skips_no_stretch(steps, to + 1, from, limits) }
 }
 
-// The steps that she entered and those still wanted either skip some connecting poses, or share one
-// step that's ruled out.
-proof fn pairs_survive_a_cut(steps: [Step], entered: Int, from: Int, limits: Limits) {
-  require 0 <= entered <= steps.size and 0 <= from <= steps.size
-  require is_paired(stretches_in(steps), limits)
-  require if entered <= from {
-    only_connects(steps, entered, from)
-  } else {
-    entered == from + 1 and not limits.allows(steps[from].pose())
+// With the steps `ahead` after those that she entered, the claims on a Session's steps still hold.
+proof fn a_new_plan_keeps_the_rules(
+  session: Session,
+  entered: Int,
+  first_wanted: Int,
+  ahead: [Step],
+  limits: Limits,
+) {
+  require 0 <= entered <= session.steps.size and 0 <= first_wanted <= session.steps.size
+
+  spec behind = session.steps[..entered]
+  spec wanted = session.steps[first_wanted..]
+
+  require is_plan_for(ahead, behind, wanted, limits)
+  require every step in session.steps {
+    not step.is_stretch() or is_as_asked(step, session.asked_for, session.allowance, limits)
   }
 
-  claim is_paired(stretches_in(steps[..entered]) + stretches_in(steps[from..]), limits)
-  claim chosen_and_allowed(steps[entered..], limits) == chosen_and_allowed(steps[from..], limits)
+  claim lengthens_nothing(session.steps, behind + ahead)
+  claim every step in ahead {
+    not step.is_stretch() or is_as_asked(step, session.asked_for, session.allowance, limits)
+  }
 
-  if entered <= from { going_back_skips_no_stretch(steps, entered, from, limits) }
+  claim every pose: Pose {
+    if limits.allows(pose) { imbalance(behind + ahead, pose) == 0 }
+  }
+
+  stand_ins_are_as_asked(ahead, wanted, session.asked_for, session.allowance, limits)
+  no_plan_lengthens(session.steps, entered, first_wanted, ahead, limits)
+  even_pairs_make_even_totals(behind + ahead, limits)
 }
 
 proof fn no_plan_lengthens(
@@ -196,4 +223,32 @@ proof fn no_plan_lengthens(
   claim lengthens_nothing(steps, steps[..entered] + planned)
 
   prove stretches_in(steps) == stretches_in(steps[..from]) + stretches_in(steps[from..])
+}
+
+// If she stays in a stretch or is led back to one, any breaths that she keeps are still its own.
+proof fn her_stretch_is_still_next(
+  steps: [Step],
+  was_at: Int,
+  entered: Int,
+  at: Int,
+  ahead: [Step],
+  is_returning: Bool,
+) {
+  require 0 <= was_at <= steps.size and 0 <= entered <= steps.size
+
+  spec can_stay = at != entered
+
+  require if can_stay { at == was_at and entered == at + 1 }
+
+  spec wanted = steps[if can_stay { entered } else { was_at }..]
+
+  require if is_returning { stretches_in(ahead).first() == stretches_in(wanted).first() }
+
+  spec onward = (steps[..entered] + ahead)[at..]
+  claim onward == if can_stay { [steps[at]] + ahead } else { ahead }
+  claim if is_returning or (can_stay and steps[at].is_stretch()) {
+    stretches_in(onward).first() == stretches_in(steps[was_at..]).first()
+  }
+
+  prove if can_stay { steps[at..] == [steps[at]] + wanted }
 }
