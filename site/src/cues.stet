@@ -16,14 +16,10 @@ pub fn cue(session: Session) -> Text {
   }
 
   step = session.current() else return ""
-  if step.pose() == :deep_rest and session.at < session.steps.size - 1 {
-    return "Lie flat, and let the floor take your weight."
-  }
-
-  how_to_hold(step.position)
+  how_to_hold(step.position, is_last: session.at == session.steps.size - 1)
 }
 
-fn how_to_hold(position: Position) -> Text {
+fn how_to_hold(position: Position, is_last: Bool = false) -> Text {
   (side, other) = if position.side == :right { ("right", "left") } else { ("left", "right") }
   match position.pose {
     :mountain => "Stand tall, with your feet under your hips and your arms heavy."
@@ -67,7 +63,8 @@ fn how_to_hold(position: Position) -> Text {
     :lying_twist => "Open your arms wide, and let both knees fall to the {side}."
     :long_stretch => "Lie on your back, and reach long from your fingers to your toes."
     :banana => "Walk your feet and your arms over to the {side}, in one long curve."
-    :deep_rest => "Let everything go. There’s nothing left to do."
+    :deep_rest if is_last => "Let everything go. There’s nothing left to do."
+    :deep_rest => "Lie flat, and let the floor take your weight."
   }
 }
 
@@ -111,44 +108,39 @@ pub fn spoken(session: Session) -> Text {
 
 fn how_to_move(from: Position, to: Position, limits: Limits) -> Text {
   if from == to { return "Stay where you are" }
-  if limits.needs_side_roll(from.pose, to.pose) {
-    return if to.pose == :lie {
-      "Lie down by way of your side"
-    } else {
-      "Roll onto your side to sit up"
-    }
-  }
-
-  if from.pose == to.pose { "Change sides" } else { movement(from.pose, to.pose) }
+  if from.pose == to.pose { return "Change sides" }
+  movement(from.pose, to.pose, limits.needs_side_roll(from.pose, to.pose))
 }
 
-table movement(from: Pose, to: Pose) -> Str {
-  :forward_fold           | :mountain or :upward_reach or :chest_opener => "Roll up slowly"
-  :squat or :kneel        | :mountain                     => "Rise to standing"
-  :mountain               | :kneel                        => "Come down, one knee at a time"
-  :forward_fold           | :down_dog                     => "Plant your hands and walk your feet back"
-  :forward_fold           | :low_lunge                    => "Step back and lower the knee"
-  :down_dog or :low_lunge | :forward_fold                 => "Step your feet together"
-  :squat                  | :forward_fold                 => "Lift your hips"
-  _                       | :forward_fold or :seated_fold => "Fold forward"
-  _                       | :low_lunge                    => "Step forward"
-  :squat                  | :sit                          => "Sit down softly"
-  :sit                    | :squat                        => "Rock forward onto your feet"
-  :kneel or :all_fours    | :sit or :easy_seat            => "Sit back and bring your legs around"
-  :sit or :easy_seat      | :kneel or :all_fours          => "Tuck your legs under you"
-  :face_down              | :long_stretch                 => "Roll over, whichever way is easier"
-  :long_stretch           | :face_down                    => "Roll over, whichever way is easier"
-  :sit or :long_sit       | :lie                          => "Roll down slowly"
-  :lie                    | :sit or :long_sit             => "Curl up to sitting"
-  :face_down or :cobra    | :plank or :all_fours          => "Press up"
-  _                       | :face_down                    => "Lower all the way down"
-  _                       | :down_dog                     => "Lift your hips"
-  _                       | :child or :squat              => "Sink your hips"
-  _                       | _                             => "Ease into"
+table movement(from: Pose, to: Pose, is_side_roll: Bool) -> Str {
+  :forward_fold           | :mountain or :upward_reach or :chest_opener | _ => "Roll up slowly"
+  :squat or :kneel        | :mountain                     | _               => "Rise to standing"
+  :mountain               | :kneel                        | _               => "Come down, one knee at a time"
+  :forward_fold           | :down_dog                     | _               => "Plant your hands and walk your feet back"
+  :forward_fold           | :low_lunge                    | _               => "Step back and lower the knee"
+  :down_dog or :low_lunge | :forward_fold                 | _               => "Step your feet together"
+  :squat                  | :forward_fold                 | _               => "Lift your hips"
+  _                       | :forward_fold or :seated_fold | _               => "Fold forward"
+  _                       | :low_lunge                    | _               => "Step forward"
+  :squat                  | :sit                          | _               => "Sit down softly"
+  :sit                    | :squat                        | _               => "Rock forward onto your feet"
+  :kneel or :all_fours    | :sit or :easy_seat            | _               => "Sit back and bring your legs around"
+  :sit or :easy_seat      | :kneel or :all_fours          | _               => "Tuck your legs under you"
+  :face_down              | :long_stretch                 | _               => "Roll over, whichever way is easier"
+  :long_stretch           | :face_down                    | _               => "Roll over, whichever way is easier"
+  :sit or :long_sit       | :lie                          | true            => "Lie down by way of your side"
+  :sit or :long_sit       | :lie                          | false           => "Roll down slowly"
+  :lie                    | :sit or :long_sit             | true            => "Roll onto your side to sit up"
+  :lie                    | :sit or :long_sit             | false           => "Curl up to sitting"
+  :face_down or :cobra    | :plank or :all_fours          | _               => "Press up"
+  _                       | :face_down                    | _               => "Lower all the way down"
+  _                       | :down_dog                     | _               => "Lift your hips"
+  _                       | :child or :squat              | _               => "Sink your hips"
+  _                       | _                             | _               => "Ease into"
 }
 
 test "a cue names the side that it's for" {
-  expect Pose.side_bend.positions().map(how_to_hold) == [
+  expect Pose.side_bend.positions().map(it => how_to_hold(it)) == [
     "Reach your right arm overhead, and lean to the left.",
     "Reach your left arm overhead, and lean to the right.",
   ]

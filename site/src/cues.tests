@@ -11,14 +11,15 @@ fn with_sides_swapped(cue: Str) -> Text {
 
 test "the cue for the right is the cue for the left, with every side swapped" {
   pose = each(Pose.all.filter(it => it.is_one_sided))
-  cues = pose.positions().map(how_to_hold)
+  is_last = each(false, true)
+  cues = pose.positions().map(it => how_to_hold(it, is_last: is_last))
   expect names_a_side(cues[0])
   expect cues[1] == with_sides_swapped(cues[0])
 }
 
 test "the cue for a symmetrical pose favors neither side" {
   pose = each(Pose.all.filter(it => not it.is_one_sided))
-  expect not names_a_side(how_to_hold(Position { pose }))
+  expect not names_a_side(how_to_hold(Position { pose }, is_last: each(false, true)))
 }
 
 // Two cues could mirror each other, and each still disagree with its title and its drawing.
@@ -54,6 +55,7 @@ test "the voice gives each side its own cue, once" {
   }
 
   for position in pose.positions() {
-    expect heard.count(words => words.ends_with("{position.title()}. {how_to_hold(position)}")) == 1
+    hold = how_to_hold(position, is_last: position.side != :left)
+    expect heard.count(words => words.ends_with("{position.title()}. {hold}")) == 1
   }
 }
