@@ -1,5 +1,5 @@
 // What she's told about a reroute, or about staying longer.
-import ./rules/plan { Change, changes }
+import ./rules/changes { Change, changes }
 import ./rules/session { Place, Session }
 import ./words
 

@@ -9,7 +9,7 @@ import ./limits { Limits }
 import ./pairs { is_paired }
 import ./plan { can_follow, join }
 import ./poses { Aim, Pose, Position }
-import ./promises { repeats_nothing }
+import ./stand_in_promises { repeats_nothing }
 import ./stand_ins { next_chosen }
 import ./steps { Step, length, stretches_in }
 

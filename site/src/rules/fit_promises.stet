@@ -3,7 +3,7 @@
 import ./gaps { distance, gaps_along }
 import ./limits { Limits }
 import ./poses { Pose, Position }
-import ./promises { repeats_nothing }
+import ./stand_in_promises { repeats_nothing }
 import ./steps { Step, stretches_in }
 
 pub spec fn is_same_stretch(step: Step, other: Step) -> Bool {

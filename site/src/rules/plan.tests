@@ -1,4 +1,4 @@
-import ./poses { Joint, loads }
+import ./poses { Joint, Pose, loads }
 import ./sequences { Sequence, Stretch, steps_of }
 
 fn wanting(poses: [Pose]) -> List<Step> {
@@ -25,14 +25,6 @@ test "a stretch that can't be reached is kept, with a gap before it" {
   steps = plan([], wanting([:mountain, :sphinx, :lie]), Limits { sore: [:wrists, :knees] })
   expect steps.map(step => step.pose()) == [:mountain, :sphinx, :face_down, :long_stretch, :lie]
   expect gaps(steps) == [1]
-}
-
-test "each pose that's ruled out is reported once, with what became of it" {
-  (wanted, limits) = (wanting([:lie, :side_bend, :lying_twist]), Limits { sore: [:back] })
-  expect changes(wanted, plan([], wanted, limits), []) == [
-    Change { original: :side_bend, pose: :side_bend, stand_ins: [:banana] },
-    Change { original: :lying_twist, pose: :lying_twist, stand_ins: [] },
-  ]
 }
 
 test "whatever is sore, every sequence leaves a session, and its stand-ins add no needless gap" {

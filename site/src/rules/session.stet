@@ -8,10 +8,10 @@ import ./pairs { even_pairs_make_even_totals, is_pair, is_paired }
 import ./plan { has_gap_before, is_joined_if_possible, is_plan_for, plan, plan_return }
 import ./poses { Joint, Pose, Position, loads }
 import ./postures { lies_down, sits_up }
-import ./promises {
+import ./sequences { Stretch, steps_of }
+import ./stand_in_promises {
   adds_no_gap, chosen_and_allowed, comes_back_to, repeats_nothing, takes_the_place_of,
 }
-import ./sequences { Stretch, steps_of }
 import ./steps { Step, imbalance, length, most_breaths, stretches_in }
 import ./transitions { leads_to }
 

@@ -3,7 +3,7 @@ import ./gaps { distance, gaps_add_up, gaps_along, gaps_between }
 import ./limits { Limits }
 import ./pairs { is_paired }
 import ./poses { Pose, Position }
-import ./promises {
+import ./stand_in_promises {
   adds_no_gap, chosen_and_allowed, is_new_stand_in, repeats_nothing, takes_the_place_of,
   without_stand_ins,
 }

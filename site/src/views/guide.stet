@@ -25,7 +25,12 @@ pub view Guide(session: Session) {
       <Controls session={session} step={step}/>
     </div>
     <div class="ahead">
-      <Route session={session} is_strip={true} on.decline={practice.ask(:decline(value))}/>
+      <Route
+        session={session}
+        is_strip={true}
+        can_decline={true}
+        on.decline={practice.ask(:decline(value))}
+      />
     </div>
     <div class="settings"><Settings/></div>
     <Questions session={session}/>

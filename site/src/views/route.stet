@@ -7,7 +7,13 @@ import ../rules/steps { Step }
 import ./figure { Thumbnail }
 
 // Only the steps that aren't over are drawn, since an earlier one may have been ruled out since.
-pub view Route(session: Session, is_strip: Bool = false, on.decline: Pose) {
+// A strip is one row that scrolls. With `can_decline`, each later step has a × button.
+pub view Route(
+  session: Session,
+  is_strip: Bool = false,
+  can_decline: Bool = false,
+  on.decline: Pose,
+) {
   <ol class="route" class.strip={is_strip} aria-label="The route">
     for at in session.at..session.steps.size {
       step = session.steps.get(at) else continue
@@ -15,7 +21,7 @@ pub view Route(session: Session, is_strip: Bool = false, on.decline: Pose) {
         <li class="gap"><Icon name={icons.unlink}/>"No listed transition"</li>
       }
       <Stop step={step}>
-        if is_strip and at > session.at {
+        if can_decline and at > session.at {
           <button
             class="ghost icon small decline"
             aria-label="Leave out {step.position.title()}"

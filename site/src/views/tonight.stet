@@ -2,7 +2,8 @@
 import icons { Icon }
 import ../choices
 import ../practice
-import ../rules/plan { changes, has_gap_before }
+import ../rules/changes { changes }
+import ../rules/plan { has_gap_before }
 import ../rules/sequences { Sequence, steps_of }
 import ../words
 import ./body_map { BodyMap }

@@ -76,7 +76,7 @@ test "a stand-in for a lengthened stretch has the written breaths, and is fitted
   expect timed.ahead() == ["Lying face down 1", "Sphinx 6"]
 }
 
-// What the ticket says of a press, before anything is fitted again.
+// A plain model of a press, before anything is fitted again. It's none if a press does nothing.
 fn Session.modeled_press(self) -> Session? {
   step = try @current()
   if @breath == 0 or step.purpose == :connecting { return none }
