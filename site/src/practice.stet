@@ -1,7 +1,8 @@
 // The session that's under way, and its clock.
 import ./choices
 import ./cues
-import ./notice { Notices }
+import ./notice_list { Notices }
+import ./notice_words
 import ./rules/limits { Limits }
 import ./rules/poses { Pose }
 import ./rules/session { Attempt, Place, Session }
@@ -95,7 +96,7 @@ fn reroute(more: Limits, place: Place, attempt: Attempt) {
   if beat_of(after) != beat_of(before) { @progress = 0.0 }
   @session = after
   minutes_over = choices.minutes(after.overrun())
-  @notices.add_reroute(notice.of_reroute(before, after, place, minutes_over))
+  @notices.add_reroute(notice_words.of_reroute(before, after, place, minutes_over))
 
   // The summary has no dialog, so a question left open there would hold the notice back for good.
   if after.is_over() { @question = none }
@@ -106,7 +107,8 @@ pub fn stay_longer() {
   var after = copy before
   after.stay_longer()
   @session = after
-  @notices.add_press(before, after, choices.minutes(after.overrun()))
+  cost = notice_words.cost_of_press(before, after, choices.minutes(after.overrun())) else return
+  @notices.add_press(cost)
 }
 
 // At a gap it says that she's there, and anywhere else it pauses or resumes.

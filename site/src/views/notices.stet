@@ -1,6 +1,6 @@
 // Shows the notices, as long as no question is open.
 import widgets/toasts
-import ../notice { Notice }
+import ../notice_list { Notice }
 import ../practice
 
 const notice_time = 9s
@@ -16,7 +16,7 @@ pub view NoticeList() {
 // nothing for the button to do, so style.css hides it.
 view Toast(due: Notice) {
   task show {
-    _ = await toasts.show_with_button(due.text, "", duration: notice_time)
+    _ = await toasts.show_with_button(due.text(), "", duration: notice_time)
     practice.forget_notice(due.id)
   }
 }

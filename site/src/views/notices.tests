@@ -4,7 +4,7 @@ import ../helpers {
   Saved, begin, begin_with, breathe, breathe_until, holds, notice_box, notices, now, own_sequence,
   route, save,
 }
-import ../notice
+import ../notice_words
 import ../rules/limits { Limits }
 import ../rules/poses { Joint, Pose }
 import ../rules/sequences { Stretch }
@@ -242,7 +242,9 @@ test "whatever she does, the notices are those of a plain model" (deeds: List<De
         before = copy model
         model.rule_out(Limits { sore: [joint] }, model.place())
         minutes_over = model.overrun().ceil_div(6)
-        due.insert(0, Due { text: notice.of_reroute(before, model, before.place(), minutes_over) })
+        due.insert(0, Due {
+          text: notice_words.of_reroute(before, model, before.place(), minutes_over),
+        })
       }
       :dismiss => {
         if open is not none or due.is_empty() { continue }

@@ -1,5 +1,5 @@
 import ./rules/limits { Limits }
-import ./rules/poses { Joint, Pose }
+import ./rules/poses { Joint }
 import ./rules/sequences { Sequence, Stretch }
 
 fn moving_into(at: Int, planned: Session) -> Session {
@@ -73,6 +73,10 @@ test "the overrun comes last, even if nothing else has changed" {
     == "Your stretches are the same. This runs about 2 minutes over."
 }
 
+fn said_of_press(before: Session, after: Session, minutes_over: Int) -> Text? {
+  cost_of_press(before, after, minutes_over).map(of_press)
+}
+
 test "after a press, each new cut is named, and then the overrun" {
   poses = [Pose.side_bend, :upward_reach, :chest_opener, :mountain]
   var before = Session(poses.map(pose => Stretch { pose, breaths: 1 }), [], 10)
@@ -80,9 +84,9 @@ test "after a press, each new cut is named, and then the overrun" {
   var after = copy before
   after.stay_longer()
   cuts = "Upward reach is left out, for time. Chest opener is left out, for time."
-  expect of_longer_stay(before, after, 0) == cuts
-  expect of_longer_stay(before, after, 1) == "{cuts} This runs about 1 minute over."
-  expect of_longer_stay(after, after, 0) is none
+  expect said_of_press(before, after, 0) == cuts
+  expect said_of_press(before, after, 1) == "{cuts} This runs about 1 minute over."
+  expect said_of_press(after, after, 0) is none
 }
 
 test "in the longest sequence, presses up to 30 name each cut once, and stay within her time" {
@@ -94,7 +98,7 @@ test "in the longest sequence, presses up to 30 name each cut once, and stay wit
   while session.can_stay_longer() {
     before = copy session
     session.stay_longer()
-    said += of_longer_stay(before, session, 0) else ""
+    said += said_of_press(before, session, 0) else ""
   }
 
   expect session.current()?.breaths == 30 and session.overrun() == 0
