@@ -24,8 +24,8 @@ pub var is_paused = false
 // How far through the current breath she is, from 0 to 1.
 pub var progress = 0.0
 
-// How often she has answered with an earlier pose, after which even the same movement is led again.
-var fresh_starts = 0
+// It goes up whenever a breath begins, or begins again, which is when it's sounded.
+var breaths_begun = 0
 
 pub live is_under_way = @session is some(session) and not session.is_over()
 
@@ -41,8 +41,14 @@ tested claim if @is_under_way and @session is some(session) {
 pub fn begin() {
   @session = choices.planned
   @title = choices.sequence.title
-  @progress = 0.0
   @is_paused = false
+  begin_breath()
+}
+
+// Every breath begins here. When one follows on from the last, it begins partway through a frame.
+fn begin_breath(already_gone: F64 = 0.0) {
+  @progress = already_gone
+  @breaths_begun += 1
 }
 
 pub fn leave() {
@@ -67,12 +73,7 @@ pub fn rule_out(more: Limits, place: Place, attempt: Attempt) {
   }
 
   for joint in more.sore { choices.mark(joint, true) }
-  reroute(more, place, attempt)
-  if place != :current {
-    @progress = 0.0
-    @fresh_starts += 1
-  }
-
+  reroute(more, place, attempt, has_fallen_behind: place != :current)
   @question = none
 }
 
@@ -83,18 +84,19 @@ task follow_marks {
 
   if @session is some(session) {
     sore = choices.sore.filter(joint => not session.limits.sore.has(joint))
-    if not sore.is_empty() { reroute(Limits { sore }, session.place(), :came_out) }
+    if not sore.is_empty() {
+      reroute(Limits { sore }, session.place(), :came_out, has_fallen_behind: false)
+    }
   }
 }
 
-fn reroute(more: Limits, place: Place, attempt: Attempt) {
+// The breath begins again if she has fallen behind the figure, or now has something else to do.
+fn reroute(more: Limits, place: Place, attempt: Attempt, has_fallen_behind: Bool) {
   claim if place != :current and @session is some(session) { not session.is_holding() }
+  claim if has_fallen_behind and @session is not none { @progress == 0.0 }
 
-  before = copy @session else return
-  var after = copy before
-  after.rule_out(more, place, attempt)
-  if beat_of(after) != beat_of(before) { @progress = 0.0 }
-  @session = after
+  (before, after) = change_session(session => session.rule_out(more, place, attempt)) else return
+  if has_fallen_behind or beat_of(after) != beat_of(before) { begin_breath() }
   minutes_over = choices.minutes(after.overrun())
   @notices.add_reroute(notice_words.of_reroute(before, after, place, minutes_over))
 
@@ -102,21 +104,46 @@ fn reroute(more: Limits, place: Place, attempt: Attempt) {
   if after.is_over() { @question = none }
 }
 
+// What she's led to do during one breath.
+data Beat {
+  at: Int,
+  breath: Int,
+  // It's as written, since a hold that's fitted again makes no difference to this breath.
+  step: Step?,
+  // The step may be the same and the way into it not, as when a sore back calls for a side roll.
+  lead_in: Text,
+}
+
+fn beat_of(session: Session) -> Beat {
+  Beat {
+    at: session.at,
+    breath: session.breath,
+    step: session.current()?.as_written(),
+    lead_in: cues.lead_in(session),
+  }
+}
+
 pub fn stay_longer() {
-  before = copy @session else return
-  var after = copy before
-  after.stay_longer()
-  @session = after
+  (before, after) = change_session(session => session.stay_longer()) else return
   cost = notice_words.cost_of_press(before, after, choices.minutes(after.overrun())) else return
   @notices.add_press(cost)
+}
+
+// Returns the session as it was and as it is, which a notice compares.
+fn change_session(change: fn(edit Session)) -> (Session, Session)? {
+  before = copy @session else return none
+  var after = copy before
+  change(edit after)
+  @session = after
+  (before, after)
 }
 
 // At a gap it says that she's there, and anywhere else it pauses or resumes.
 pub fn press_main_button() {
   if edit @session is some(session) and session.is_at_gap() {
     session.breathe()
-    @progress = 0.0
     @is_paused = false
+    begin_breath()
   } else {
     @is_paused = not @is_paused
   }
@@ -132,7 +159,7 @@ task keep_time {
     last_frame = now
     if @progress >= 1.0 and edit @session is some(session) {
       session.breathe()
-      @progress -= 1.0
+      begin_breath(already_gone: @progress - 1.0)
     }
   }
 }
@@ -144,15 +171,8 @@ task pause_when_hidden {
   }
 }
 
-// It differs for every breath of a session, and after a reroute that changes the movement.
-fn beat_of(session: Session) -> (Int, Int, Step?, Text) {
-  (session.at, session.breath, session.current()?.as_written(), cues.lead_in(session))
-}
-
-live beat = @session.map(beat_of)
-
 task sound_each_breath {
-  restart on @beat, @fresh_starts
+  restart on @breaths_begun
 
   if @session is some(session) and choices.sound != :silent { announce(session) }
 }
