@@ -2,6 +2,7 @@ import widgets/toasts
 import ./keys
 import ./practice
 import ./screen
+import ./sounds  // Nothing calls it, but its tasks start with the page.
 import ./speaker { BrowserSpeaker, Speaker }
 import ./views/guide { Guide }
 import ./views/home { Home }

@@ -1,5 +1,6 @@
 // In a session, the space bar does what the main button does, wherever she last clicked.
 import ./practice
+import ./question
 
 // Whether she has used the Tab key since she last clicked. The browser's :focus-visible won't do,
 // since any key turns it on.
@@ -14,7 +15,7 @@ pub fn note_tab(key: KeyEvent) {
 
 pub fn press(key: KeyEvent) {
   note_tab(key)
-  if key.key != " " or not practice.is_under_way or practice.question is not none { return }
+  if key.key != " " or not practice.is_under_way or question.open is not none { return }
 
   // These answer the space bar themselves if they have the focus. The pace has no use for it.
   controls = if @is_tabbing { "button, select" } else { "#main-button" }

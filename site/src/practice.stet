@@ -1,23 +1,16 @@
 // The session that's under way, and its clock.
 import ./choices
 import ./cues
-import ./notice_list { Notices }
-import ./notice_words
+import ./notice_board
+import ./question
 import ./rules/limits { Limits }
-import ./rules/poses { Pose }
 import ./rules/session { Attempt, Place, Session }
 import ./rules/steps { Step }
-import ./speaker { Speaker }
 
 // A page that has stalled for longer than this picks up where it was, and doesn't skip ahead.
 const longest_frame_ms = 1000.0
 
-// What she has been asked to confirm. The clock waits for her answer.
-pub type Question = decline(Pose) | sore | end
-
-pub var question: Question? = none
 pub var session: Session? = none
-pub var notices = Notices()
 pub var title = ""
 pub var is_paused = false
 
@@ -25,13 +18,13 @@ pub var is_paused = false
 pub var progress = 0.0
 
 // It goes up whenever a breath begins, or begins again, which is when it's sounded.
-var breaths_begun = 0
+pub var breaths_begun = 0
 
 pub live is_under_way = @session is some(session) and not session.is_over()
 
 // At a gap the clock waits, since there's no telling how long her own way will take.
 pub live is_counting =
-  @is_under_way and not @is_paused and @question is none and @session?.is_at_gap() == false
+  @is_under_way and not @is_paused and question.open is none and @session?.is_at_gap() == false
 
 // The session's proofs are about its own limits, so those need every mark, wherever it was made.
 tested claim if @is_under_way and @session is some(session) {
@@ -53,18 +46,9 @@ fn begin_breath(already_gone: F64 = 0.0) {
 
 pub fn leave() {
   @session = none
-  @question = none
-  @notices.clear()
+  question.close()
+  notice_board.clear()
 }
-
-pub fn ask(asked: Question) {
-  @question = asked
-  @notices.clear()
-}
-
-pub fn never_mind() { @question = none }
-
-pub fn forget_notice(id: Int) { @notices.remove(id) }
 
 pub fn rule_out(more: Limits, place: Place, attempt: Attempt) {
   // From an earlier pose, she has the whole of a movement ahead of her.
@@ -74,7 +58,7 @@ pub fn rule_out(more: Limits, place: Place, attempt: Attempt) {
 
   for joint in more.sore { choices.mark(joint, true) }
   reroute(more, place, attempt, has_fallen_behind: place != :current)
-  @question = none
+  question.close()
 }
 
 // A mark from another tab can't wait for her to say where she is, so she's taken to have kept up.
@@ -97,11 +81,14 @@ fn reroute(more: Limits, place: Place, attempt: Attempt, has_fallen_behind: Bool
 
   (before, after) = change_session(session => session.rule_out(more, place, attempt)) else return
   if has_fallen_behind or beat_of(after) != beat_of(before) { begin_breath() }
-  minutes_over = choices.minutes(after.overrun())
-  @notices.add_reroute(notice_words.of_reroute(before, after, place, minutes_over))
+
+  // The prover has to be told that neither the clock nor a notice changes the session.
+  prove @session == after
+  notice_board.tell_of_reroute(before, after, place)
+  prove @session == after
 
   // The summary has no dialog, so a question left open there would hold the notice back for good.
-  if after.is_over() { @question = none }
+  if after.is_over() { question.close() }
 }
 
 // What she's led to do during one breath.
@@ -125,8 +112,7 @@ fn beat_of(session: Session) -> Beat {
 
 pub fn stay_longer() {
   (before, after) = change_session(session => session.stay_longer()) else return
-  cost = notice_words.cost_of_press(before, after, choices.minutes(after.overrun())) else return
-  @notices.add_press(cost)
+  notice_board.tell_of_press(before, after)
 }
 
 // Returns the session as it was and as it is, which a notice compares.
@@ -169,23 +155,4 @@ task pause_when_hidden {
     await Window.wait_for(["visibilitychange"])
     if not Window.is_visible() { @is_paused = true }
   }
-}
-
-task sound_each_breath {
-  restart on @breaths_begun
-
-  if @session is some(session) and choices.sound != :silent { announce(session) }
-}
-
-task fall_silent {
-  run while choices.sound != :voice or @is_paused or @session is none
-
-  Speaker.hush()
-}
-
-// A low, soft note counts each breath, and a bell says that it's time to move.
-fn announce(session: Session) {
-  if session.is_holding() { return Speaker.ring(220.0, 0.06) }
-  Speaker.ring(440.0, 0.18)
-  if choices.sound == :voice { Speaker.say(cues.spoken(session)) }
 }

@@ -4,7 +4,9 @@ import ./helpers {
   FakeSpeaker, Saved, begin_with, breathe, breathe_until, head_height, holds, now, own_sequence,
   places, save,
 }
+import ./rules/poses { Pose }
 import ./rules/sequences { Stretch }
+import ./speaker { Speaker }
 
 with test_tabs
 

@@ -1,7 +1,5 @@
-// When the bell, the low note and the voice are asked for.
 import test_tabs { open_tab, wait }
 import ./helpers { FakeSpeaker, begin, begin_with, breathe, finish, now }
-import ./speaker { Speaker }
 
 with test_tabs, Speaker = FakeSpeaker {}
 

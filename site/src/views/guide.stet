@@ -5,6 +5,7 @@ import ../choices
 import ../cues
 import ../figure/scene { fullness, shape_at }
 import ../practice
+import ../question
 import ../rules/session { Session }
 import ../rules/steps { Step }
 import ../words
@@ -29,7 +30,7 @@ pub view Guide(session: Session) {
         session={session}
         is_strip={true}
         can_decline={true}
-        on.decline={practice.ask(:decline(value))}
+        on.decline={question.ask(:decline(value))}
       />
     </div>
     <div class="settings"><Settings/></div>
@@ -39,7 +40,7 @@ pub view Guide(session: Session) {
 
 view TopBar(session: Session) {
   <header>
-    <button on.click={practice.ask(:end)}><Icon name={icons.x}/>"End"</button>
+    <button on.click={question.ask(:end)}><Icon name={icons.x}/>"End"</button>
     <div>
       <strong>{practice.title}</strong>
       <span class="time-left">"{choices.minutes(session.breaths_left())} min left"</span>
@@ -112,7 +113,7 @@ view Controls(session: Session, step: Step) {
     <button
       id="main-button"
       class="primary"
-      autofocus={practice.question is none}
+      autofocus={question.open is none}
       on.click={practice.press_main_button()}
     >
       if session.is_at_gap() {
@@ -129,9 +130,9 @@ view Controls(session: Session, step: Step) {
         <Icon name={icons.plus}/>"Stay longer"
       </button>
     </div>
-    <button on.click={practice.ask(:decline(step.pose()))}>
+    <button on.click={question.ask(:decline(step.pose()))}>
       <Icon name={icons.route}/>"Not this pose"
     </button>
-    <button on.click={practice.ask(:sore)}><Icon name={icons.bandage}/>"Something’s sore"</button>
+    <button on.click={question.ask(:sore)}><Icon name={icons.bandage}/>"Something’s sore"</button>
   </div>
 }

@@ -1,13 +1,14 @@
 // Shows the notices, as long as no question is open.
 import widgets/toasts
+import ../notice_board
 import ../notice_list { Notice }
-import ../practice
+import ../question
 
 const notice_time = 9s
 
 pub view NoticeList() {
-  if practice.question is none {
-    for due in practice.notices.all { <Toast due={due}/> }
+  if question.open is none {
+    for due in notice_board.notices.all { <Toast due={due}/> }
   }
   <toasts.ToastList/>
 }
@@ -17,6 +18,6 @@ pub view NoticeList() {
 view Toast(due: Notice) {
   task show {
     _ = await toasts.show_with_button(due.text(), "", duration: notice_time)
-    practice.forget_notice(due.id)
+    notice_board.forget(due.id)
   }
 }

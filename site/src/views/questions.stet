@@ -1,15 +1,16 @@
 // The dialogs that interrupt a session: declining a pose, marking a joint and ending early.
 import widgets/dialog
 import ../practice
+import ../question
 import ../rules/limits { Limits }
 import ../rules/poses { Joint }
 import ../rules/session { Attempt, Place, Session }
 import ./body_map { BodyMap }
 
 pub view Questions(session: Session) {
-  question = practice.question else return
+  asked = question.open else return
 
-  match question {
+  match asked {
     :decline(pose) => {
       <Reroute session={session} title="Leave out {pose.title}?" more={Limits { declined: [pose] }}>
         <p class="muted">
@@ -51,7 +52,7 @@ view Reroute(session: Session, title: Str, more: Limits, children: view()) {
     @attempt = :came_out
   }
 
-  <dialog.Dialog class="reroute" aria-label={title} on.close={practice.never_mind()}>
+  <dialog.Dialog class="reroute" aria-label={title} on.close={question.close()}>
     <form on.submit={practice.rule_out(more, @place, @attempt)}>
       <h2>{title}</h2>
       children()
@@ -60,7 +61,7 @@ view Reroute(session: Session, title: Str, more: Limits, children: view()) {
         <WhatHappened stretch={step.position.title()} attempt={edit @attempt}/>
       }
       <footer>
-        <button type="button" on.click={practice.never_mind()}>"Never mind"</button>
+        <button type="button" on.click={question.close()}>"Never mind"</button>
         <button class="primary" autofocus disabled={more == Limits {}}>"Find another way"</button>
       </footer>
     </form>
@@ -103,11 +104,11 @@ view WhatHappened(stretch: Str, edit attempt: Attempt) {
 }
 
 view EndEarly() {
-  <dialog.Dialog aria-label="End the session?" on.close={practice.never_mind()}>
+  <dialog.Dialog aria-label="End the session?" on.close={question.close()}>
     <form on.submit={practice.leave()}>
       <h2>"End the session?"</h2>
       <footer>
-        <button type="button" on.click={practice.never_mind()}>"Keep going"</button>
+        <button type="button" on.click={question.close()}>"Keep going"</button>
         <button class="primary">"End it"</button>
       </footer>
     </form>
