@@ -46,6 +46,17 @@ test "the space bar still pauses if she clicks the button while it's disabled" {
   expect tab.is_visible("Paused") and stretches(tab)[0] == "Upward reach: 3 breaths"
 }
 
+test "a click on Stay longer hands the focus back, even while it's disabled, so Enter pauses too" {
+  set_time_limit(120s)
+  (breaths, hold) = each((0, "Upward reach: 3 breaths"), (1, "Upward reach: 5 breaths"))
+  tab = begin_with([], after_breaths: breaths)
+  tab.point_at(css(".stay"), 20.0, 20.0)
+  tab.pointer_down()
+  tab.pointer_up()
+  tab.press("enter")
+  expect tab.is_visible("Paused") and tab.is_focused("Resume") and stretches(tab)[0] == hold
+}
+
 test "wherever on the screen she last clicked, the space bar pauses, even if she had been tabbing" {
   set_time_limit(120s)
   tab = begin_with([])

@@ -4,6 +4,7 @@ import math { tau }
 import ../choices
 import ../cues
 import ../figure/scene { fullness, shape_at }
+import ../keys
 import ../practice
 import ../question
 import ../rules/session { Session }
@@ -111,7 +112,7 @@ view Controls(session: Session, step: Step) {
   <div class="controls">
     // It's one button, so that it keeps the focus as its job changes.
     <button
-      id="main-button"
+      id={keys.main_button}
       class="primary"
       autofocus={question.open is none}
       on.click={practice.press_main_button()}
@@ -124,8 +125,8 @@ view Controls(session: Session, step: Step) {
         <Icon name={icons.pause}/>"Pause"
       }
     </button>
-    // A click hands the focus back. A key doesn't, so that she can press again after tabbing here.
-    <div class="stay" on.click={if event.click_count > 0 { Window.focus("main-button") }}>
+    // A disabled button hears no click, so this hears it instead.
+    <div class="stay" on.click={keys.hand_focus_back(event)}>
       <button disabled={not session.can_stay_longer()} on.click={practice.stay_longer()}>
         <Icon name={icons.plus}/>"Stay longer"
       </button>
