@@ -249,6 +249,4 @@ proof fn her_stretch_is_still_next(
   claim if is_returning or (can_stay and steps[at].is_stretch()) {
     stretches_in(onward).first() == stretches_in(steps[was_at..]).first()
   }
-
-  prove if can_stay { steps[at..] == [steps[at]] + wanted }
 }
